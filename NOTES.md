@@ -1,0 +1,27 @@
+# Notes
+
+## Open questions
+SPEC.md leaves these open. Each says what the program does until the owner decides otherwise.
+
+- **What is a valid split, when any text could be a write-in?** Taken literally, every cell would
+  have two, since someone might have typed all of it. So known choices are read from the start of
+  the cell as far as they go, and the write-in starts there. Someone who ticks nothing and types
+  `Search, but faster` is counted for Search, with the write-in `but faster`.
+- **Does the write-in always come last?** That isn't assumed. `my own, Search` may be one write-in,
+  or a write-in and a choice, so it's flagged.
+- **Does an answer prove that its question was shown?** No, the branching rules decide, since survey
+  tools keep the answers of people who went back and took another branch. Such a cell is flagged,
+  and is left out of the base.
+- **What if a rule depends on a flagged cell?** If the cell's splits agree, the rule is decided.
+  Otherwise the person is counted as `maybe_shown`, outside the base, even if they answered.
+- **Is someone with an ambiguous cell in the base?** Yes, since they were shown the question.
+  Percentages are of the base, so such cells can only lower a choice's share.
+
+## Rules that must always hold
+1. A question's base counts only people who were shown it.
+2. A question that someone skipped is never confused with one that they never saw.
+3. A cell with two valid splits is flagged, and adds to no choice's count.
+4. A choice that has commas in it is read as one choice, and nobody is counted twice for a choice.
+5. Write-in text comes out character for character as it went in.
+6. An answer is never filed under the wrong question: a column in doubt stops the run.
+7. Quarters line up by question and choice, and what wasn't asked never looks like a count of zero.
