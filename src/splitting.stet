@@ -1,0 +1,156 @@
+// Splits a cell of comma-joined choices, whose labels may have commas of their own.
+//
+// A cell is cut into pieces at every separator. A split covers those pieces with choices, none of
+// them twice, and at most one write-in. The valid splits are those whose write-in starts latest, so
+// text is a write-in only if the choices can't account for it.
+
+// One way to read a cell. `choices` holds their ids.
+pub data Split { choices: Set<Text> = Set(), write_in: Text? = none }
+
+pub type Separator = Text where not it.is_empty(), "can't be empty"
+
+// What one question's cells can be made of.
+pub type Splitter {
+  id_by_label: Map<Text, Text>,
+  allows_write_in: Bool,
+  separator: Separator?,  // With none, it's a comma, with or without a space after it.
+  most_pieces: Int,       // No label has more pieces than this.
+}
+
+// A range of bytes in a cell.
+data Span { start: Int, end: Int }
+
+// A choice whose label runs from some piece up to the piece `end`, which isn't part of it.
+data Match { choice: Text, end: Int }
+
+// A split of a cell's first pieces.
+data Draft { choices: Set<Text> = Set(), write_in: Span? = none }
+
+pub fn Splitter.new(
+  label_by_id: Map<Text, Text>,
+  allows_write_in: Bool,
+  separator: Separator?,
+) -> Splitter {
+  Splitter {
+    id_by_label: Map.of_pairs(label_by_id.map((id, label) => (label, id))),
+    allows_write_in,
+    separator,
+    most_pieces: label_by_id.map((_, label) => cut_pieces(label, separator).size).max() else 0,
+  }
+}
+
+// Returns the valid splits of a cell that isn't blank, or `limit` of them if there are more.
+pub fn Splitter.splits(self, cell: Str, limit: Size) -> List<Split> {
+  pieces = cut_pieces(cell, @separator)
+  var search = Search.new(@find_matches(cell, pieces), limit)
+  search.add_choices(0)
+
+  var end = search.furthest()
+  if end < pieces.size and not cell[pieces[end].start..].is_blank() {
+    if not @allows_write_in { return [] }
+    search.add_write_ins(end, pieces)
+    search.add_choices(end + 1)
+    end = pieces.size
+  }
+
+  search.drafts_at(end).first_items(limit).map(draft => draft.to_split(cell))
+}
+
+// Reads a cell that holds one choice or one write-in, so that its commas separate nothing.
+pub fn Splitter.whole(self, cell: Str) -> Split? {
+  if @id_by_label.get(cell.trim()) is some(id) { return Split { choices: Set.of([id]) } }
+  if @allows_write_in { Split { write_in: cell } } else { none }
+}
+
+fn cut_pieces(cell: Str, separator: Separator?) -> List<Span> {
+  mark = separator else ","
+  var pieces = List<Span>(), start = 0
+  for index, piece in cell.split_text(mark) {
+    has_separators_space = separator is none and index > 0 and piece.starts_with(" ")
+    end = start + piece.size
+    pieces.push(Span { start: if has_separators_space { start + 1 } else { start }, end })
+    start = end + mark.size
+  }
+
+  pieces
+}
+
+// Returns the choices that start at each piece.
+fn Splitter.find_matches(self, cell: Str, pieces: [Span]) -> List<List<Match>> {
+  List.filled_by(pieces.size, first => {
+    var matches = List<Match>()
+    for last in first..min(first + @most_pieces, pieces.size) {
+      text = cell[pieces[first].start..pieces[last].end]
+
+      // If the separator is known to be ",", the space in "A, B" shows that B isn't a choice there.
+      label = if @separator is none { text.trim() } else { text.trim_end() }
+      if @id_by_label.get(label) is some(choice) { matches.push(Match { choice, end: last + 1 }) }
+    }
+
+    matches
+  })
+}
+
+fn Draft.to_split(self, cell: Str) -> Split {
+  span = @write_in else return Split { choices: @choices }
+  Split { choices: @choices, write_in: cell[span.start..span.end] }
+}
+
+// Extends drafts from left to right. A cell can have exponentially many, so they're grouped by the
+// choices that they've used and that appear again later. The drafts in a group can all be finished
+// in the same ways, so it's enough to keep `limit` of them.
+type Search {
+  matches: List<List<Match>>,
+  last_start: Map<Text, Int>,                  // the last piece at which each choice starts
+  groups: List<Map<List<Text>, List<Draft>>>,  // by the number of pieces that the drafts cover
+  limit: Size,
+}
+
+fn Search.new(take matches: List<List<Match>>, limit: Size) -> Search {
+  var last_start = Map<Text, Int>()
+  for start, starting_here in matches {
+    for found in starting_here { last_start[found.choice] = start }
+  }
+
+  groups = List.filled(matches.size + 1, Map<List<Text>, List<Draft>>())
+  var search = Search { matches, last_start, groups, limit }
+  search.keep(Draft {}, 0)
+  search
+}
+
+fn Search.keep(edit self, take draft: Draft, end: Int) {
+  recurring = draft.choices.keys().filter(id => @last_start.get(id) is some(at) and at >= end)
+  edit group = @groups[end].get_or_insert(recurring.sorted(), [])
+  if group.size < @limit { group.push_unique(draft) }
+}
+
+fn Search.drafts_at(self, end: Int) -> List<Draft> {
+  var drafts = List<Draft>()
+  for _, group in @groups[end] { drafts.extend(group) }
+  drafts
+}
+
+fn Search.furthest(self) -> Int {
+  @groups.find_last_where(found => not found.is_empty()) else panic("the empty draft is kept")
+}
+
+fn Search.add_choices(edit self, first: Int) {
+  for start in first..@matches.size {
+    for found in copy @matches[start] {
+      var drafts = @drafts_at(start)
+      for edit draft in drafts {
+        if draft.choices.add(found.choice) { @keep(draft, found.end) }
+      }
+    }
+  }
+}
+
+// Tries a write-in from the piece `first` to each later piece.
+fn Search.add_write_ins(edit self, first: Int, pieces: [Span]) {
+  for draft in @drafts_at(first) {
+    for last in first..pieces.size {
+      write_in = Span { start: pieces[first].start, end: pieces[last].end }
+      @keep(Draft { ..draft, write_in }, last + 1)
+    }
+  }
+}
