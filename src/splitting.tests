@@ -65,3 +65,61 @@ test "a cell with 2^50 splits is no trouble" {
   labels = pairs + List.filled_by(50, n => "a{n}") + List.filled_by(50, n => "b{n}")
   expect splitter(labels).splits(pairs.join(", ") + ", a0, mine", 3).size == 3
 }
+
+// The model tries every way to cut the words into runs, with each run in turn as the write-in, and
+// with none. It keeps the splits whose write-in starts latest.
+fn model_splits(labels: [Text], words: [Text], allows_write_in: Bool) -> List<Split> {
+  var best = List<Split>(), latest = 0
+  for cuts in 0..2.pow(words.size - 1) {
+    var runs: List<Text> = [words[0]], starts: List<Int> = [0]
+    for at in 1..words.size {
+      if cuts / 2.pow(at - 1) % 2 == 1 {
+        runs.push(words[at])
+        starts.push(at)
+      } else {
+        runs[runs.size - 1] += ", {words[at]}"
+      }
+    }
+
+    starts.push(words.size)
+    for typed, start in starts {
+      if typed < runs.size and not allows_write_in { continue }
+      var picked = copy runs
+      if typed < runs.size { _ = picked.remove(typed) }
+      if not picked.all(run => labels.has(run)) or Set.of(picked).size < picked.size { continue }
+      if start > latest { best.clear() }
+      latest = max(latest, start)
+      if start == latest { best.push_unique(split(picked, runs.get(typed))) }
+    }
+  }
+
+  best
+}
+
+type Word = a | b | c
+type Label = List<Word> where 1 <= it.size <= 3
+type Cell = List<Word> where 1 <= it.size <= 8
+
+fn expect_model(labels: [Text], words: [Text], allows_write_in: Bool) {
+  expected = model_splits(labels, words, allows_write_in)
+  for limit in [2, 1000] {
+    found = splitter(labels, allows_write_in).splits(words.join(", "), limit)
+    expect found.size == min(expected.size, limit)
+    expect found.all(one => expected.has(one) and found.count(other => other == one) == 1)
+  }
+}
+
+test "the splits are the model's" (labels: List<Label>, cell: Cell, allows_write_in: Bool) {
+  texts = labels.map(label => label.map(word => word.name).join(", "))
+  expect_model(texts, cell.map(word => "{word.name}"), allows_write_in)
+}
+
+test "every short cell has the model's splits, where labels overlap heavily" {
+  labels: List<Text> = ["a", "b", "a, a", "a, b", "b, a", "a, b, a"]
+  for size in 1..=6 {
+    for bits in 0..2.pow(size) {
+      words = List.filled_by(size, at => "{Word.all[bits / 2.pow(at) % 2].name}")
+      for allows_write_in in [false, true] { expect_model(labels, words, allows_write_in) }
+    }
+  }
+}
