@@ -1,0 +1,68 @@
+// Branching rules, which say who is shown a question.
+import json { Json }
+import ./responses { Content, Response, Truth, both, either, opposite }
+import ./splitting { Split }
+
+// Questions and choices are named by their ids.
+pub type Rule =
+  | chose(Chose)
+  | answered(question: Text)
+  | wrote_in(question: Text)
+  | all(List<Rule>)
+  | any(List<Rule>)
+  | negated(Rule)
+
+pub data Chose { question: Text, any_of: List<Text> }
+
+pub Rule is Json { negated as "not" }
+
+// `earlier` has one person's response to each question that the rule names. A cell only satisfies
+// a rule if its own question was shown, so an answer left on an abandoned branch opens nothing.
+pub fn Rule.evaluate(self, earlier: Map<Text, Response>) -> Truth {
+  match self {
+    :chose(chose) => {
+      response = response_to(chose.question, earlier)
+      both(response.shown, has_choice(response.content, chose.any_of))
+    }
+    :answered(question) => {
+      response = response_to(question, earlier)
+      both(response.shown, Truth.of(response.content is not :blank))
+    }
+    :wrote_in(question) => {
+      response = response_to(question, earlier)
+      both(response.shown, has_write_in(response.content))
+    }
+    :all(rules) => {
+      var truth = Truth.yes
+      for rule in rules { truth = both(truth, rule.evaluate(earlier)) }
+      truth
+    }
+    :any(rules) => {
+      var truth = Truth.no
+      for rule in rules { truth = either(truth, rule.evaluate(earlier)) }
+      truth
+    }
+    :negated(rule) => opposite(rule.evaluate(earlier))
+  }
+}
+
+fn response_to(question: Str, earlier: Map<Text, Response>) -> read Response {
+  earlier.get(question) else panic("a questionnaire's rules only name earlier questions")
+}
+
+fn has_choice(content: Content, any_of: [Text]) -> Truth {
+  verdict(content, split => any_of.any(id => split.choices.has(id)))
+}
+
+fn has_write_in(content: Content) -> Truth { verdict(content, split => split.write_in is not none) }
+
+// An ambiguous cell still decides a test if all its splits agree.
+fn verdict(content: Content, passes: fn(Split) -> Bool) -> Truth {
+  match content {
+    :blank => :no
+    :clear(split) => Truth.of(passes(split))
+    :ambiguous(splits, false) if splits.all(passes) => :yes
+    :ambiguous(splits, false) if not splits.any(passes) => :no
+    :ambiguous(_, _) | :unrecognized => :maybe
+  }
+}
