@@ -1,0 +1,150 @@
+// Reads and checks a questionnaire, and applies it to one person's cells.
+import json { Json }
+import scan
+import ./branching { Rule }
+import ./responses { Content, Response, Truth }
+import ./splitting { Separator, Splitter }
+
+// How many of an ambiguous cell's splits are kept, to report and to decide rules with.
+const listed_splits = 16
+
+pub type Name = Text where not it.is_blank(), "can't be blank"
+
+// Some or all of the header cells above a column, from the top down.
+pub type Header = List<Name> where not it.is_empty(), "can't be empty"
+
+pub type HeaderRows = Int where it >= 1, "must be at least 1"
+pub type Kind = single | multiple | text
+
+pub data Question {
+  id: Name,
+  header: Header,
+  kind: Kind,
+  choices: Map<Text, Text> = Map(),  // labels by id
+  write_in: Bool = false,
+  shown_if: Rule? = none,
+}
+
+data Document is Json {
+  header_rows: HeaderRows,
+  respondent: Header? = none,
+  separator: Separator? = none,
+  questions: List<Question>,
+}
+
+// Only `parse` makes one, so its ids are unique and its rules name only earlier questions.
+pub type Questionnaire {
+  pub readonly header_rows: HeaderRows,
+  pub readonly respondent: Header?,
+  pub readonly questions: List<Question>,
+  splitters: List<Splitter>,  // one for each question
+}
+
+pub data Invalid { message: Text }
+
+pub fn parse(text: Str) -> Questionnaire {
+  document = json.decode_strict<Document>(text) catch e {
+    offset = e.offset else fail Invalid { message: "{e}" }
+    fail Invalid { message: "line {scan.position(text, offset).line}: {e}" }
+  }
+
+  Document { header_rows, respondent, separator, questions } = take document
+  for index, question in questions {
+    check_question(question, questions[..index]) catch e {
+      fail Invalid { message: "question \"{question.id}\": {e.message}" }
+    }
+  }
+
+  splitters = questions.map(question => {
+    Splitter.new(question.choices, question.allows_write_in(), separator)
+  })
+
+  Questionnaire { header_rows, respondent, questions, splitters }
+}
+
+pub fn Question.allows_write_in(self) -> Bool { @write_in or @kind is :text }
+
+fn check_question(question: Question, earlier: [Question]) {
+  if earlier.any(other => other.id == question.id) {
+    fail Invalid { message: "an earlier question has the same id" }
+  }
+
+  if question.kind is :text and not question.choices.is_empty() {
+    fail Invalid { message: "a text question can't have choices" }
+  }
+
+  if question.kind is not :text and question.choices.is_empty() {
+    fail Invalid { message: "it needs choices" }
+  }
+
+  var labels = Set<Text>()
+  for id, label in question.choices {
+    if id.is_blank() or label.is_blank() {
+      fail Invalid { message: "a choice needs an id and a label" }
+    }
+
+    if label != label.trim() {
+      fail Invalid { message: "remove the spaces around \"{label}\"" }
+    }
+
+    if not labels.add(label) {
+      fail Invalid { message: "two choices are labeled \"{label}\"" }
+    }
+  }
+
+  if question.shown_if is some(rule) { check_rule(rule, earlier) }
+}
+
+fn check_rule(rule: Rule, earlier: [Question]) {
+  match rule {
+    :chose(chose) => {
+      question = find_earlier(chose.question, earlier)
+      if chose.any_of.is_empty() { fail Invalid { message: "its rule has an empty list" } }
+      if chose.any_of.first_where(id => not question.choices.has(id)) is some(unknown) {
+        fail Invalid { message: "\"{question.id}\" has no choice with the id \"{unknown}\"" }
+      }
+    }
+    :answered(id) => _ = find_earlier(id, earlier)
+    :wrote_in(id) => if not find_earlier(id, earlier).allows_write_in() {
+      fail Invalid { message: "\"{id}\" takes no write-in" }
+    }
+    :all(rules) | :any(rules) => {
+      if rules.is_empty() { fail Invalid { message: "its rule has an empty list" } }
+      for inner in rules { check_rule(inner, earlier) }
+    }
+    :negated(inner) => check_rule(inner, earlier)
+  }
+}
+
+fn find_earlier(id: Str, earlier: [Question]) -> read Question {
+  earlier.first_where(question => question.id == id)
+    else fail Invalid { message: "its rule names \"{id}\", which isn't an earlier question" }
+}
+
+// Takes one person's cell for each question, and returns their responses by question id.
+pub fn Questionnaire.interpret(self, cells: [Text]) -> Map<Text, Response> {
+  require cells.size == @questions.size
+
+  var found = Map<Text, Response>()
+  for index, question in @questions {
+    shown = if question.shown_if is some(rule) { rule.evaluate(found) } else { Truth.yes }
+    content = read_cell(cells[index], question.kind, @splitters[index])
+    found[question.id] = Response { shown, content }
+  }
+
+  found
+}
+
+fn read_cell(cell: Str, kind: Kind, splitter: Splitter) -> Content {
+  if cell.is_blank() { return :blank }
+  if kind is not :multiple {
+    return :clear(splitter.whole(cell) else return :unrecognized)
+  }
+
+  splits = splitter.splits(cell, listed_splits + 1)
+  match splits {
+    [] => :unrecognized
+    [only] => :clear(only)
+    else => :ambiguous(splits.first_items(listed_splits), splits.size > listed_splits)
+  }
+}

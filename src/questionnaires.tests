@@ -1,0 +1,71 @@
+const survey: Str = embed "../example/survey.json"
+
+fn statuses(cells: [Text]) -> Text {
+  parse(survey).interpret(cells).map((_, response) => response.status().name).join(" ")
+}
+
+test "a blank cell is skipped or not shown, as the rules say" {
+  expect statuses(["Free", "", "", ""]) == "answered not_shown not_shown not_shown"
+  expect statuses(["", "", "", ""]) == "skipped not_shown not_shown not_shown"
+  expect statuses(["Team, billed yearly", " ", "", ""]) == "answered skipped not_shown not_shown"
+  expect statuses(["Team, billed yearly", "Sales", "No", ""])
+    == "answered answered answered skipped"
+}
+
+test "answers on an abandoned branch are all stray" {
+  expect statuses(["Free", "Sales", "Yes", "Fine"]) == "answered stray stray stray"
+}
+
+test "doubt about a cell passes to the questions that depend on it" {
+  expect statuses(["Team, billed yearly", "Sales, Marketing", "Yes", ""])
+    == "answered ambiguous maybe_shown maybe_shown"
+  expect statuses(["Gold", "", "", ""]) == "unrecognized maybe_shown not_shown not_shown"
+}
+
+test "a cell says whether it has more splits than are listed" {
+  pairs = each(4, 5)
+  labels = List.filled_by(pairs, n => ["a{n}", "b{n}", "a{n}, b{n}"]).flat_map(three => three)
+  splitter = Splitter.new(Map.of(labels, label => (label, label)), false, none)
+  cell = List.filled_by(pairs, n => "a{n}, b{n}").join(", ")
+  expect read_cell(cell, :multiple, splitter) is :ambiguous(splits, has_more)
+    and splits.size == 16
+    and has_more == (pairs == 5)
+}
+
+// Returns why the example is refused after one change.
+fn refusal(before: Str, after: Str) -> Text {
+  _ = parse(survey.replace_first(before, after)) catch e { return e.message }
+  "accepted"
+}
+
+test "a mistake in a question is named" {
+  expect refusal(`"id": "crm"`, `"id": "plan"`)
+    == `question "plan": an earlier question has the same id`
+  expect refusal(`"single"`, `"text"`) == `question "plan": a text question can't have choices`
+  expect refusal(`"text"`, `"single"`) == `question "crm_comments": it needs choices`
+  expect refusal(`"No"`, `"Yes"`) == `question "crm": two choices are labeled "Yes"`
+  expect refusal(`"No"`, `"No "`) == `question "crm": remove the spaces around "No "`
+  expect refusal(`"No"`, `""`) == `question "crm": a choice needs an id and a label`
+}
+
+test "a mistake in the JSON is given with its line" {
+  expect refusal(`"header_rows": 2`, `"header_rows": 0`).starts_with("line 2: ")
+  expect refusal(`"shown_if"`, `"show_if"`).starts_with("line 22: ")
+  expect refusal(`"no":`, `"yes":`).starts_with("line 28: ")
+}
+
+fn rule_refusal(rule: Str) -> Text {
+  refusal(`{"answered": "crm"}`, rule).trim_prefix(`question "crm_comments": `)
+}
+
+test "a rule may only name what comes before it" {
+  expect rule_refusal(`{"all": [{"not": {"wrote_in": "teams"}}, {"any": [{"answered": "crm"}]}]}`)
+    == "accepted"
+  expect rule_refusal(`{"any": [{"not": {"answered": "crm_comments"}}]}`)
+    == `its rule names "crm_comments", which isn't an earlier question`
+  expect rule_refusal(`{"chose": {"question": "crm", "any_of": ["Yes"]}}`)
+    == `"crm" has no choice with the id "Yes"`
+  expect rule_refusal(`{"wrote_in": "crm"}`) == `"crm" takes no write-in`
+  expect rule_refusal(each(`{"all": []}`, `{"chose": {"question": "crm", "any_of": []}}`))
+    == "its rule has an empty list"
+}
