@@ -13,12 +13,13 @@ pub type Name = Text where not it.is_blank(), "can't be blank"
 // Some or all of the header cells above a column, from the top down.
 pub type Header = List<Name> where not it.is_empty(), "can't be empty"
 
-pub type HeaderRows = Int where it >= 1, "must be at least 1"
+pub type Positive = Int where it >= 1, "must be at least 1"
 pub type Kind = single | multiple | text
 
 pub data Question {
   id: Name,
   header: Header,
+  occurrence: Positive? = none,  // which column it is, from the left, if several have that header
   kind: Kind,
   choices: Map<Text, Text> = Map(),  // labels by id
   write_in: Bool = false,
@@ -26,7 +27,7 @@ pub data Question {
 }
 
 data Document is Json {
-  header_rows: HeaderRows,
+  header_rows: Positive,
   respondent: Header? = none,
   separator: Separator? = none,
   questions: List<Question>,
@@ -34,7 +35,7 @@ data Document is Json {
 
 // Only `parse` makes one, so its ids are unique and its rules name only earlier questions.
 pub type Questionnaire {
-  pub readonly header_rows: HeaderRows,
+  pub readonly header_rows: Positive,
   pub readonly respondent: Header?,
   pub readonly questions: List<Question>,
   splitters: List<Splitter>,  // one for each question

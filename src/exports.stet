@@ -1,0 +1,103 @@
+// Reads a CSV export, and picks out the columns that a questionnaire names.
+import csv
+import ./headings { Heading }
+import ./questionnaires { Header, Invalid, Positive, Questionnaire }
+
+// `cells` has one cell for each question, in the questionnaire's order.
+pub data Respondent { id: Text, cells: List<Text> }
+
+// Where the respondent's id is, and where each question is.
+pub data Layout { respondent: Int?, questions: List<Int>, width: Int }
+
+pub fn read_headings(text: Str, questionnaire: Questionnaire) -> List<Heading> {
+  var reader = csv.reader(text, ',')
+  take_headings(edit reader, questionnaire.header_rows)
+}
+
+pub fn read_respondents(text: Str, questionnaire: Questionnaire) -> List<Respondent> {
+  var reader = csv.reader(text, ',')
+  layout = map_columns(take_headings(edit reader, questionnaire.header_rows), questionnaire)
+  var respondents = List<Respondent>(), row_by_id = Map<Text, Int>()
+  while next_row(edit reader) {
+    row = reader.row
+    number = reader.row_number
+
+    // Where there are no ids, a row of blanks may be someone who skipped everything.
+    if layout.respondent is not none and row.all(cell => cell.is_blank()) { continue }
+    if row.size != layout.width {
+      fail row_problem(number, "the header has {layout.width} cells, but this row has {row.size}")
+    }
+
+    id = if layout.respondent is some(column) { "{row[column].trim()}" } else { "{number}" }
+    if id.is_empty() { fail row_problem(number, "the respondent's id is blank") }
+    if row_by_id.get(id) is some(first) {
+      fail row_problem(number, "respondent \"{id}\" is also in row {first}")
+    }
+
+    row_by_id[id] = number
+    respondents.push(Respondent { id, cells: layout.questions.map(column => copy row[column]) })
+  }
+
+  respondents
+}
+
+fn row_problem(number: Int, reason: Str) -> Invalid {
+  Invalid { message: "row {number}: {reason}" }
+}
+
+fn next_row(edit reader: csv.Reader) -> Bool {
+  reader.next() catch e { fail Invalid { message: "{e}" } }
+}
+
+fn take_headings(edit reader: csv.Reader, header_rows: Positive) -> List<Heading> {
+  var rows = List<List<Text>>()
+  while rows.size < header_rows {
+    if not next_row(edit reader) {
+      fail Invalid { message: "it ends before its last header row" }
+    }
+
+    rows.push(reader.row)
+  }
+
+  headings.unstack(rows)
+}
+
+// Gives each question a column of its own, or fails.
+pub fn map_columns(found: [Heading], questionnaire: Questionnaire) -> Layout {
+  var respondent: Int? = none, questions = List<Int>()
+  if questionnaire.respondent is some(header) {
+    respondent = find_column("the respondent's id", header, none, found)
+  }
+
+  for question in questionnaire.questions {
+    subject = "question \"{question.id}\""
+    column = find_column(subject, question.header, question.occurrence, found)
+    if respondent == column or questions.has(column) {
+      fail Invalid { message: "{subject}: column {headings.letter(column)} is already in use" }
+    }
+
+    questions.push(column)
+  }
+
+  Layout { respondent, questions, width: found.size }
+}
+
+fn find_column(subject: Str, header: Header, occurrence: Positive?, found: [Heading]) -> Int {
+  columns = headings.find(header, found)
+  quoted = "\"{header.join(" > ")}\""
+  if columns.is_empty() {
+    fail Invalid { message: "{subject}: no column is headed {quoted}" }
+  }
+
+  if occurrence is some(nth) {
+    return columns.get(nth - 1)
+      else fail Invalid { message: "{subject}: fewer than {nth} columns are headed {quoted}" }
+  }
+
+  if columns.size > 1 {
+    letters = columns.map(column => headings.letter(column)).join(", ")
+    fail Invalid { message: "{subject}: several columns are headed {quoted}: {letters}" }
+  }
+
+  columns[0]
+}

@@ -1,0 +1,36 @@
+fn stacked(lines: [Str]) -> List<Heading> {
+  unstack(lines.map(line => line.split('|').map(cell => "{cell}")))
+}
+
+fn shown(lines: [Str]) -> Text {
+  stacked(lines).map(heading => heading.parts.join("/")).join("|")
+}
+
+test "a merged cell covers the columns under it, at every level" {
+  expect shown(["ID|Use||", "|Rate||Why", "|Speed|Price|"])
+    == "ID|Use/Rate/Speed|Use/Rate/Price|Use/Why"
+  expect shown(["Use|Use", "Rate", "Speed|Price"]) == "Use/Rate/Speed|Use/Rate/Price"
+}
+
+test "a merged cell stops at the next section, and at an empty column" {
+  expect shown(["Use|You", "Rate|", "Speed|Age"]) == "Use/Rate/Speed|You/Age"
+  expect shown(["Use||", "Speed||Age"]) == "Use/Speed||Age"
+}
+
+test "case and spacing don't matter, and a header may leave out rows" {
+  found = stacked(["Q1|Q2", "Which\n plan?|Your\u{a0}rôle ", "Response|Response"])
+  expect find(["which plan?"], found) == [0]
+  expect find(["YOUR RÔLE"], found) == [1]
+  expect find(["Q2", "Response"], found) == [1]
+  expect find(["Response"], found) == [0, 1]
+  expect find(["Response", "Q2"], found).is_empty()
+  expect find(["Which"], found).is_empty()
+}
+
+test "a whole heading wins over a part of one" {
+  found = stacked(["Tools|", "|Other"])
+  expect find(["Tools"], found) == [0]
+  expect find(["Tools", "Other"], found) == [1]
+}
+
+expect [0, 25, 26, 701, 702].map(column => letter(column)).join(" ") == "A Z AA ZZ AAA"
