@@ -1,0 +1,54 @@
+// Turns a response into tidy records: one for each choice and write-in, or else one that says why
+// there's none.
+import json
+import ./questionnaires { Question }
+import ./responses { Content, Response, Status }
+import ./splitting { Split }
+
+pub const header: List<Text> = [
+  "quarter", "respondent", "question", "status", "choice", "label", "write_in", "cell", "splits",
+]
+
+// Only a flagged record has `cell`, and only one with an ambiguous cell has `splits`.
+pub data Record {
+  status: Status,
+  choice: Text = "",
+  label: Text = "",
+  write_in: Text = "",
+  cell: Text = "",
+  splits: Text = "",
+}
+
+pub fn Record.row(self, quarter: Str, respondent: Str, question: Str) -> List<Text> {
+  [quarter, respondent, question, @status.name, @choice, @label, @write_in, @cell, @splits]
+}
+
+pub fn records(question: Question, response: Response, cell: Str) -> List<Record> {
+  status = response.status()
+  if status.is_flagged {
+    return [Record { status, cell, splits: list_splits(response.content) }]
+  }
+
+  answer = response.answer() else return [Record { status }]
+
+  var found = List<Record>()
+  for choice, label in question.choices {
+    if answer.choices.has(choice) { found.push(Record { status, choice, label }) }
+  }
+
+  if answer.write_in is some(write_in) { found.push(Record { status, write_in }) }
+
+  found
+}
+
+fn list_splits(content: Content) -> Text {
+  :ambiguous(splits, has_more) = content else return ""
+  listed = splits.map(split => describe(split)).join(" | ")
+  if has_more { "{listed} | ..." } else { listed }
+}
+
+fn describe(split: Split) -> Text {
+  var parts = split.choices.keys()
+  if split.write_in is some(text) { parts.push(json.quote(text)) }
+  parts.join(" + ")
+}

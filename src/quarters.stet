@@ -1,0 +1,54 @@
+// Loads the files on the command line, and pairs each export with its questionnaire.
+import cli
+import io
+import ./exports { Respondent }
+import ./questionnaires { Invalid, Questionnaire }
+
+pub data Quarter { name: Text, questionnaire: Questionnaire, respondents: List<Respondent> }
+
+pub fn load(files: [cli.File]) -> List<Quarter> {
+  var quarters = List<Quarter>()
+  for_each_export(files, (name, text, questionnaire) => {
+    if quarters.any(quarter => quarter.name == name) {
+      fail Invalid { message: "an earlier export is also named \"{name}\"" }
+    }
+
+    respondents = exports.read_respondents(text, questionnaire)
+    quarters.push(Quarter { name, questionnaire, respondents })
+  })
+
+  quarters
+}
+
+// Calls `visit` with each export's quarter and text, and the last questionnaire before it.
+pub fn for_each_export(files: [cli.File], visit: fn(Str, Str, Questionnaire) fails Invalid) {
+  var current: Questionnaire? = none
+  for index, file in files {
+    text = io.read_text(file.path()) catch e { fail Invalid { message: "{e.unquoted()}" } }
+    {
+      if is_questionnaire(file) {
+        if index + 1 == files.size or is_questionnaire(files[index + 1]) {
+          fail Invalid { message: "no export comes after this questionnaire" }
+        }
+
+        current = questionnaires.parse(text)
+      } else {
+        questionnaire = current
+          else fail Invalid { message: "no questionnaire (.json) comes before this export" }
+        visit(quarter_name(file.text()), text, questionnaire)
+      }
+    } catch e {
+      fail Invalid { message: "{file.text()}: {e.message}" }
+    }
+  }
+}
+
+fn is_questionnaire(file: cli.File) -> Bool { file.text().lower_ascii().ends_with(".json") }
+
+fn quarter_name(path: Str) -> Str {
+  name = path.cut_last('/').1 else path
+  if name.lower_ascii().ends_with(".csv") { name.cut_last('.').0 } else { name }
+}
+
+expect quarter_name("exports/2026.Q1.CSV") == "2026.Q1"
+expect quarter_name("2026.Q1") == "2026.Q1"
