@@ -6,9 +6,10 @@ import csv
 import io
 import system
 import ./answers
+import ./counts
 import ./quarters { Quarter }
 import ./questionnaires { Invalid }
-import ./responses { Response, Status }
+import ./responses { Status }
 
 // Turns survey exports into tidy CSV. Each FILE is a questionnaire (.json), or else a quarter's
 // export (CSV), which is read with the last questionnaire before it.
@@ -19,6 +20,7 @@ data Options {
 
 type Command =
   | answers(file: Files)  // print one record for each answer
+  | counts(file: Files)   // print the counts, with the quarters side by side
 
 type Files = List<cli.File> where it.size > 0
 
@@ -30,30 +32,35 @@ type PrintRow = fn([Text]) fails io.Error
 fn print_answers(all: [Quarter], print_row: PrintRow) {
   print_row(answers.header)
   for quarter in all {
-    var flagged = Map<Status, Int>()
+    var totals = Map<Status, Int>()
     for respondent in quarter.respondents {
       found = quarter.questionnaire.interpret(respondent.cells)
-      count_flags(edit flagged, found)
       for index, question in quarter.questionnaire.questions {
         response = found.get(question.id) else panic("each question has a response")
+        totals.increment(response.status())
         for record in answers.records(question, response, respondent.cells[index]) {
           print_row(record.row(quarter.name, respondent.id, question.id))
         }
       }
     }
 
-    report_flags(quarter.name, flagged)
+    report_flags(quarter.name, status => totals.get(status) else 0)
   }
 }
 
-fn count_flags(edit flagged: Map<Status, Int>, found: Map<Text, Response>) {
-  for _, response in found {
-    if response.status().is_flagged { flagged.increment(response.status()) }
+fn print_counts(all: [Quarter], print_row: PrintRow) {
+  counted = all.map(quarter => counts.count(quarter))
+  for row in counts.compare(counted) { print_row(row) }
+  for quarter in counted {
+    report_flags(quarter.name, status => quarter.with_status(status))
   }
+
+  for caveat in counts.caveats(counted) { report(caveat) }
 }
 
-fn report_flags(quarter: Str, flagged: Map<Status, Int>) {
-  totals = Status.all.filter_map(status => flagged.get(status).map(n => "{n} {status.name}"))
+fn report_flags(quarter: Str, total: fn(Status) -> Int) {
+  flags = Status.all.filter(status => status.is_flagged and total(status) > 0)
+  totals = flags.map(status => "{total(status)} {status.name}")
   if not totals.is_empty() { report("{quarter}: flagged {totals.join(", ")}") }
 }
 
@@ -81,6 +88,7 @@ fn run(options: Options) {
 fn print_table(command: Command, print_row: PrintRow) {
   match command {
     :answers(files) => print_answers(quarters.load(files), print_row)
+    :counts(files) => print_counts(quarters.load(files), print_row)
   }
 }
 

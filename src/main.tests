@@ -3,12 +3,13 @@ import server/scenarios { CommandResult, run_command, write_file }
 
 const survey: Str = embed "../example/survey.json"
 const first_quarter: Str = embed "../example/2026-Q1.csv"
+const second_quarter: Str = embed "../example/2026-Q2.csv"
 
 fn with_tool(scene: fn()) {
   scenarios.run(
     main,
     autostart: false,
-    files: [("survey.json", survey), ("Q1.csv", first_quarter)],
+    files: [("survey.json", survey), ("Q1.csv", first_quarter), ("Q2.csv", second_quarter)],
     scene,
   )
 }
@@ -95,5 +96,60 @@ test "a bad input is named, and nothing is printed" with scenarios {
     expect_refused("{good} Q1.csv", `Q1.csv: an earlier export is also named "Q1"`)
     expect_refused("{good} survey.json", "survey.json: no export comes after this questionnaire")
     expect_refused("answers Q1.csv", "Q1.csv: no questionnaire (.json) comes before this export")
+  })
+}
+
+fn lines_starting(output: Str, start: Str) -> Text {
+  output.lines().filter(line => line.starts_with(start)).join("\n")
+}
+
+test "counts puts the quarters side by side" with scenarios {
+  expected = """
+    teams,base,,,3,,2,
+    teams,choice,sales,Sales,1,33.3,1,50.0
+    teams,choice,marketing,Marketing,0,0.0,2,100.0
+    teams,choice,growth,"Sales, Marketing",0,0.0,0,0.0
+    teams,choice,legal,"Legal, risk, and compliance",1,33.3,0,0.0
+    teams,write_in,,,1,33.3,0,0.0
+    teams,answered,,,1,33.3,2,100.0
+    teams,skipped,,,1,33.3,0,0.0
+    teams,ambiguous,,,1,33.3,0,0.0
+    teams,unrecognized,,,0,0.0,0,0.0
+    teams,not_shown,,,1,,0,
+    teams,stray,,,0,,1,
+    teams,maybe_shown,,,0,,0,
+    """
+  with_tool(() => {
+    outcome = run_command("counts survey.json Q1.csv Q2.csv")
+    expect outcome.exit_code == 0
+    expect outcome.stdout.starts_with("question,measure,choice,label,Q1,Q1 %,Q2,Q2 %\n")
+    expect lines_starting(outcome.stdout, "teams,") == expected
+    expect outcome.stderr
+      == "untangle: Q1: flagged 1 ambiguous, 1 maybe_shown\nuntangle: Q2: flagged 1 stray\n"
+  })
+}
+
+test "a reworded choice keeps its row, and what wasn't asked is blank" with scenarios {
+  with_tool(() => {
+    reworded = survey.replace(`"Free"`, `"Starter", "pro": "Pro"`)
+    write_file("new.json", reworded.replace("crm_comments", "notes"))
+    write_file("Q2.csv", second_quarter.replace("Free", "Starter"))
+    output = run_command("counts survey.json Q1.csv new.json Q2.csv").stdout
+    expect lines_starting(output, "plan,choice,free") == "plan,choice,free,Starter,1,25.0,1,33.3"
+    expect lines_starting(output, "plan,choice,pro") == "plan,choice,pro,Pro,,,0,0.0"
+    expect lines_starting(output, "crm_comments,base") == "crm_comments,base,,,1,,,"
+    expect lines_starting(output, "notes,base") == "notes,base,,,,,1,"
+  })
+}
+
+test "counts warns of a question whose meaning changed" with scenarios {
+  with_tool(() => {
+    changed = survey.replace_first(`"single"`, `"multiple"`)
+    write_file("new.json", changed.replace(`"answered": "crm"`, `"answered": "plan"`))
+    warnings = run_command("counts survey.json Q1.csv new.json Q2.csv").stderr.lines()
+    expect warnings[2..] == [
+      `untangle: question "plan" isn't of the same kind in every quarter`,
+      `untangle: question "crm_comments" isn't shown by the same rule in every quarter`,
+    ]
   })
 }

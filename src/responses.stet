@@ -1,7 +1,7 @@
 // What is known about one person and one question.
 import ./splitting { Split }
 
-// The cases are in order of certainty.
+// A rule's outcome is `maybe` if it depends on a cell that couldn't be read for certain.
 pub type Truth = no | maybe | yes
 
 pub fn Truth.of(is_true: Bool) -> Truth {
@@ -37,14 +37,14 @@ pub type Content =
 
 pub data Response { shown: Truth, content: Content }
 
-pub table Status | is_flagged: Bool {
-  answered       | false
-  skipped        | false
-  ambiguous      | true
-  unrecognized   | true
-  not_shown      | false
-  stray          | true
-  maybe_shown    | true
+pub table Status | is_in_base: Bool | is_flagged: Bool {
+  answered       | true             | false
+  skipped        | true             | false
+  ambiguous      | true             | true
+  unrecognized   | true             | true
+  not_shown      | false            | false
+  stray          | false            | true
+  maybe_shown    | false            | true
 }
 
 table status_of(shown: Truth, content: Content) -> Status {
