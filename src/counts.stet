@@ -39,9 +39,7 @@ pub fn compare(quarters: [QuarterCounts]) -> List<List<Text>> {
   for id, versions in versions_by_id(quarters) {
     for measure in measures(versions) {
       var row = measure.first_cells(id)
-      for quarter in quarters {
-        row.append(quarter.by_question.get(id).map(counted => counted.cells(measure)) else ["", ""])
-      }
+      for quarter in quarters { row.append(quarter.cells(id, measure)) }
 
       rows.push(row)
     }
@@ -99,21 +97,20 @@ fn Measure.first_cells(self, question: Str) -> List<Text> {
   }
 }
 
-// Returns a count and its share of the base. What wasn't offered is blank, and not zero.
-fn Counted.cells(self, measure: Measure) -> List<Text> {
+// Returns a count and its share of the base. What wasn't asked or offered is blank, and not zero.
+fn QuarterCounts.cells(self, question_id: Str, measure: Measure) -> List<Text> {
+  Counted { question, tally } = @by_question.get(question_id) else return ["", ""]
   match measure {
-    :base => ["{@tally.base}", ""]
-    :choice(id, _) if @question.choices.has(id) => @with_share(@tally.with_choice(id))
-    :write_in if @question.allows_write_in() => @with_share(@tally.write_ins)
+    :base => ["{tally.base}", ""]
+    :choice(id, _) if question.choices.has(id) => with_share(tally.with_choice(id), tally.base)
+    :write_in if question.allows_write_in() => with_share(tally.write_ins, tally.base)
     :choice(_, _) | :write_in => ["", ""]
-    :status(status) if status.is_in_base => @with_share(@tally.with_status(status))
-    :status(status) => ["{@tally.with_status(status)}", ""]
+    :status(status) if status.is_in_base => with_share(tally.with_status(status), tally.base)
+    :status(status) => ["{tally.with_status(status)}", ""]
   }
 }
 
-fn Counted.with_share(self, people: Int) -> List<Text> {
-  ["{people}", percent(people, @tally.base)]
-}
+fn with_share(people: Int, base: Int) -> List<Text> { ["{people}", percent(people, base)] }
 
 fn percent(part: Int, whole: Int) -> Text {
   if whole == 0 { return "" }
