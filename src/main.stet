@@ -1,12 +1,14 @@
 // untangle COMMAND QUESTIONNAIRE EXPORT...
 //
-// Every input is read and checked before anything is printed.
+// No answers or counts are printed until every input has been read and checked.
 import cli
 import csv
 import io
 import system
 import ./answers
+import ./columns
 import ./counts
+import ./exports
 import ./quarters { Quarter }
 import ./questionnaires { Invalid }
 import ./responses { Status }
@@ -21,6 +23,7 @@ data Options {
 type Command =
   | answers(file: Files)  // print one record for each answer
   | counts(file: Files)   // print the counts, with the quarters side by side
+  | columns(file: Files)  // print each column's heading, and the question that it maps to
 
 type Files = List<cli.File> where it.size > 0
 
@@ -58,6 +61,25 @@ fn print_counts(all: [Quarter], print_row: PrintRow) {
   for caveat in counts.caveats(counted) { report(caveat) }
 }
 
+// The headings are printed even if they can't be mapped, since that's when they're needed most.
+fn print_columns(files: [cli.File], print_row: PrintRow) {
+  var rows: List<List<Text>> = [columns.header], problem: Invalid? = none
+  quarters.for_each_export(files, (name, text, questionnaire) => {
+    found = exports.read_headings(text, questionnaire)
+    layout = exports.map_columns(found, questionnaire) catch e {
+      rows.append(columns.rows(name, found, none, questionnaire.questions))
+      fail e
+    }
+
+    rows.append(columns.rows(name, found, layout, questionnaire.questions))
+  }) catch e {
+    problem = e
+  }
+
+  for row in rows { print_row(row) }
+  if problem is some(e) { fail e }
+}
+
 fn report_flags(quarter: Str, total: fn(Status) -> Int) {
   flags = Status.all.filter(status => status.is_flagged and total(status) > 0)
   totals = flags.map(status => "{total(status)} {status.name}")
@@ -89,6 +111,7 @@ fn print_table(command: Command, print_row: PrintRow) {
   match command {
     :answers(files) => print_answers(quarters.load(files), print_row)
     :counts(files) => print_counts(quarters.load(files), print_row)
+    :columns(files) => print_columns(files, print_row)
   }
 }
 

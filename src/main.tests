@@ -153,3 +153,31 @@ test "counts warns of a question whose meaning changed" with scenarios {
     ]
   })
 }
+
+test "columns shows what each column maps to" with scenarios {
+  expected = """
+    quarter,column,heading,question
+    Q1,A,Respondent ID,(respondent)
+    Q1,B,Started,
+    Q1,C,Your account > Which plan are you on?,plan
+    Q1,D,Your account > Which teams use it?,teams
+    Q1,E,Sales tools > Do you sync a CRM?,crm
+    Q1,F,Sales tools > Comments,crm_comments
+    Q1,G,Finally > Comments,
+
+    """
+  with_tool(() => {
+    expect run_command("columns survey.json Q1.csv") == CommandResult { stdout: expected }
+  })
+}
+
+test "columns still shows the headings when it can't map them" with scenarios {
+  with_tool(() => {
+    write_file("Q3.csv", "Respondent ID,Account\n,Plan?\n")
+    expect run_command("columns survey.json Q3.csv") == CommandResult {
+      exit_code: 2,
+      stdout: "quarter,column,heading,question\nQ3,A,Respondent ID,\nQ3,B,Account > Plan?,\n",
+      stderr: "untangle: Q3.csv: question \"plan\": no column is headed \"Which plan are you on?\"\n",
+    }
+  })
+}
