@@ -1,0 +1,100 @@
+#!/usr/bin/env python3
+"""Has 100,000 made-up people take a branching survey, exports what they did, and checks that the
+built program recovers every record and count from the export."""
+import collections
+import csv
+import itertools
+import json
+import os
+import random
+import subprocess
+
+PEOPLE = 100_000
+SECTIONS = 3
+TOOLS = {"mail": "Mail", "io": "Import, export", "a": "Sales", "b": "Ads", "ab": "Sales, Ads"}
+TYPED = ["mine", " a,  b ", 'say "hi",\r\nbye\n', "=1+1", "é, 日本", "x, Mail, y"]
+rng = random.Random(1)
+
+
+def questions(n):
+    def question(name, kind, **rest):
+        return {"id": f"{name}{n}", "header": [f"Part {n}", name], "kind": kind, **rest}
+
+    def chose(name, choice):
+        return {"chose": {"question": f"{name}{n}", "any_of": [choice]}}
+
+    return [
+        question("uses", "single", choices={"yes": "Yes, often", "no": "No"}),
+        question("tools", "multiple", choices=TOOLS, write_in=True, shown_if=chose("uses", "yes")),
+        question("why", "text", shown_if={"not": chose("tools", "a")}),
+    ]
+
+
+def take_section():
+    """Yields the cell, status, choices and write-in for each of a section's questions."""
+    uses = rng.choice(["yes", "yes", "no", None])
+    if uses:
+        yield "Yes, often" if uses == "yes" else "No", "answered", [uses], ""
+    else:
+        yield "", "skipped", [], ""
+
+    # Some people fill this in and then go back, which leaves a stray answer.
+    ticked, typed = [], ""
+    if uses == "yes" or rng.random() < 0.1:
+        ticked = [tool for tool in ["mail", "io"] if rng.random() < 0.5]
+        ticked += rng.choice([[], ["a"], ["b"], ["a", "b"], ["ab"], ["a", "ab"]])
+        typed = rng.choice(TYPED) if rng.random() < 0.3 else ""
+    cell = ", ".join([TOOLS[tool] for tool in ticked] + ([typed] if typed else []))
+    in_doubt = uses == "yes" and set(ticked) - {"mail", "io"} in ({"a", "b"}, {"ab"})
+    if uses != "yes":
+        yield cell, "stray" if cell else "not_shown", [], ""
+    elif in_doubt:
+        yield cell, "ambiguous", [], ""
+    else:
+        yield cell, "answered" if cell else "skipped", ticked, typed
+
+    shown = not (uses == "yes" and "a" in ticked)
+    why = rng.choice(TYPED + [""]) if shown else ""
+    if in_doubt:
+        yield why, "maybe_shown", [], ""
+    else:
+        yield why, "answered" if why else "skipped" if shown else "not_shown", [], why
+
+
+def run(command):
+    with open("out.csv", "wb") as out:
+        subprocess.run([os.environ["PROGRAM"], command, "s.json", "Q.csv"], stdout=out, check=True)
+    with open("out.csv", newline="", encoding="utf-8") as out:
+        yield from itertools.islice(csv.reader(out), 1, None)
+
+
+survey = [question for n in range(SECTIONS) for question in questions(n)]
+with open("s.json", "w") as file:
+    json.dump({"header_rows": 2, "respondent": ["ID"], "questions": survey}, file)
+
+records, counts = [], collections.Counter()
+with open("Q.csv", "w", newline="", encoding="utf-8-sig") as file:
+    export = csv.writer(file)
+    export.writerow(["ID"] + [cell for n in range(SECTIONS) for cell in [f"Part {n}", "", ""]])
+    export.writerow([""] + ["uses", "tools", "why"] * SECTIONS)
+    for person in map(str, range(PEOPLE)):
+        taken = [answer for _ in range(SECTIONS) for answer in take_section()]
+        export.writerow([person] + [answer[0] for answer in taken])
+        for question, (cell, status, choices, typed) in zip(survey, taken):
+            name = question["id"]
+            counts[name, status, ""] += 1
+            counts[name, "base", ""] += status in ("answered", "skipped", "ambiguous")
+            for choice in choices:
+                counts[name, "choice", choice] += 1
+                records.append((person, name, status, choice, "", ""))
+            if typed:
+                counts[name, "write_in", ""] += 1
+                records.append((person, name, status, "", typed, ""))
+            if status != "answered":
+                records.append((person, name, status, "", "", cell))
+
+for row, record in zip(run("answers"), records, strict=True):
+    assert (*row[1:5], *row[6:8]) == record, (row, record)
+
+printed = collections.Counter({tuple(row[:3]): int(row[4]) for row in run("counts")})
+assert +printed == +counts, (printed - counts, counts - printed)
