@@ -4,6 +4,8 @@ import ./questionnaires { Question }
 import ./responses { Status }
 import ./tallies { Tally }
 
+pub const first_columns: List<Text> = ["question", "measure", "choice", "label"]
+
 pub data Counted { question: Question, tally: Tally }
 pub data QuarterCounts { name: Text, by_question: Map<Text, Counted> }
 
@@ -32,7 +34,7 @@ pub fn QuarterCounts.with_status(self, status: Status) -> Int {
 
 // Returns the table, with its header row.
 pub fn compare(quarters: [QuarterCounts]) -> List<List<Text>> {
-  var header: List<Text> = ["question", "measure", "choice", "label"]
+  var header = copy first_columns
   for quarter in quarters { header.append([quarter.name, "{quarter.name} %"]) }
 
   var rows: List<List<Text>> = [header]

@@ -89,9 +89,16 @@ fn report_flags(quarter: Str, total: fn(Status) -> Int) {
 // Control characters are escaped, since a message may quote an export.
 fn report(message: Str) { Log.line("untangle: {system.unquoted_line(message)}") }
 
+// How many of the first columns hold text, which a spreadsheet mustn't turn into numbers or dates.
+table text_columns(command: Command) -> Size {
+  :answers(_) => answers.header.size
+  :counts(_)  => counts.first_columns.size
+  :columns(_) => columns.header.size
+}
+
 fn run(options: Options) {
   var writer = if options.spreadsheet {
-    csv.Writer.for_people(',', List.filled(answers.header.size, csv.ColumnFormat.words))
+    csv.Writer.for_people(',', List.filled(text_columns(options.command), csv.ColumnFormat.words))
   } else {
     csv.Writer.for_programs(',', line_ending: :lf)
   }

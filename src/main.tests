@@ -78,6 +78,13 @@ test "a spreadsheet gets a byte-order mark, and no formulas" with scenarios {
   })
 }
 
+test "a spreadsheet gets counts and percentages as numbers" with scenarios {
+  with_tool(() => {
+    output = run_command("counts --spreadsheet survey.json Q1.csv").stdout
+    expect csv.rows(output, ',')[2] == ["plan", "choice", "free", "Free", "1", "25.0"]
+  })
+}
+
 fn expect_refused(command: Str, message: Str) {
   expect run_command(command) == CommandResult { exit_code: 2, stderr: "untangle: {message}\n" }
 }
