@@ -24,6 +24,19 @@ pub fn Record.row(self, quarter: Str, respondent: Str, question: Str) -> List<Te
 }
 
 pub fn records(question: Question, response: Response, cell: Str) -> List<Record> {
+  // No record passes off a flagged cell as an answer.
+  claim every record in result { record.status == response.status() }
+  claim if response.status().is_flagged {
+    result is [only] and only.cell == cell and only.choice == "" and only.write_in == ""
+  }
+
+  // An answer's write-in is its last record, unchanged.
+  claim if response.shown is :yes
+      and response.content is :clear(split)
+      and split.write_in is some(typed) {
+    result.last() is some(record) and record.write_in == typed
+  }
+
   status = response.status()
   if status.is_flagged {
     return [Record { status, cell, splits: list_splits(response.content) }]

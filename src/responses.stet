@@ -57,7 +57,16 @@ table status_of(shown: Truth, content: Content) -> Status {
   :maybe | _                => :maybe_shown
 }
 
-pub fn Response.status(self) -> Status { status_of(@shown, @content) }
+pub fn Response.status(self) -> Status {
+  // A question that was skipped is never confused with one that wasn't seen.
+  claim (result is :skipped) == (@shown is :yes and @content is :blank)
+  claim (result is :not_shown) == (@shown is :no and @content is :blank)
+
+  // An ambiguous cell is flagged, whether or not its question was shown.
+  claim if @content is :ambiguous(_, _) { result.is_flagged }
+
+  status_of(@shown, @content)
+}
 
 // Returns the answer, if it's one that counts.
 pub fn Response.answer(self) -> read Split? {
