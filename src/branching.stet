@@ -16,9 +16,49 @@ pub data Chose { question: Text, any_of: List<Text> }
 
 pub Rule is Json { negated as "not" }
 
+// What a rule means, given the answers that a person really gave to the questions that they saw.
+spec fn holds(rule: Rule, given: Map<Text, Split>) -> Bool {
+  match rule {
+    :chose(chose) =>
+      given.get(chose.question) is some(answer) and chose.any_of.any(id => answer.choices.has(id))
+    :answered(question) => given.has(question)
+    :wrote_in(question) => given.get(question) is some(answer) and answer.write_in is not none
+    :all(rules) => every inner in rules { holds(inner, given) }
+    :any(rules) => any inner in rules { holds(inner, given) }
+    :negated(inner) => not holds(inner, given)
+  }
+}
+
+// Whether someone with this response may really have given this answer, or none.
+spec fn is_possible(response: Response, given: Split?) -> Bool {
+  answer = given else return response.shown is not :yes or response.content is :blank
+  response.shown is not :no and match response.content {
+    :blank => false
+    :clear(split) => identical(split, answer)
+    :ambiguous(splits, has_more) => has_more or any split in splits { identical(split, answer) }
+    :unrecognized => true
+  }
+}
+
+spec fn are_possible(found: Map<Text, Response>, given: Map<Text, Split>) -> Bool {
+  every id, response in found { is_possible(response, given.get(id)) }
+}
+
+spec fn agrees(truth: Truth, fact: Bool) -> Bool { truth is :maybe or (truth is :yes) == fact }
+
 // `earlier` has one person's response to each question that the rule names. A cell only satisfies
 // a rule if its own question was shown, so an answer left on an abandoned branch opens nothing.
 pub fn Rule.evaluate(self, earlier: Map<Text, Response>) -> Truth {
+  // A yes or a no is right, whatever the flagged cells really meant.
+  claim every given: Map<Text, Split> {
+    if are_possible(earlier, given) { agrees(result, holds(self, given)) }
+  }
+
+  // There's only doubt if there's a flagged response to blame.
+  claim if every _, response in earlier { not response.status().is_flagged } {
+    result is not :maybe
+  }
+
   match self {
     :chose(chose) => {
       response = response_to(chose.question, earlier)
