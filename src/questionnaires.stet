@@ -3,7 +3,7 @@ import json { Json }
 import scan
 import ./branching { Rule }
 import ./responses { Content, Response, Truth }
-import ./splitting { Separator, Splitter }
+import ./splitting { Separator, Split, Splitter }
 
 // How many of an ambiguous cell's splits are kept, to report and to decide rules with.
 const listed_splits = 16
@@ -137,12 +137,23 @@ pub fn Questionnaire.interpret(self, cells: [Text]) -> Map<Text, Response> {
 }
 
 fn read_cell(cell: Str, kind: Kind, splitter: Splitter) -> Content {
+  claim (result is :blank) == cell.is_blank()
+
   if cell.is_blank() { return :blank }
   if kind is not :multiple {
     return :clear(splitter.whole(cell) else return :unrecognized)
   }
 
-  splits = splitter.splits(cell, listed_splits + 1)
+  classify(splitter.splits(cell, listed_splits + 1))
+}
+
+fn classify(splits: [Split]) -> Content {
+  // With two splits, neither is taken for the answer.
+  claim (result is :ambiguous(_, _)) == (splits.size >= 2)
+
+  // No rule is decided from a list that lacks one of them.
+  claim if result is :ambiguous(listed, false) { listed.size == splits.size }
+
   match splits {
     [] => :unrecognized
     [only] => :clear(only)

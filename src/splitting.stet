@@ -39,8 +39,17 @@ pub fn Splitter.new(
   }
 }
 
+spec fn is_part_of(text: [u8], cell: [u8]) -> Bool {
+  any start in 0..=cell.size - text.size { cell[start..start + text.size] == text }
+}
+
 // Returns the valid splits of a cell that isn't blank, or `limit` of them if there are more.
 pub fn Splitter.splits(self, cell: Str, limit: Size) -> List<Split> {
+  // A write-in is an unaltered run of the cell's text.
+  claim every split in result {
+    if split.write_in is some(typed) { is_part_of(typed, cell) }
+  }
+
   pieces = cut_pieces(cell, @separator)
   var search = Search.new(@find_matches(cell, pieces), limit)
   search.add_choices(0)
@@ -58,6 +67,8 @@ pub fn Splitter.splits(self, cell: Str, limit: Size) -> List<Split> {
 
 // Reads a cell that holds one choice or one write-in, so that its commas separate nothing.
 pub fn Splitter.whole(self, cell: Str) -> Split? {
+  claim if result is some(split) and split.write_in is some(typed) { typed == cell }
+
   if @id_by_label.get(cell.trim()) is some(id) { return Split { choices: Set.of([id]) } }
   if @allows_write_in { Split { write_in: cell } } else { none }
 }
@@ -92,6 +103,8 @@ fn Splitter.find_matches(self, cell: Str, pieces: [Span]) -> List<List<Match>> {
 }
 
 fn Draft.to_split(self, cell: Str) -> Split {
+  claim if result.write_in is some(typed) { is_part_of(typed, cell) }
+
   span = @write_in else return Split { choices: @choices }
   Split { choices: @choices, write_in: cell[span.start..span.end] }
 }
