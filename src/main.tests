@@ -188,3 +188,21 @@ test "columns still shows the headings when it can't map them" with scenarios {
     }
   })
 }
+
+// Changes one byte of a file, or cuts the file there.
+test "a damaged file is read or refused, and never crashes the program" (
+  is_export: Bool,
+  position: u16,
+  new_byte: u8?,
+) with scenarios {
+  var damaged = copy (if is_export { first_quarter } else { survey }).bytes
+  index = Int(position) % damaged.size
+  if new_byte is some(byte) { damaged[index] = byte } else { damaged.truncate(index) }
+  with_tool(() => {
+    write_file(if is_export { "Q1.csv" } else { "survey.json" }, damaged)
+    for command in ["answers", "counts"] {
+      outcome = run_command("{command} survey.json Q1.csv")
+      expect outcome.exit_code == 0 or (outcome.exit_code == 2 and outcome.stdout.is_empty())
+    }
+  })
+}
