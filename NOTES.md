@@ -25,3 +25,24 @@ SPEC.md leaves these open. Each says what the program does until the owner decid
 5. Write-in text comes out character for character as it went in.
 6. An answer is never filed under the wrong question: a column in doubt stops the run.
 7. Quarters line up by question and choice, and what wasn't asked never looks like a count of zero.
+
+## Other rules
+- A choice's label has to match in case. Spaces around it are ignored, except for those before it
+  in a multiple-choice cell when the questionnaire gives a `separator`.
+- Without a `separator`, one space after a comma belongs to the comma, and not to the write-in.
+- A cell of only ASCII whitespace is blank. Such whitespace after the last choice's separator isn't
+  a write-in.
+- A choice's label between two pieces of unknown text is part of the write-in. A second copy of a
+  label that's already been read starts a write-in.
+- Two splits that differ only in the order of their choices are the same split.
+- At most 16 of a cell's splits are listed, and then `...`. If there are more, a `chose` or
+  `wrote_in` rule about that cell is undecided.
+- A header that is a column's whole heading wins over one that's only part of another's.
+- An export is refused if a question has no column, several, or another's; if a row is wider or
+  narrower than the header; if an id is blank or repeated; or if another export has its name.
+- Empty lines are ignored. So is a row of blank cells, unless there's no column of ids, and then it's
+  someone who answered nothing.
+- Someone who gave up partway has skipped the later questions that the rules would have shown them,
+  since only the rules say what was shown.
+- Quarters are in command-line order. A reworded choice has the label from the last quarter that
+  offered it. Percentages round half up to one place, and are blank if the base is 0.
