@@ -8,7 +8,7 @@ SPEC.md leaves these open. Each says what the program does until the owner decid
   the cell as far as they go, and the write-in starts there. Someone who ticks nothing and types
   `Search, but faster` is counted for Search, with the write-in `but faster`.
 - **Does the write-in always come last?** That isn't assumed. `my own, Search` may be one write-in,
-  or a write-in and a choice, so it's flagged.
+  or a write-in and a choice, so it's flagged. So is `my own, Search,` with a last comma.
 - **Does an answer prove that its question was shown?** No, the branching rules decide, since survey
   tools keep the answers of people who went back and took another branch. Such a cell is flagged,
   and is left out of the base.

@@ -54,15 +54,13 @@ pub fn Splitter.splits(self, cell: Str, limit: Size) -> List<Split> {
   var search = Search.new(@find_matches(cell, pieces), limit)
   search.add_choices(0)
 
-  var end = search.furthest()
-  if end < pieces.size and not cell[pieces[end].start..].is_blank() {
-    if not @allows_write_in { return [] }
-    search.add_write_ins(end, pieces)
-    search.add_choices(end + 1)
-    end = pieces.size
+  stuck = search.furthest()
+  if stuck < pieces.size and @allows_write_in {
+    search.add_write_ins(stuck, pieces)
+    search.add_choices(stuck + 1)
   }
 
-  search.drafts_at(end).first_items(limit).map(draft => draft.to_split(cell))
+  search.drafts_at(pieces.size).first_items(limit).map(draft => draft.to_split(cell))
 }
 
 // Reads a cell that holds one choice or one write-in, so that its commas separate nothing.
@@ -95,7 +93,11 @@ fn Splitter.find_matches(self, cell: Str, pieces: [Span]) -> List<List<Match>> {
 
       // If the separator is known to be ",", the space in "A, B" shows that B isn't a choice there.
       label = if @separator is none { text.trim() } else { text.trim_end() }
-      if @id_by_label.get(label) is some(choice) { matches.push(Match { choice, end: last + 1 }) }
+      choice = @id_by_label.get(label) else continue
+
+      // A choice takes a last separator with it, if there's only whitespace after that.
+      is_at_end = last + 1 == pieces.size or cell[pieces[last + 1].start..].is_blank()
+      matches.push(Match { choice, end: if is_at_end { pieces.size } else { last + 1 } })
     }
 
     matches

@@ -47,6 +47,15 @@ test "without write-ins, unknown text has no split, but a last comma does no har
   expect closed.splits("A, ", 9) == [split(["A"])]
 }
 
+test "a last comma doesn't hide a choice that follows a write-in" {
+  cell = each("mine, A,", "mine, A, ", "mine, A ,\t")
+  expect splitter(["A"]).splits(cell, 9) == [split([], cell), split(["A"], "mine")]
+}
+
+test "a last comma may also be the end of a label" {
+  expect splitter(["A", "A,"]).splits("A,", 9) == [split(["A"]), split(["A,"])]
+}
+
 test "a known separator tells a label's commas from its own" {
   tight = splitter(["A", "B", "A, B"], separator: ",")
   expect tight.splits("A, B", 9) == [split(["A, B"])]
