@@ -9,6 +9,9 @@ SPEC.md leaves these open. Each says what the program does until the owner decid
   `Search, but faster` is counted for Search, with the write-in `but faster`.
 - **Does the write-in always come last?** That isn't assumed. `my own, Search` may be one write-in,
   or a write-in and a choice, so it's flagged. So is `my own, Search,` with a last comma.
+- **What is an empty piece, as in `A,, D`?** It's never a write-in by itself. The cell may be A and D
+  with the write-in's box left empty, or A with the write-in `, D`, so it's flagged as `ambiguous`.
+  If the question takes no write-in, it's `unrecognized`.
 - **Does an answer prove that its question was shown?** No, the branching rules decide, since survey
   tools keep the answers of people who went back and took another branch. Such a cell is flagged,
   and is left out of the base.

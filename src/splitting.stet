@@ -56,7 +56,7 @@ pub fn Splitter.splits(self, cell: Str, limit: Size) -> List<Split> {
 
   stuck = search.furthest()
   if stuck < pieces.size and @allows_write_in {
-    search.add_write_ins(stuck, pieces)
+    search.add_write_ins(stuck, cell, pieces)
     search.add_choices(stuck + 1)
   }
 
@@ -161,11 +161,16 @@ fn Search.add_choices(edit self, first: Int) {
 }
 
 // Tries a write-in from the piece `first` to each later piece.
-fn Search.add_write_ins(edit self, first: Int, pieces: [Span]) {
+fn Search.add_write_ins(edit self, first: Int, cell: Str, pieces: [Span]) {
   for draft in @drafts_at(first) {
     for last in first..pieces.size {
-      write_in = Span { start: pieces[first].start, end: pieces[last].end }
-      @keep(Draft { ..draft, write_in }, last + 1)
+      @keep(Draft { ..draft, write_in: typed_span(cell, pieces[first], pieces[last]) }, last + 1)
     }
   }
+}
+
+// Where there's only whitespace, the box for a write-in was left empty.
+fn typed_span(cell: Str, first: Span, last: Span) -> Span? {
+  if cell[first.start..last.end].is_blank() { return none }
+  Span { start: first.start, end: last.end }
 }

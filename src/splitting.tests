@@ -56,6 +56,15 @@ test "a last comma may also be the end of a label" {
   expect splitter(["A", "A,"]).splits("A,", 9) == [split(["A"]), split(["A,"])]
 }
 
+test "an empty piece isn't a write-in, though it may be the start of one" {
+  open = splitter(["A", "D"])
+  expect open.splits("A,, D", 9) == [split(["A"], ", D"), split(["A", "D"])]
+  expect open.splits("A,  , D", 9) == [split(["A"], " , D"), split(["A", "D"])]
+  expect open.splits(", D", 9) == [split([], ", D"), split(["D"])]
+  expect open.splits("A,, mine", 9) == [split(["A"], ", mine")]
+  expect splitter(["A", "D"], allows_write_in: false).splits("A,, D", 9).is_empty()
+}
+
 test "a known separator tells a label's commas from its own" {
   tight = splitter(["A", "B", "A, B"], separator: ",")
   expect tight.splits("A, B", 9) == [split(["A, B"])]
