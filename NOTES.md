@@ -30,11 +30,12 @@ SPEC.md leaves these open. Each says what the program does until the owner decid
 7. Quarters line up by question and choice, and what wasn't asked never looks like a count of zero.
 
 ## Other rules
-- A choice's label has to match in case. Spaces around it are ignored, except for those before it
-  in a multiple-choice cell when the questionnaire gives a `separator`.
+- A choice's label has to match in case. ASCII whitespace around it is ignored, except for any before
+  it in a multiple-choice cell when the questionnaire gives a `separator`.
+- Separators are found from the left and don't overlap. One is never taken for a space after a label.
 - Without a `separator`, one space after a comma belongs to the comma, and not to the write-in.
-- A cell of only ASCII whitespace is blank. Such whitespace after the last choice's separator isn't
-  a write-in.
+- A cell of only whitespace is blank, and that includes no-break and zero-width spaces. Such
+  whitespace after the last choice's separator isn't a write-in.
 - A choice's label between two pieces of unknown text is part of the write-in. A second copy of a
   label that's already been read starts a write-in.
 - Two splits that differ only in the order of their choices are the same split.

@@ -89,11 +89,7 @@ fn Splitter.find_matches(self, cell: Str, pieces: [Span]) -> List<List<Match>> {
   List.filled_by(pieces.size, first => {
     var matches = List<Match>()
     for last in first..min(first + @most_pieces, pieces.size) {
-      text = cell[pieces[first].start..pieces[last].end]
-
-      // If the separator is known to be ",", the space in "A, B" shows that B isn't a choice there.
-      label = if @separator is none { text.trim() } else { text.trim_end() }
-      choice = @id_by_label.get(label) else continue
+      choice = @id_by_label.get(@label_text(cell, pieces[first], pieces[last])) else continue
 
       // A choice takes a last separator with it, if there's only whitespace after that.
       is_at_end = last + 1 == pieces.size or cell[pieces[last + 1].start..].is_blank()
@@ -102,6 +98,15 @@ fn Splitter.find_matches(self, cell: Str, pieces: [Span]) -> List<List<Match>> {
 
     matches
   })
+}
+
+// Returns the text of some pieces, without the spaces that may be around a label.
+fn Splitter.label_text(self, cell: Str, first: Span, last: Span) -> Str {
+  if @separator is none { return cell[first.start..last.end].trim() }
+
+  // If the separator is known to be ",", the space in "A, B" shows that B isn't a choice there.
+  // Only the last piece is trimmed, since the separator before it may end in a space.
+  cell[first.start..last.start + cell[last.start..last.end].trim_end().size]
 }
 
 fn Draft.to_split(self, cell: Str) -> Split {

@@ -72,6 +72,17 @@ test "a known separator tells a label's commas from its own" {
   expect splitter(["1", "000", "1,000"], separator: ", ").splits("1,000", 9) == [split(["1,000"])]
 }
 
+test "a separator isn't trimmed as if it were the space after a label" {
+  expect splitter(["A", each("Z", "Y Z")], separator: " ").splits("A  mine", 9)
+    == [split(["A"], " mine")]
+  expect splitter(["A", "A,", "Y, Z"], separator: ", ").splits("A, ", 9) == [split(["A"])]
+}
+
+test "whitespace that isn't ASCII is blank, but isn't trimmed from a label" {
+  expect splitter(["A"]).splits("A,\u{a0}\u{200b}", 9) == [split(["A"])]
+  expect splitter(["A"]).splits("A\u{a0}", 9) == [split([], "A\u{a0}")]
+}
+
 test "a whole cell is one choice or one write-in" {
   expect splitter(["A", "B", "A, B"]).whole(" A, B ") == split(["A, B"])
   expect splitter(["A", "B"]).whole(" A, B ") == split([], " A, B ")
@@ -84,30 +95,60 @@ test "a cell with 2^50 splits is no trouble" {
   expect splitter(labels).splits(pairs.join(", ") + ", a0, mine", 3).size == 3
 }
 
-// The model tries every way to cut the words into runs, with each run in turn as the write-in, and
-// with none. It keeps the splits whose write-in starts latest.
-fn model_splits(labels: [Text], words: [Text], allows_write_in: Bool) -> List<Split> {
-  var best = List<Split>(), latest = 0
-  for cuts in 0..2.pow(words.size - 1) {
-    var runs: List<Text> = [words[0]], starts: List<Int> = [0]
-    for at in 1..words.size {
-      if cuts / 2.pow(at - 1) % 2 == 1 {
-        runs.push(words[at])
-        starts.push(at)
-      } else {
-        runs[runs.size - 1] += ", {words[at]}"
-      }
-    }
+// Some of a cell's text, and the byte at which it starts.
+data Run { start: Int, text: Text }
 
-    starts.push(words.size)
-    for typed, start in starts {
+// Returns every way to cut a cell at some of its separators.
+fn model_cuts(cell: Str, separator: Separator?) -> List<List<Run>> {
+  mark = separator else ","
+  var ways: List<List<Run>> = [[Run { start: 0, text: cell }]], at = 0
+  while cell.bytes[at..].find_bytes(mark) is some(distance) {
+    cut = at + distance
+    at = cut + if separator is none and cell[cut..].starts_with(", ") { 2 } else { mark.size }
+    for way in copy ways {
+      start = way[way.size - 1].start
+      halves = [Run { start, text: cell[start..cut] }, Run { start: at, text: cell[at..] }]
+      ways.push(way[..way.size - 1] + halves)
+    }
+  }
+
+  ways
+}
+
+fn model_label(run: Str, labels: [Text], separator: Separator?) -> Text? {
+  mark = separator else ","
+  labels.first_where(label => {
+    run.trim() == label
+      and (separator is none or run.starts_with(label))
+      and run.count(mark) == label.count(mark)
+  })
+}
+
+// The model tries every way to cut the cell into runs, with each run in turn as the write-in, and
+// with none. It keeps the splits whose write-in starts latest.
+fn model_splits(
+  labels: [Text],
+  cell: Str,
+  allows_write_in: Bool,
+  separator: Separator?,
+) -> List<Split> {
+  var best = List<Split>(), latest = 0
+  for runs in model_cuts(cell, separator) {
+    for typed in 0..=runs.size {
       if typed < runs.size and not allows_write_in { continue }
-      var picked = copy runs
-      if typed < runs.size { _ = picked.remove(typed) }
-      if not picked.all(run => labels.has(run)) or Set.of(picked).size < picked.size { continue }
-      if start > latest { best.clear() }
-      latest = max(latest, start)
-      if start == latest { best.push_unique(split(picked, runs.get(typed))) }
+      var others = copy runs
+      if typed < runs.size { _ = others.remove(typed) }
+
+      last = runs.size - 1
+      if runs[last].text.is_blank() and typed != last and typed != last - 1 { _ = others.pop() }
+      picked = others.filter_map(run => model_label(run.text, labels, separator))
+      if Set.of(picked).size < others.size { continue }
+
+      write_in = runs.get(typed) else Run { start: cell.size + 1, text: "" }
+      if write_in.start > latest { best.clear() }
+      latest = max(latest, write_in.start)
+      if write_in.start < latest { continue }
+      best.push_unique(split(picked, if write_in.text.is_blank() { none } else { write_in.text }))
     }
   }
 
@@ -118,10 +159,10 @@ type Word = a | b | c
 type Label = List<Word> where 1 <= it.size <= 3
 type Cell = List<Word> where 1 <= it.size <= 8
 
-fn expect_model(labels: [Text], words: [Text], allows_write_in: Bool) {
-  expected = model_splits(labels, words, allows_write_in)
+fn expect_model(labels: [Text], cell: Str, allows_write_in: Bool, separator: Separator? = none) {
+  expected = model_splits(labels, cell, allows_write_in, separator)
   for limit in [2, 1000] {
-    found = splitter(labels, allows_write_in).splits(words.join(", "), limit)
+    found = splitter(labels, allows_write_in, separator).splits(cell, limit)
     expect found.size == min(expected.size, limit)
     expect found.all(one => expected.has(one) and found.count(other => other == one) == 1)
   }
@@ -129,7 +170,7 @@ fn expect_model(labels: [Text], words: [Text], allows_write_in: Bool) {
 
 test "the splits are the model's" (labels: List<Label>, cell: Cell, allows_write_in: Bool) {
   texts = labels.map(label => label.map(word => word.name).join(", "))
-  expect_model(texts, cell.map(word => "{word.name}"), allows_write_in)
+  expect_model(texts, cell.map(word => word.name).join(", "), allows_write_in)
 }
 
 test "every short cell has the model's splits, where labels overlap heavily" {
@@ -137,7 +178,55 @@ test "every short cell has the model's splits, where labels overlap heavily" {
   for size in 1..=6 {
     for bits in 0..2.pow(size) {
       words = List.filled_by(size, at => "{Word.all[bits / 2.pow(at) % 2].name}")
-      for allows_write_in in [false, true] { expect_model(labels, words, allows_write_in) }
+      for allows_write_in in [false, true] {
+        expect_model(labels, words.join(", "), allows_write_in)
+      }
     }
   }
+}
+
+const separators: List<Separator?> = [none, ",", ", ", " ", ",,", " , ", "é"]
+
+test "every short text has the model's splits, with any separator" {
+  labels: List<Text> = ["a", "é", "a, é", "a,a", "é a", "é,", ",a"]
+  letters = ["a", "é", ",", " "]
+  separator = each(separators)
+  size = each(1..=6)
+  for number in 0..4.pow(size) {
+    cell = List.filled_by(size, at => letters[number / 4.pow(at) % 4]).join("")
+    if cell.is_blank() { continue }
+    for allows_write_in in [false, true] { expect_model(labels, cell, allows_write_in, separator) }
+  }
+}
+
+// What comes after a word.
+table Joint  | text: Str {
+  usual      | ", "
+  tight      | ","
+  wide       | ",  "
+  early      | " , "
+  doubled    | ",, "
+  space      | " "
+  line_break | ",\r\n"
+  no_break   | ",\u{a0}"
+  nothing    | ""
+}
+
+type UntidyLabel = List<(Word, Joint)> where 1 <= it.size <= 2
+type UntidyCell = List<(Word, Joint)> where 1 <= it.size <= 5
+
+fn spell(words: [(Word, Joint)]) -> Text {
+  words.map(((word, joint)) => "{word.name}{joint.text}").join("")
+}
+
+test "an untidy cell has the model's splits" (
+  more_labels: List<UntidyLabel>,
+  opening: Joint?,
+  words: UntidyCell,
+  allows_write_in: Bool,
+) {
+  var labels: List<Text> = ["a", "b"]
+  for label in more_labels { labels.push(spell(label).trim()) }
+  cell = "{opening?.text else ""}{spell(words)}"
+  for separator in separators { expect_model(labels, cell, allows_write_in, separator) }
 }
