@@ -1,0 +1,88 @@
+// Why every label in a cell is found.
+part of splitting
+
+spec fn Splitter.are_matches(self, cell: Str, matches: [List<Match>]) -> Bool {
+  matches.size == @pieces(cell).size and every first in 0..matches.size {
+    every found: Match { matches[first].has(found) == @is_match(cell, first, found) }
+  }
+}
+
+spec fn marks_in(text: [u8], separator: Separator?) -> Int {
+  text.count(byte => byte == mark_of(separator)[0])
+}
+
+proof fn pieces_are_in_order(splitter: Splitter, cell: Str, first: Int, last: Int) {
+  spec pieces = splitter.pieces(cell)
+
+  require 0 <= first <= last < pieces.size
+  decreases last - first
+
+  claim pieces[first].start <= pieces[last].start
+  claim marks_in(cell.bytes[pieces[first].start..pieces[last].start], splitter.separator)
+    >= last - first
+
+  if first < last {
+    pieces_are_in_order(splitter, cell, first, last - 1)
+    prove separates(cell, splitter.separator, pieces[last - 1].end, pieces[last].start)
+    one_more_mark(
+      cell,
+      splitter.separator,
+      pieces[first].start,
+      pieces[last - 1].start,
+      pieces[last - 1].end,
+      pieces[last].start,
+    )
+  }
+}
+
+proof fn one_more_mark(
+  text: [u8],
+  separator: Separator?,
+  start: Int,
+  middle: Int,
+  mark: Int,
+  end: Int,
+) {
+  require 0 <= start <= middle <= mark < end <= text.size and text[mark] == mark_of(separator)[0]
+  claim marks_in(text[start..end], separator) > marks_in(text[start..middle], separator)
+
+  prove text[start..end] == text[start..middle] + text[middle..end]
+  prove text[middle..end][mark - middle] == text[mark]
+}
+
+proof fn trimming_keeps_commas(text: [u8]) {
+  claim marks_in(text.trim(), none) == marks_in(text, none)
+
+  start = spaces_from(text, 0)
+  end = spaces_back(text, start, text.size)
+  prove text == text[..start] + text.trim() + text[end..]
+  prove marks_in(text[..start], none) == 0
+  prove marks_in(text[end..], none) == 0
+}
+
+proof fn label_has_its_marks(splitter: Splitter, cell: Str, first: Int, last: Int) {
+  spec pieces = splitter.pieces(cell)
+
+  require 0 <= first <= last < pieces.size
+
+  claim marks_in(splitter.as_label(cell, pieces[first], pieces[last]), splitter.separator)
+    >= last - first
+
+  pieces_are_in_order(splitter, cell, first, last)
+  text = cell.bytes[pieces[first].start..pieces[last].end]
+  prove text
+    == cell.bytes[pieces[first].start..pieces[last].start]
+      + cell.bytes[pieces[last].start..pieces[last].end]
+  trimming_keeps_commas(text)
+}
+
+proof fn no_match_is_longer(splitter: Splitter, cell: Str, first: Int) {
+  require 0 <= first
+  claim every last in first..splitter.pieces(cell).size {
+    every found: Match {
+      if splitter.spells(cell, first, last, found) { last < first + splitter.most_pieces }
+    }
+  } by {
+    label_has_its_marks(splitter, cell, first, last)
+  }
+}
