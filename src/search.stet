@@ -8,59 +8,202 @@ type Search {
   matches: List<List<Match>>,
   last_start: Map<Text, Int>,                  // the last piece at which each choice starts
   groups: List<Map<List<Text>, List<Draft>>>,  // by the number of pieces that the drafts cover
-  limit: Size,
+  limit: Limit,
 }
-
-fn Search.new(take matches: List<List<Match>>, limit: Size) -> Search {
-  var last_start = Map<Text, Int>()
-  for start, starting_here in matches {
-    for found in starting_here { last_start[found.choice] = start }
+  claim @groups.size == @matches.size + 1 and go_forward(@matches)
+  claim are_last_starts(@last_start, @matches)
+  claim every end, by_key in @groups {
+    every key, group in by_key { is_group(group, key, @last_start, end) }
   }
 
+fn Search.new(take matches: List<List<Match>>, limit: Limit) -> Search {
+  proved require go_forward(matches)
+  claim result.matches == old matches and result.limit == limit
+  claim result.stands_for([], none, 0)
+  claim every end: Int, draft: Draft {
+    if result.holds(draft, end) {
+      end == 0 and draft.choices.size == 0 and draft.write_in is none
+    }
+  }
+
+  last_start = last_starts(matches)
   groups = List.filled(matches.size + 1, Map<List<Text>, List<Draft>>())
   var search = Search { matches, last_start, groups, limit }
   search.keep(Draft {}, 0)
   search
 }
 
+fn last_starts(matches: [List<Match>]) -> Map<Text, Int> {
+  claim are_last_starts(result, matches)
+
+  var last_start = Map<Text, Int>()
+  for start, starting_here in matches {
+    for found in starting_here { last_start[found.choice] = start }
+  }
+
+  last_start
+}
+
+fn Search.key(self, draft: Draft, end: Int) -> List<Text> {
+  claim is_key(result, draft, @last_start, end)
+
+  draft.choices.keys().filter(id => @last_start.get(id) is some(at) and at >= end).sorted()
+}
+
 fn Search.keep(edit self, take draft: Draft, end: Int) {
-  recurring = draft.choices.keys().filter(id => @last_start.get(id) is some(at) and at >= end)
-  edit group = @groups[end].get_or_insert(recurring.sorted(), [])
-  if group.size < @limit { group.push_unique(draft) }
+  claim @grew_from(old self, end)
+  claim @stands_for((old draft).choices.keys(), (old draft).write_in, end)
+  claim every at: Int, held: Draft {
+    if @holds(held, at) {
+      (old self).holds(held, at) or (at == end and identical(held, old draft))
+    }
+  }
+
+  spec offered = draft
+  spec before = self
+  key = @key(draft, end)
+  add_to_group(edit @groups[end], key, draft, @limit)
+  proof keeping_grows(before, self, offered, key, end)
+  proof group_stands_for(self, offered, key, end)
+}
+
+fn add_to_group(
+  edit by_key: Map<List<Text>, List<Draft>>,
+  key: List<Text>,
+  take draft: Draft,
+  limit: Limit,
+) {
+  claim was_offered(old by_key, by_key, key, old draft, limit)
+
+  edit group = by_key.get_or_insert(key, [])
+  if group.size < limit { group.push_unique(draft) }
 }
 
 fn Search.drafts_at(self, end: Int) -> List<Draft> {
+  claim every draft: Draft { includes(result, draft) == @holds(draft, end) }
+  claim if @groups[end].size <= 1 { are_different(result) }
+
   var drafts = List<Draft>()
   for _, group in @groups[end] { drafts.extend(group) }
   drafts
 }
 
-fn Search.furthest(self) -> Int {
-  @groups.find_last_where(found => not found.is_empty()) else panic("the empty draft is kept")
+fn Search.finished(self) -> List<Draft> {
+  claim @are_finished(result)
+
+  proof one_group_at_the_end(self)
+  @drafts_at(@matches.size)
 }
 
-fn Search.add_choices(edit self, first: Int) {
+fn Search.furthest(self) -> Int {
+  claim any draft: Draft { @holds(draft, result) }
+  claim every end: Int, draft: Draft {
+    if @holds(draft, end) { end <= result }
+  }
+
+  last =
+    @groups.find_last_where(found => not found.is_empty()) else panic("the empty draft is kept")
+  prove @holds(@groups[last].entry_list()[0].value[0], last)
+  last
+}
+
+fn Search.add_choices(edit self, first: Size) {
+  claim @grew_from(old self, first + 1) and @continues(old self) and @has_tried_from(first)
+
   for start in first..@matches.size {
-    for found in copy @matches[start] {
-      var drafts = @drafts_at(start)
-      for edit draft in drafts {
-        if draft.choices.add(found.choice) { @keep(draft, found.end) }
+    invariant @grew_from(old self, first + 1) and @continues(old self)
+    invariant every done in first..start { @has_tried_all(done) }
+
+    spec before = self
+    @add_choices_at(start)
+    proof continuing_twice(old self, before, self, first + 1, start + 1)
+    prove every done in first..start { @has_tried_all(done) } by {
+      all_stay_tried(before, self, start + 1, done)
+    }
+  }
+}
+
+fn Search.add_choices_at(edit self, start: Size) {
+  claim @grew_from(old self, start + 1) and @continues(old self) and @has_tried_all(start)
+
+  for index in 0..@matches[start].size {
+    invariant @grew_from(old self, start + 1) and @continues(old self)
+    invariant every done in 0..index { @has_tried(start, @matches[start][done]) }
+
+    spec before = self
+    @add_choice(start, @matches[start][index])
+    proof continuing_twice(old self, before, self, start + 1, start + 1)
+    prove every done in 0..index { @has_tried(start, @matches[start][done]) } by {
+      stays_tried(before, self, start + 1, start, @matches[start][done])
+    }
+  }
+}
+
+fn Search.add_choice(edit self, start: Size, found: Match) {
+  proved require start < @matches.size and @matches[start].has(found)
+  claim @grew_from(old self, start + 1) and @continues(old self) and @has_tried(start, found)
+
+  drafts = @drafts_at(start)
+  spec origins = drafts
+  for index, origin in take drafts {
+    invariant @grew_from(old self, start + 1) and @continues(old self)
+    invariant every done in 0..index { @has_extended(origins[done], found) }
+
+    spec before = self
+    var draft = origin
+    if draft.choices.add(found.choice) {
+      proof one_choice_continues(old self, origins[index], start, found, draft)
+      @keep(draft, found.end)
+      prove every done in 0..index { @has_extended(origins[done], found) } by {
+        stays_extended(before, self, found.end, origins[done], found)
       }
     }
   }
 }
 
 // Tries a write-in from the piece `first` to each later piece.
-fn Search.add_write_ins(edit self, first: Int, cell: Str, pieces: [Span]) {
-  for draft in @drafts_at(first) {
-    for last in first..pieces.size {
-      @keep(Draft { ..draft, write_in: typed_span(cell, pieces[first], pieces[last]) }, last + 1)
+fn Search.add_write_ins(edit self, first: Size, cell: Str, pieces: [Span]) {
+  claim @grew_from(old self, first + 1) and @adds_write_ins_to(old self, first, cell, pieces)
+  claim every draft: Draft {
+    if @holds(draft, first) { @has_typed_after(draft, first, pieces.size, cell, pieces) }
+  }
+
+  drafts = @drafts_at(first)
+  for index, draft in drafts {
+    invariant @grew_from(old self, first + 1) and @adds_write_ins_to(old self, first, cell, pieces)
+    invariant every done in 0..index {
+      @has_typed_after(drafts[done], first, pieces.size, cell, pieces)
+    }
+
+    spec before = self
+    @add_write_ins_after(draft, first, cell, pieces)
+    prove every done in 0..index {
+      @has_typed_after(drafts[done], first, pieces.size, cell, pieces)
+    } by {
+      stays_typed(before, self, drafts[done], first, pieces.size, cell, pieces)
     }
   }
 }
 
+fn Search.add_write_ins_after(edit self, draft: Draft, first: Size, cell: Str, pieces: [Span]) {
+  proved require @holds(draft, first)
+  claim @grew_from(old self, first + 1) and @adds_write_ins_to(old self, first, cell, pieces)
+  claim @has_typed_after(draft, first, pieces.size, cell, pieces)
+
+  for last in first..pieces.size {
+    invariant @grew_from(old self, first + 1) and @adds_write_ins_to(old self, first, cell, pieces)
+    invariant @has_typed_after(draft, first, last, cell, pieces)
+
+    spec before = self
+    @keep(Draft { ..draft, write_in: typed_span(cell, pieces, first, last) }, last + 1)
+    proof stays_typed(before, self, draft, first, last, cell, pieces)
+  }
+}
+
 // Where there's only whitespace, the box for a write-in was left empty.
-fn typed_span(cell: Str, first: Span, last: Span) -> Span? {
-  if cell[first.start..last.end].is_blank() { return none }
-  Span { start: first.start, end: last.end }
+fn typed_span(cell: Str, pieces: [Span], first: Int, last: Int) -> Span? {
+  claim result == write_in_at(cell, pieces, first, last + 1)
+
+  span = Span { start: pieces[first].start, end: pieces[last].end }
+  if cell[span.start..span.end].is_blank() { none } else { span }
 }

@@ -74,3 +74,68 @@ spec fn Splitter.spells(self, cell: Str, first: Int, last: Int, found: Match) ->
 spec fn Splitter.is_match(self, cell: Str, first: Int, found: Match) -> Bool {
   any last in first..@pieces(cell).size { @spells(cell, first, last, found) }
 }
+
+// Whether the pieces from `first` up to `end` are just these choices' labels, in order.
+spec fn Splitter.lists(self, cell: Str, ids: [Text], first: Int, end: Int) -> Bool {
+  decreases ids.size
+
+  choice = ids.last() else return first == end
+  0 <= end <= @pieces(cell).size and any start in 0..end {
+    (any found: Match {
+      found.choice == choice and found.end == end and @is_match(cell, start, found)
+    }) and @lists(cell, ids[..ids.size - 1], first, start)
+  }
+}
+
+// The write-in is all the text of the pieces from `first` up to `end`, unless that's whitespace.
+spec fn write_in_at(cell: [u8], pieces: [Span], first: Int, end: Int) -> Span? {
+  span = Span { start: (try pieces.get(first)).start, end: (try pieces.get(end - 1)).end }
+  if 0 <= span.start <= span.end <= cell.size and not is_whitespace(cell[span.start..span.end]) {
+    span
+  } else {
+    none
+  }
+}
+
+// The choices `before` run up to the piece `first`, a write-in from there up to the piece `end`,
+// and the choices `after` from there on.
+spec data Parse { before: List<Text>, first: Int, end: Int, after: List<Text> }
+
+spec fn Parse.ids(self) -> [Text] { @before + @after }
+spec fn are_distinct(ids: [Text]) -> Bool { ids.all_distinct(id => id) }
+
+spec fn Splitter.choices_stop_by(self, cell: Str, first: Int) -> Bool {
+  every other: Parse {
+    if are_distinct(other.before) and @lists(cell, other.before, 0, other.first) {
+      other.first <= first
+    }
+  }
+}
+
+// Every piece is accounted for, no choice is there twice, and the write-in couldn't start later.
+spec fn Splitter.is_parse(self, cell: Str, parse: Parse) -> Bool {
+  size = @pieces(cell).size
+  are_distinct(parse.ids())
+    and @lists(cell, parse.before, 0, parse.first)
+    and @choices_stop_by(cell, parse.first)
+    and (parse.first == parse.end == size or (@allows_write_in and parse.first < parse.end <= size))
+    and @lists(cell, parse.after, parse.end, size)
+}
+
+spec fn is_text_of(typed: Text?, cell: [u8], write_in: Span?) -> Bool {
+  span = write_in else return typed is none
+  0 <= span.start <= span.end <= cell.size
+    and typed is some(text)
+    and text == cell[span.start..span.end]
+}
+
+spec fn Splitter.gives(self, cell: Str, parse: Parse, split: Split) -> Bool {
+  @is_parse(cell, parse)
+    and (every id: Text { split.choices.has(id) == parse.ids().has(id) })
+    and is_text_of(split.write_in, cell, write_in_at(cell, @pieces(cell), parse.first, parse.end))
+}
+
+pub spec fn Splitter.is_valid(self, cell: Str, split: Split) -> Bool {
+  opaque
+  any parse: Parse { @gives(cell, parse, split) }
+}

@@ -3,12 +3,14 @@
 // A cell is cut into pieces at every separator. A split covers those pieces with choices, none of
 // them twice, and at most one write-in. The valid splits are those whose write-in starts latest, so
 // text is a write-in only if the choices can't account for it.
-part search, split_rules, proofs/labels
+part search, split_rules, proofs/labels, proofs/search, proofs/splits
 
 // One way to read a cell. `choices` holds their ids.
 pub data Split { choices: Set<Text> = Set(), write_in: Text? = none }
 
 pub type Separator = Text where not it.is_empty(), "can't be empty"
+
+pub type Limit = Int where it >= 1
 
 // What one question's cells can be made of.
 pub type Splitter {
@@ -51,28 +53,54 @@ fn piece_limit(label: Str, separator: Separator?) -> Int {
   label.bytes.count(byte => byte == mark[0]) + 1
 }
 
-spec fn is_part_of(text: [u8], cell: [u8]) -> Bool {
-  any start in 0..=cell.size - text.size { cell[start..start + text.size] == text }
-}
-
 // Returns the valid splits of a cell that isn't blank, or `limit` of them if there are more.
-pub fn Splitter.splits(self, cell: Str, limit: Size) -> List<Split> {
-  // A write-in is an unaltered run of the cell's text.
-  claim every split in result {
-    if split.write_in is some(typed) { is_part_of(typed, cell) }
+pub fn Splitter.splits(self, cell: Str, limit: Limit) -> List<Split> {
+  // Each split accounts for the whole cell, and its write-in is all of the text between its
+  // choices.
+  claim every split in result { @is_valid(cell, split) }
+
+  // No valid split is missed, and none is listed twice.
+  claim result.size <= limit
+  claim if result.size < limit {
+    every split: Split {
+      if @is_valid(cell, split) { result.has(split) }
+    }
   }
 
+  claim every i in 0..result.size {
+    every j in 0..i { result[j] != result[i] }
+  }
+
+  search = @search(cell, limit)
+  drafts = search.finished()
+  found = drafts.first_items(limit).map(draft => draft.to_split(cell))
+  proof drafts_become_splits(self, cell, search, drafts, found)
+  found
+}
+
+fn Splitter.search(self, cell: Str, limit: Limit) -> Search {
+  claim result.limit == limit and @is_solved_by(cell, result)
+
   pieces = cut_pieces(cell, @separator)
-  var search = Search.new(@find_matches(cell, pieces), limit)
+  matches = @find_matches(cell, pieces)
+  proof matches_go_forward(self, cell, matches)
+  var search = Search.new(matches, limit)
+  spec fresh = search
   search.add_choices(0)
 
   stuck = search.furthest()
-  if stuck < pieces.size and @allows_write_in {
-    search.add_write_ins(stuck, cell, pieces)
-    search.add_choices(stuck + 1)
+  proof choices_get_stuck(self, cell, fresh, search, stuck)
+  if stuck == pieces.size or not @allows_write_in {
+    proof solved_by_choices(self, cell, search, stuck)
+    return search
   }
 
-  search.drafts_at(pieces.size).first_items(limit).map(draft => draft.to_split(cell))
+  spec plain = search
+  search.add_write_ins(stuck, cell, pieces)
+  spec typed = search
+  search.add_choices(stuck + 1)
+  proof solved_with_write_in(self, cell, plain, typed, search, stuck)
+  search
 }
 
 // Reads a cell that holds one choice or one write-in, so that its commas separate nothing.
@@ -151,7 +179,7 @@ fn Splitter.label_text(self, cell: Str, first: Span, last: Span) -> Str {
 }
 
 fn Draft.to_split(self, cell: Str) -> Split {
-  claim if result.write_in is some(typed) { is_part_of(typed, cell) }
+  claim is_made_from(result, self, cell)
 
   span = @write_in else return Split { choices: @choices }
   Split { choices: @choices, write_in: cell[span.start..span.end] }

@@ -86,3 +86,12 @@ proof fn no_match_is_longer(splitter: Splitter, cell: Str, first: Int) {
     label_has_its_marks(splitter, cell, first, last)
   }
 }
+
+proof fn matches_go_forward(splitter: Splitter, cell: Str, matches: [List<Match>]) {
+  require splitter.are_matches(cell, matches)
+  claim go_forward(matches)
+
+  prove every start, starting_here in matches {
+    every found in starting_here { splitter.is_match(cell, start, found) }
+  }
+}
