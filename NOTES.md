@@ -15,8 +15,10 @@ SPEC.md leaves these open. Each says what the program does until the owner decid
 - **Does an answer prove that its question was shown?** No, the branching rules decide, since survey
   tools keep the answers of people who went back and took another branch. Such a cell is flagged,
   and is left out of the base.
-- **What if a rule depends on a flagged cell?** If the cell's splits agree, the rule is decided.
-  Otherwise the person is counted as `maybe_shown`, outside the base, even if they answered.
+- **What if a rule depends on a flagged cell?** If the cell's splits agree on the whole rule, it's
+  decided. Otherwise the person is counted as `maybe_shown`, outside the base, even if they answered.
+  A rule that names a `maybe_shown` question tries it as both shown and hidden, and doesn't work out
+  which split of an earlier cell goes with which.
 - **Is someone with an ambiguous cell in the base?** Yes, since they were shown the question.
   Percentages are of the base, so such cells can only lower a choice's share.
 

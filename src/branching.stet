@@ -1,6 +1,8 @@
 // Branching rules, which say who is shown a question.
+part proofs/rules
+
 import json { Json }
-import ./responses { Content, Response, Truth, both, either, opposite }
+import ./responses { Content, Response, Truth, both, opposite }
 import ./splitting { Split }
 
 // Questions and choices are named by their ids.
@@ -16,12 +18,17 @@ pub data Chose { question: Text, any_of: List<Text> }
 
 pub Rule is Json { negated as "not" }
 
-// What a rule means, given the answers that a person really gave to the questions that they saw.
-spec fn holds(rule: Rule, given: Map<Text, Split>) -> Bool {
+// The answers that a person really gave to the questions that they saw.
+pub spec data Given { answers: SpecMap<Text, Split> }
+
+pub spec fn Given.get(self, question: Text) -> Split? { @answers.get(question) }
+
+// What a rule means.
+pub spec fn holds(rule: Rule, given: Given) -> Bool {
   match rule {
     :chose(chose) =>
       given.get(chose.question) is some(answer) and chose.any_of.any(id => answer.choices.has(id))
-    :answered(question) => given.has(question)
+    :answered(question) => given.get(question) is not none
     :wrote_in(question) => given.get(question) is some(answer) and answer.write_in is not none
     :all(rules) => every inner in rules { holds(inner, given) }
     :any(rules) => any inner in rules { holds(inner, given) }
@@ -29,36 +36,57 @@ spec fn holds(rule: Rule, given: Map<Text, Split>) -> Bool {
   }
 }
 
-// Whether someone with this response may really have given this answer, or none.
-spec fn is_possible(response: Response, given: Split?) -> Bool {
-  answer = given else return response.shown is not :yes or response.content is :blank
-  response.shown is not :no and match response.content {
-    :blank => false
-    :clear(split) => identical(split, answer)
-    :ambiguous(splits, has_more) => has_more or any split in splits { identical(split, answer) }
-    :unrecognized => true
+pub spec fn names(rule: Rule, id: Str) -> Bool {
+  match rule {
+    :chose(chose) => chose.question == id
+    :answered(question) | :wrote_in(question) => question == id
+    :all(rules) | :any(rules) => any inner in rules { names(inner, id) }
+    :negated(inner) => names(inner, id)
   }
 }
 
-spec fn are_possible(found: Map<Text, Response>, given: Map<Text, Split>) -> Bool {
-  every id, response in found { is_possible(response, given.get(id)) }
+pub spec fn are_possible(found: Map<Text, Response>, given: Given) -> Bool {
+  every id, response in found { response.may_mean(given.get(id)) }
 }
 
-spec fn agrees(truth: Truth, fact: Bool) -> Bool { truth is :maybe or (truth is :yes) == fact }
+pub spec fn agrees(truth: Truth, fact: Bool) -> Bool { truth is :maybe or (truth is :yes) == fact }
+
+pub spec fn names_a_doubt(rule: Rule, found: Map<Text, Response>) -> Bool {
+  any id, response in found {
+    names(rule, id) and response.status() is :ambiguous | :unrecognized | :maybe_shown
+  }
+}
+
+spec fn names_only_listed(rule: Rule, found: Map<Text, Response>) -> Bool {
+  every id: Text {
+    if names(rule, id) { found.get(id) is some(response) and response.is_listed() }
+  }
+}
+
+spec fn can_be(rule: Rule, outcome: Bool, found: Map<Text, Response>) -> Bool {
+  any given: Given { are_possible(found, given) and holds(rule, given) == outcome }
+}
+
+// If all the readings of the responses that the rule names are known, then it's met by one of them
+// exactly if it's missed by another.
+spec fn could_go_either_way(rule: Rule, found: Map<Text, Response>) -> Bool {
+  not names_only_listed(rule, found) or can_be(rule, true, found) == can_be(rule, false, found)
+}
 
 // `earlier` has one person's response to each question that the rule names. A cell only satisfies
 // a rule if its own question was shown, so an answer left on an abandoned branch opens nothing.
 pub fn Rule.evaluate(self, earlier: Map<Text, Response>) -> Truth {
   // A yes or a no is right, whatever the flagged cells really meant.
-  claim every given: Map<Text, Split> {
+  claim every given: Given {
     if are_possible(earlier, given) { agrees(result, holds(self, given)) }
   }
 
-  // There's only doubt if there's a flagged response to blame.
-  claim if every _, response in earlier { not response.status().is_flagged } {
-    result is not :maybe
-  }
+  // There's only doubt if the rule itself names a response that's in doubt, and then not if all the
+  // readings agree.
+  claim if result is :maybe { names_a_doubt(self, earlier) }
+  claim if result is :maybe { could_go_either_way(self, earlier) }
 
+  proof simple_rule_is_exact(self, earlier)
   match self {
     :chose(chose) => {
       response = response_to(chose.question, earlier)
@@ -72,18 +100,104 @@ pub fn Rule.evaluate(self, earlier: Map<Text, Response>) -> Truth {
       response = response_to(question, earlier)
       both(response.shown, has_write_in(response.content))
     }
-    :all(rules) => {
-      var truth = Truth.yes
-      for rule in rules { truth = both(truth, rule.evaluate(earlier)) }
-      truth
-    }
-    :any(rules) => {
-      var truth = Truth.no
-      for rule in rules { truth = either(truth, rule.evaluate(earlier)) }
-      truth
-    }
+    :all(rules) => @combine(rules, false, earlier)
+    :any(rules) => @combine(rules, true, earlier)
     :negated(rule) => opposite(rule.evaluate(earlier))
   }
+}
+
+// Evaluates an `all` or an `any` of `rules`. One whose outcome is `decisive` settles it.
+fn Rule.combine(self, rules: [Rule], decisive: Bool, earlier: Map<Text, Response>) -> Truth {
+  proved require is_made_of(self, rules, decisive)
+  claim is_sound(result, self, earlier)
+  claim if result is :maybe { is_open(self, earlier) }
+
+  var open = List<Rule>()
+  for index, rule in rules {
+    invariant are_open_parts(open, rules[..index], decisive, earlier)
+
+    truth = rule.evaluate(earlier)
+    if truth == Truth.of(decisive) { return truth }
+    if truth is :maybe { open.push(rule) }
+  }
+
+  if open.is_empty() { return Truth.of(not decisive) }
+
+  // Parts that are each in doubt can only settle it together if they ask about the same cell.
+  if shared_doubt(open, earlier) is some(question) { return @try_readings(question, earlier) }
+
+  proof separate_doubts_stay(self, rules, decisive, open, earlier)
+  :maybe
+}
+
+// Finds a question that has several readings, and that several of the rules name.
+fn shared_doubt(rules: [Rule], earlier: Map<Text, Response>) -> Text? {
+  claim if result is some(id) {
+    earlier.get(id) is some(response)
+      and response.has_several_readings()
+      and any rule in rules { names(rule, id) }
+  } else {
+    share_no_doubt(rules, earlier)
+  }
+
+  for id, response in earlier {
+    if not response.has_several_readings() { continue }
+    var is_named = false
+    for index, rule in rules {
+      invariant is_named == any i in 0..index { names(rules[i], id) }
+      invariant is_named_once(id, rules[..index])
+
+      if not rule.mentions(id) { continue }
+      if is_named { return id }
+      is_named = true
+    }
+  }
+
+  none
+}
+
+fn Rule.mentions(self, id: Str) -> Bool {
+  claim result == names(self, id)
+
+  match self {
+    :chose(chose) => chose.question == id
+    :answered(question) | :wrote_in(question) => question == id
+    :all(rules) | :any(rules) => rules.any(rule => rule.mentions(id))
+    :negated(rule) => rule.mentions(id)
+  }
+}
+
+// Evaluates the rule for each reading of one response in turn, and sees whether they agree.
+fn Rule.try_readings(self, question: Text, earlier: Map<Text, Response>) -> Truth {
+  proved require earlier.get(question) is some(response) and response.is_listed()
+  claim is_sound(result, self, earlier)
+  claim if result is :maybe { could_go_either_way(self, earlier) }
+
+  readings = response_to(question, earlier).readings()
+  var supposed = copy earlier, is_met = false, is_missed = false
+  for index, reading in readings {
+    invariant differ_only_at(question, supposed, earlier) and not (is_met and is_missed)
+    invariant if is_met and has_reading(earlier) { can_be(self, true, earlier) }
+    invariant if is_missed and has_reading(earlier) { can_be(self, false, earlier) }
+    invariant every given: Given {
+      if are_possible(earlier, given)
+          and any done in 0..index { readings[done] == given.get(question) } {
+        if holds(self, given) { is_met } else { is_missed }
+      }
+    }
+
+    supposed[question] = Response.sure(reading)
+    proof supposing_narrows(earlier, supposed, question, reading)
+    match @evaluate(supposed) {
+      :yes => is_met = true
+      :no => is_missed = true
+      :maybe => return :maybe
+    }
+
+    if is_met and is_missed { return :maybe }
+  }
+
+  Truth.of(is_met)
 }
 
 fn response_to(question: Str, earlier: Map<Text, Response>) -> read Response {

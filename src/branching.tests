@@ -43,3 +43,27 @@ test "doubt only spreads through a rule where it could change the outcome" {
   expect decide(:any([no, no]), :unrecognized) == :no
   expect decide(:negated(maybe), :unrecognized) == :maybe
 }
+
+test "a rule is decided if the splits agree on the whole of it, though not on its parts" {
+  cell = Content.ambiguous([picked(["ab"]), picked(["a", "b"])], false)
+  expect decide(:any([chose(["a"]), chose(["ab"])]), cell) == :yes
+  expect decide(:all([chose(["a"]), chose(["ab"])]), cell) == :no
+  expect decide(:all([chose(["a"]), :negated(chose(["b"]))]), cell) == :no
+  expect decide(:any([chose(["a"]), chose(["b"])]), cell) == :maybe
+  expect decide(:any([chose(["a"]), chose(["ab"])]), cell, :maybe) == :maybe
+}
+
+fn chose_in(question: Str, choice: Str) -> Rule { :chose(Chose { question, any_of: [choice] }) }
+
+test "a rule about 60 ambiguous cells doesn't try every combination of their splits" {
+  ids = List.filled_by(60, n => "q{n}")
+  content = Content.ambiguous([picked(["ab"]), picked(["a", "b"])], false)
+  earlier = Map.of(ids, id => (id, Response { shown: :yes, content }))
+  either_split = ids.map(id => Rule.any([chose_in(id, "a"), chose_in(id, "ab")]))
+  expect Rule.all(either_split).evaluate(earlier) == :yes
+  expect Rule.all(either_split + [chose_in("q0", "a")]).evaluate(earlier) == :maybe
+
+  flat = ids.flat_map(id => [chose_in(id, "a"), chose_in(id, "b")])
+  expect Rule.any(flat).evaluate(earlier) == :maybe
+  expect Rule.any(flat + [chose_in("q59", "ab")]).evaluate(earlier) == :yes
+}

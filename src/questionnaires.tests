@@ -22,6 +22,15 @@ test "doubt about a cell passes to the questions that depend on it" {
   expect statuses(["Gold", "", "", ""]) == "unrecognized maybe_shown not_shown not_shown"
 }
 
+test "a question is shown if every split of an ambiguous cell meets its rule" {
+  sales = `{"chose": {"question": "teams", "any_of": ["sales"]}}`
+  either = `{"any": [` + "{sales}, {sales.replace("sales", "growth")}" + `]}`
+  cells: List<Text> = ["Team, billed yearly", "Sales, Marketing", "Yes", ""]
+  found = parse(survey.replace(sales, either)).interpret(cells)
+  expect found.map((_, response) => response.status())
+    == [:answered, :ambiguous, :answered, :skipped]
+}
+
 test "a cell says whether it has more splits than are listed" {
   pairs = each(4, 5)
   labels = List.filled_by(pairs, n => ["a{n}", "b{n}", "a{n}, b{n}"]).flat_map(three => three)

@@ -15,25 +15,16 @@ pub table both(first: Truth, second: Truth) -> Truth {
   _    | _    => :maybe
 }
 
-pub table either(first: Truth, second: Truth) -> Truth {
-  :yes | _    => :yes
-  _    | :yes => :yes
-  :no  | :no  => :no
-  _    | _    => :maybe
-}
-
 pub table opposite(truth: Truth) -> Truth {
   :no    => :yes
   :maybe => :maybe
   :yes   => :no
 }
 
+pub type Several = List<Split> where it.size >= 2
+
 // What a cell holds.
-pub type Content =
-  | blank
-  | clear(Split)
-  | ambiguous(splits: List<Split>, has_more: Bool)
-  | unrecognized
+pub type Content = blank | clear(Split) | ambiguous(splits: Several, has_more: Bool) | unrecognized
 
 pub data Response { shown: Truth, content: Content }
 
@@ -71,4 +62,49 @@ pub fn Response.status(self) -> Status {
 // Returns the answer, if it's one that counts.
 pub fn Response.answer(self) -> read Split? {
   if @shown is :yes and @content is :clear(split) { split } else { none }
+}
+
+// Whether someone with this response may really have given this answer, or none.
+pub spec fn Response.may_mean(self, given: Split?) -> Bool {
+  opaque
+  answer = given else return @shown is not :yes or @content is :blank
+  @shown is not :no and match @content {
+    :blank => false
+    :clear(split) => split == answer
+    :ambiguous(splits, has_more) => has_more or any split in splits { split == answer }
+    :unrecognized => true
+  }
+}
+
+// Returns the response of someone who surely gave this answer, or none.
+pub fn Response.sure(given: Split?) -> Response {
+  Response { shown: :yes, content: if given is some(split) { :clear(split) } else { :blank } }
+}
+
+// Whether everything that the person may have meant is known.
+pub fn Response.is_listed(self) -> Bool {
+  @shown is :no or @content is :blank | :clear(_) | :ambiguous(_, false)
+}
+
+pub fn Response.has_several_readings(self) -> Bool {
+  (@content is :ambiguous(_, false) and @shown is not :no)
+    or (@content is :clear(_) and @shown is :maybe)
+}
+
+// Returns the answers that the person may have given, with none for no answer.
+pub fn Response.readings(self) -> List<Split?> {
+  proved require @is_listed()
+  claim every reading in result { @may_mean(reading) }
+  claim every given: Split? {
+    if @may_mean(given) {
+      any reading in result { reading == given }
+    }
+  }
+
+  if @shown is :no or @content is :blank { return [none] }
+  var found = List<Split?>()
+  if @content is :clear(split) { found.push(split) }
+  if @content is :ambiguous(splits, _) { found = splits.map(split => some(split)) }
+  if @shown is :maybe { found.push(none) }
+  found
 }
