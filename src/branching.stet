@@ -69,7 +69,7 @@ spec fn can_be(rule: Rule, outcome: Bool, found: Map<Text, Response>) -> Bool {
 
 // If all the readings of the responses that the rule names are known, then it's met by one of them
 // exactly if it's missed by another.
-spec fn could_go_either_way(rule: Rule, found: Map<Text, Response>) -> Bool {
+pub spec fn could_go_either_way(rule: Rule, found: Map<Text, Response>) -> Bool {
   not names_only_listed(rule, found) or can_be(rule, true, found) == can_be(rule, false, found)
 }
 

@@ -1,7 +1,11 @@
 // Reads and checks a questionnaire, and applies it to one person's cells.
+part meanings, proofs/people
+
 import json { Json }
 import scan
-import ./branching { Rule }
+import ./branching {
+  Given, Rule, agrees, are_possible, holds, names, names_a_doubt, could_go_either_way,
+}
 import ./responses { Content, Response, Truth }
 import ./splitting { Separator, Split, Splitter }
 
@@ -33,13 +37,24 @@ data Document is Json {
   questions: List<Question>,
 }
 
-// Only `parse` makes one, so its ids are unique and its rules name only earlier questions.
 pub type Questionnaire {
   pub readonly header_rows: Positive,
   pub readonly respondent: Header?,
   pub readonly questions: List<Question>,
-  splitters: List<Splitter>,  // one for each question
+  separator: Separator?,
+  splitters: List<Splitter>,
 }
+  // Ids are unique, and rules name only earlier questions.
+  claim every index, question in @questions { can_follow(question, @questions[..index]) }
+
+  // Each question has a splitter, with its own choices.
+  claim @splitters.size == @questions.size and every index, question in @questions {
+    @splitters[index].is_for(
+      question.choices,
+      question.write_in or question.kind is :text,
+      @separator,
+    )
+  }
 
 pub data Invalid { message: Text }
 
@@ -60,12 +75,14 @@ pub fn parse(text: Str) -> Questionnaire {
     Splitter.new(question.choices, question.allows_write_in(), separator)
   })
 
-  Questionnaire { header_rows, respondent, questions, splitters }
+  Questionnaire { header_rows, respondent, questions, separator, splitters }
 }
 
 pub fn Question.allows_write_in(self) -> Bool { @write_in or @kind is :text }
 
 fn check_question(question: Question, earlier: [Question]) {
+  claim if succeeds { can_follow(question, earlier) }
+
   if earlier.any(other => other.id == question.id) {
     fail Invalid { message: "an earlier question has the same id" }
   }
@@ -97,6 +114,8 @@ fn check_question(question: Question, earlier: [Question]) {
 }
 
 fn check_rule(rule: Rule, earlier: [Question]) {
+  claim if succeeds { names_only(rule, earlier) }
+
   match rule {
     :chose(chose) => {
       question = find_earlier(chose.question, earlier)
@@ -126,18 +145,42 @@ fn find_earlier(id: Str, earlier: [Question]) -> read Question {
 pub fn Questionnaire.interpret(self, cells: [Text]) -> Map<Text, Response> {
   require cells.size == @questions.size
 
-  var found = Map<Text, Response>()
-  for index, question in @questions {
-    shown = if question.shown_if is some(rule) { rule.evaluate(found) } else { Truth.yes }
-    content = read_cell(cells[index], question.kind, @splitters[index])
-    found[question.id] = Response { shown, content }
+  // Each question's response comes from its own cell, and from its own rule and the responses
+  // before.
+  claim @are_responses(result, cells, @questions.size)
+
+  // Whatever a person really did to leave these cells, no response is wrong about whether they were
+  // shown the question.
+  claim every given: Given {
+    if @could_leave(given, cells) {
+      every question in @questions {
+        result.get(question.id) is some(response)
+          and agrees(response.shown, question.is_shown_to(given))
+      }
+    }
   }
 
+  var found = Map<Text, Response>()
+  for index, question in @questions {
+    invariant @are_responses(found, cells, index)
+
+    shown = if question.shown_if is some(rule) { rule.evaluate(found) } else { Truth.yes }
+    content = read_cell(cells[index], question.kind, @splitters[index])
+    spec earlier = found
+    found[question.id] = Response { shown, content }
+    proof one_more_response(self, earlier, found, cells, index)
+  }
+
+  proof nobody_is_misjudged(self, found, cells)
   found
 }
 
 fn read_cell(cell: Str, kind: Kind, splitter: Splitter) -> Content {
   claim (result is :blank) == cell.is_blank()
+
+  // A cell is ambiguous if it has two valid splits, clear if it has one, and otherwise
+  // unrecognized.
+  claim is_content_of(result, cell, kind, splitter)
 
   if cell.is_blank() { return :blank }
   if kind is not :multiple {

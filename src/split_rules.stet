@@ -139,3 +139,12 @@ pub spec fn Splitter.is_valid(self, cell: Str, split: Split) -> Bool {
   opaque
   any parse: Parse { @gives(cell, parse, split) }
 }
+
+// A cell that holds one answer is the choice that has its text for a label, or else all write-in.
+pub spec fn Splitter.is_valid_whole(self, cell: Str, split: Split) -> Bool {
+  if @id_by_label.get(cell.trim()) is some(choice) {
+    split.write_in is none and every id: Text { split.choices.has(id) == (id == choice) }
+  } else {
+    @allows_write_in and split.choices.size == 0 and split.write_in is some(typed) and typed == cell
+  }
+}

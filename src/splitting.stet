@@ -106,6 +106,10 @@ fn Splitter.search(self, cell: Str, limit: Limit) -> Search {
 // Reads a cell that holds one choice or one write-in, so that its commas separate nothing.
 pub fn Splitter.whole(self, cell: Str) -> Split? {
   claim if result is some(split) and split.write_in is some(typed) { typed == cell }
+  claim if result is some(split) { @is_valid_whole(cell, split) }
+  claim every split: Split {
+    if @is_valid_whole(cell, split) { result == split }
+  }
 
   if @id_by_label.get(cell.trim()) is some(id) { return Split { choices: Set.of([id]) } }
   if @allows_write_in { Split { write_in: cell } } else { none }
