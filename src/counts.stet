@@ -1,7 +1,8 @@
 // Lays out the quarters' counts side by side, matching questions and choices by their ids.
+import ./exports { Respondent }
 import ./quarters { Quarter }
-import ./questionnaires { Question }
-import ./responses { Status }
+import ./questionnaires { Question, Questionnaire }
+import ./responses { Response, Status }
 import ./tallies { Tally }
 
 pub const first_columns: List<Text> = ["question", "measure", "choice", "label"]
@@ -12,20 +13,108 @@ pub data QuarterCounts { name: Text, by_question: Map<Text, Counted> }
 // What one row counts.
 type Measure = base | choice(id: Text, label: Text) | write_in | status(Status)
 
+// Whether a row counts the person who has this response.
+spec fn Measure.counts(self, response: Response) -> Bool {
+  is_shown = response.shown is :yes
+  match self {
+    :base => is_shown
+    :choice(id, _) => is_shown and response.content is :clear(split) and split.choices.has(id)
+    :write_in => is_shown and response.content is :clear(split) and split.write_in is not none
+    :status(status) => response.status() == status
+  }
+}
+
+spec fn Measure.in_tally(self, tally: Tally) -> Int {
+  match self {
+    :base => tally.base
+    :choice(id, _) => tally.with_choice(id)
+    :write_in => tally.write_ins
+    :status(status) => tally.with_status(status)
+  }
+}
+
+// This is optional for the claims' sake: to them, it's none if the call doesn't return.
+fn responses_of(person: Respondent, survey: Questionnaire) -> Map<Text, Response>? {
+  survey.interpret(person.cells)
+}
+
+spec fn Measure.includes(self, person: Respondent, survey: Questionnaire, id: Text) -> Bool {
+  responses_of(person, survey) is some(found)
+    and found.get(id) is some(response)
+    and @counts(response)
+}
+
+spec fn are_counts(
+  by_question: Map<Text, Counted>,
+  people: [Respondent],
+  survey: Questionnaire,
+) -> Bool {
+  every id, counted in by_question {
+    every measure: Measure {
+      measure.in_tally(counted.tally)
+        == people.count(person => measure.includes(person, survey, id))
+    }
+  }
+}
+
+spec fn are_for(by_question: Map<Text, Counted>, questions: [Question]) -> Bool {
+  (every question in questions { by_question.has(question.id) })
+    and every id, counted in by_question {
+      counted.question.id == id
+        and any question in questions { identical(question, counted.question) }
+    }
+}
+
 pub fn count(quarter: Quarter) -> QuarterCounts {
+  // There are counts for the questions that the quarter asked, and for no others.
+  claim result.name == quarter.name and are_for(result.by_question, quarter.questionnaire.questions)
+
+  // A question's base is the number of the quarter's people who were shown it, and each of its
+  // other counts is a number of people too.
+  claim are_counts(result.by_question, quarter.respondents, quarter.questionnaire)
+
+  survey = quarter.questionnaire
   var by_question = Map<Text, Counted>()
-  for question in quarter.questionnaire.questions {
+  for question in survey.questions {
     by_question[question.id] = Counted { question, tally: Tally.new() }
   }
 
-  for respondent in quarter.respondents {
-    for id, response in quarter.questionnaire.interpret(respondent.cells) {
-      edit counted = by_question.get(id) else panic("each response is to a question")
-      counted.tally.add(response)
-    }
+  for index, respondent in quarter.respondents {
+    invariant are_for(by_question, survey.questions)
+    invariant are_counts(by_question, quarter.respondents[..index], survey)
+
+    add_person(edit by_question, survey.interpret(respondent.cells))
   }
 
   QuarterCounts { name: quarter.name, by_question }
+}
+
+spec fn is_added(before: Counted?, after: Counted?, response: Response?) -> Bool {
+  was = before else return after is none
+  now = after else return false
+  identical(now.question, was.question) and every measure: Measure {
+    measure.in_tally(now.tally)
+      == measure.in_tally(was.tally) + Int(response is some(one) and measure.counts(one))
+  }
+}
+
+fn add_person(edit by_question: Map<Text, Counted>, found: Map<Text, Response>) {
+  claim every id: Text {
+    is_added((old by_question).get(id), by_question.get(id), found.get(id))
+  }
+
+  for id, response in found {
+    invariant every key: Text {
+      is_added(
+        (old by_question).get(key),
+        by_question.get(key),
+        if _rest.has(key) { none } else { found.get(key) },
+      )
+    }
+
+    edit counted = by_question.get(id) else panic("each response is to a question")
+    counted.tally.add(response)
+  }
 }
 
 pub fn QuarterCounts.with_status(self, status: Status) -> Int {

@@ -37,6 +37,17 @@ pub fn Tally.add(edit self, response: Response) {
     }
   }
 
+  // The write-ins count those of them whose one split has a write-in.
+  claim @write_ins
+    == old @write_ins + Int(
+      response.shown is :yes and response.content is :clear(split) and split.write_in is not none
+    )
+
+  // Everyone is counted under their own status, and under no other.
+  claim every one: Status {
+    @with_status(one) == (old self).with_status(one) + Int(response.status() == one)
+  }
+
   // A flagged cell adds to no choice's count, or to the write-ins.
   claim if response.status().is_flagged {
     identical(@by_choice, old @by_choice) and @write_ins == old @write_ins
