@@ -1,4 +1,6 @@
 // Lays out the quarters' counts side by side, matching questions and choices by their ids.
+part count_rules
+
 import ./exports { Respondent }
 import ./quarters { Quarter }
 import ./questionnaires { Question, Questionnaire }
@@ -13,57 +15,7 @@ pub data QuarterCounts { name: Text, by_question: Map<Text, Counted> }
 // What one row counts.
 type Measure = base | choice(id: Text, label: Text) | write_in | status(Status)
 
-// Whether a row counts the person who has this response.
-spec fn Measure.counts(self, response: Response) -> Bool {
-  is_shown = response.shown is :yes
-  match self {
-    :base => is_shown
-    :choice(id, _) => is_shown and response.content is :clear(split) and split.choices.has(id)
-    :write_in => is_shown and response.content is :clear(split) and split.write_in is not none
-    :status(status) => response.status() == status
-  }
-}
-
-spec fn Measure.in_tally(self, tally: Tally) -> Int {
-  match self {
-    :base => tally.base
-    :choice(id, _) => tally.with_choice(id)
-    :write_in => tally.write_ins
-    :status(status) => tally.with_status(status)
-  }
-}
-
-// This is optional for the claims' sake: to them, it's none if the call doesn't return.
-fn responses_of(person: Respondent, survey: Questionnaire) -> Map<Text, Response>? {
-  survey.interpret(person.cells)
-}
-
-spec fn Measure.includes(self, person: Respondent, survey: Questionnaire, id: Text) -> Bool {
-  responses_of(person, survey) is some(found)
-    and found.get(id) is some(response)
-    and @counts(response)
-}
-
-spec fn are_counts(
-  by_question: Map<Text, Counted>,
-  people: [Respondent],
-  survey: Questionnaire,
-) -> Bool {
-  every id, counted in by_question {
-    every measure: Measure {
-      measure.in_tally(counted.tally)
-        == people.count(person => measure.includes(person, survey, id))
-    }
-  }
-}
-
-spec fn are_for(by_question: Map<Text, Counted>, questions: [Question]) -> Bool {
-  (every question in questions { by_question.has(question.id) })
-    and every id, counted in by_question {
-      counted.question.id == id
-        and any question in questions { identical(question, counted.question) }
-    }
-}
+data Line { question: Text, measure: Measure }
 
 pub fn count(quarter: Quarter) -> QuarterCounts {
   // There are counts for the questions that the quarter asked, and for no others.
@@ -123,20 +75,62 @@ pub fn QuarterCounts.with_status(self, status: Status) -> Int {
 
 // Returns the table, with its header row.
 pub fn compare(quarters: [QuarterCounts]) -> List<List<Text>> {
-  var header = copy first_columns
-  for quarter in quarters { header.append([quarter.name, "{quarter.name} %"]) }
-
-  var rows: List<List<Text>> = [header]
-  for id, versions in versions_by_id(quarters) {
-    for measure in measures(versions) {
-      var row = measure.first_cells(id)
-      for quarter in quarters { row.append(quarter.cells(id, measure)) }
-
-      rows.push(row)
+  // Each quarter's counts are under its name, in one row for each question and choice.
+  claim result.size > 0 and is_header(result[0], quarters)
+  claim any listed: List<Line> {
+    are_lines(listed, quarters) and result.size == 1 + listed.size and every index, line in listed {
+      is_row(result[1 + index], line.question, line.measure, quarters)
     }
   }
 
+  var rows: List<List<Text>> = [header_row(quarters)]
+  rows.append(lines_for(quarters).map(line => line.row(quarters)))
   rows
+}
+
+fn header_row(quarters: [QuarterCounts]) -> List<Text> {
+  claim is_header(result, quarters)
+
+  var header = copy first_columns
+  for quarter in quarters { header.append([quarter.name, "{quarter.name} %"]) }
+  header
+}
+
+fn lines_for(quarters: [QuarterCounts]) -> List<Line> {
+  claim are_lines(result, quarters)
+
+  by_id = versions_by_id(quarters)
+  var lines = List<Line>()
+  for question, versions in by_id {
+    invariant has_no_repeats(lines)
+    invariant every line in lines {
+      not _rest.has(line.question) and is_offered(line.question, line.measure, quarters)
+    }
+
+    invariant every id: Text, measure: Measure {
+      if is_offered(id, measure, quarters) and not _rest.has(id) {
+        any line in lines { line.is_for(id, measure) }
+      }
+    }
+
+    prove every version in versions { has_version(by_id, question, version) }
+    lines.append(measures(versions).map(measure => Line { question, measure }))
+  }
+
+  lines
+}
+
+fn Line.row(self, quarters: [QuarterCounts]) -> List<Text> {
+  claim is_row(result, @question, @measure, quarters)
+
+  var row = @measure.first_cells(@question)
+  for index, quarter in quarters {
+    invariant is_row(row, @question, @measure, quarters[..index])
+
+    row.append(quarter.cells(@question, @measure))
+  }
+
+  row
 }
 
 // Returns a warning for each question whose counts don't mean the same in every quarter.
@@ -157,26 +151,76 @@ pub fn caveats(quarters: [QuarterCounts]) -> List<Text> {
 
 // Returns each question as each quarter asked it.
 fn versions_by_id(quarters: [QuarterCounts]) -> Map<Text, List<Question>> {
+  claim every id: Text, question: Question {
+    has_version(result, id, question) == is_version(question, id, quarters)
+  }
+
+  claim every _, listed in result { listed.size > 0 }
+
   var versions = Map<Text, List<Question>>()
-  for quarter in quarters {
-    for id, counted in quarter.by_question { versions.get_or_insert(id, []).push(counted.question) }
+  for index, quarter in quarters {
+    invariant every id: Text, question: Question {
+      has_version(versions, id, question) == is_version(question, id, quarters[..index])
+    }
+
+    add_versions(edit versions, quarter)
   }
 
   versions
 }
 
-// A choice that was reworded gets its last label.
+fn add_versions(edit versions: Map<Text, List<Question>>, quarter: QuarterCounts) {
+  claim every id: Text, question: Question {
+    has_version(versions, id, question)
+      == (has_version(old versions, id, question) or quarter.asked(id, question))
+  }
+
+  for id, counted in quarter.by_question {
+    invariant every key: Text, question: Question {
+      has_version(versions, key, question)
+        == (has_version(old versions, key, question)
+          or (quarter.asked(key, question) and not _rest.has(key)))
+    }
+
+    versions.get_or_insert(id, []).push(counted.question)
+  }
+}
+
 fn measures(versions: [Question]) -> List<Measure> {
+  proved require versions.size > 0
+  claim every measure in result {
+    any version in versions { measure.is_offered_by(version) }
+  }
+
+  claim every measure: Measure {
+    if any version in versions { measure.is_offered_by(version) } {
+      any one in result { one.is_same(measure) }
+    }
+  }
+
+  claim every i in 0..result.size {
+    every j in 0..i { not result[j].is_same(result[i]) }
+  }
+
+  var found: List<Measure> = [:base]
+  for id, label in last_labels(versions) { found.push(:choice(id, label)) }
+  if versions.any(version => version.allows_write_in()) { found.push(:write_in) }
+  for status in Status.all { found.push(:status(status)) }
+  found
+}
+
+// A choice that was reworded gets its last label.
+fn last_labels(versions: [Question]) -> Map<Text, Text> {
+  claim every id: Text {
+    result.has(id) == any version in versions { version.choices.has(id) }
+  }
+
   var labels = Map<Text, Text>()
   for version in versions {
     for id, label in version.choices { labels[id] = label }
   }
 
-  var found: List<Measure> = [:base]
-  for id, label in labels { found.push(:choice(id, label)) }
-  if versions.any(version => version.allows_write_in()) { found.push(:write_in) }
-  for status in Status.all { found.push(:status(status)) }
-  found
+  labels
 }
 
 fn Measure.first_cells(self, question: Str) -> List<Text> {
@@ -190,6 +234,8 @@ fn Measure.first_cells(self, question: Str) -> List<Text> {
 
 // Returns a count and its share of the base. What wasn't asked or offered is blank, and not zero.
 fn QuarterCounts.cells(self, question_id: Str, measure: Measure) -> List<Text> {
+  claim result is [number, share] and @is_shown_as(question_id, measure, number, share)
+
   Counted { question, tally } = @by_question.get(question_id) else return ["", ""]
   match measure {
     :base => ["{tally.base}", ""]
@@ -204,6 +250,8 @@ fn QuarterCounts.cells(self, question_id: Str, measure: Measure) -> List<Text> {
 fn with_share(people: Int, base: Int) -> List<Text> { ["{people}", percent(people, base)] }
 
 fn percent(part: Int, whole: Int) -> Text {
+  claim is_percent(result, part, whole)
+
   if whole == 0 { return "" }
   tenths = part.mul_div(1000, whole, :half_up) else panic("a part is no more than the whole")
   "{tenths / 10}.{tenths % 10}"
