@@ -62,8 +62,40 @@ fn take_headings(edit reader: csv.Reader, header_rows: Positive) -> List<Heading
   headings.unstack(rows)
 }
 
+// Of the columns that have a header, the one that's meant, unless that's in doubt.
+spec fn pick(header: Header, occurrence: Positive?, found: [Heading]) -> Int? {
+  columns = try columns_headed(header, found)
+  if occurrence is some(nth) { return columns.get(nth - 1) }
+  if columns is [only] { only } else { none }
+}
+
+// This is optional for the claims' sake: to them, it's none if the call doesn't return.
+fn columns_headed(header: Header, found: [Heading]) -> List<Int>? { headings.find(header, found) }
+
+// Each question has the column that its header picks, and so does the id. No column is shared.
+spec fn Layout.is_right(self, found: [Heading], questionnaire: Questionnaire) -> Bool {
+  @width == found.size
+    and @questions.size == questionnaire.questions.size
+    and (every index, question in questionnaire.questions {
+      pick(question.header, question.occurrence, found) == @questions[index]
+    })
+    and @questions.all_distinct(column => column)
+    and if questionnaire.respondent is some(header) {
+      @respondent is some(column)
+        and pick(header, none, found) == column
+        and not @questions.has(column)
+    } else {
+      @respondent is none
+    }
+}
+
 // Gives each question a column of its own, or fails.
 pub fn map_columns(found: [Heading], questionnaire: Questionnaire) -> Layout {
+  claim if succeeds { result.is_right(found, questionnaire) }
+  claim if fails {
+    not any layout: Layout { layout.is_right(found, questionnaire) }
+  }
+
   var respondent: Int? = none, questions = List<Int>()
   if questionnaire.respondent is some(header) {
     respondent = find_column("the respondent's id", header, none, found)
@@ -83,6 +115,9 @@ pub fn map_columns(found: [Heading], questionnaire: Questionnaire) -> Layout {
 }
 
 fn find_column(subject: Str, header: Header, occurrence: Positive?, found: [Heading]) -> Int {
+  claim fails == (pick(header, occurrence, found) is none)
+  claim if succeeds { pick(header, occurrence, found) == result }
+
   columns = headings.find(header, found)
   quoted = "\"{header.join(" > ")}\""
   if columns.is_empty() {
