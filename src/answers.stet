@@ -30,6 +30,22 @@ pub fn records(question: Question, response: Response, cell: Str) -> List<Record
     result is [only] and only.cell == cell and only.choice == "" and only.write_in == ""
   }
 
+  // A blank cell has one record, with no choice and no write-in.
+  claim if response.content is :blank {
+    result is [only] and only.choice == "" and only.write_in == ""
+  }
+
+  // An answer has a record for each of its choices, in the questionnaire's order, and one for its
+  // write-in, and no others.
+  claim if response.shown is :yes and response.content is :clear(split) {
+    picked = question.choices.entry_list().filter(entry => split.choices.has(entry.key))
+    result.size == picked.size + Int(split.write_in is not none) and every index, entry in picked {
+      result[index].choice == entry.key
+        and result[index].label == entry.value
+        and result[index].write_in == ""
+    }
+  }
+
   // An answer's write-in is its last record, unchanged.
   claim if response.shown is :yes
       and response.content is :clear(split)

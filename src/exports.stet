@@ -17,8 +17,47 @@ pub fn read_headings(text: Str, questionnaire: Questionnaire) -> List<Heading> {
 pub fn read_respondents(text: Str, questionnaire: Questionnaire) -> List<Respondent> {
   var reader = csv.reader(text, ',')
   layout = map_columns(take_headings(edit reader, questionnaire.header_rows), questionnaire)
+  take_respondents(edit reader, layout)
+}
+
+spec fn rows_left(reader: csv.Reader) -> [[[u8]]] { csv.table_of(reader.remaining(), ',') }
+
+spec fn is_plain(reader: csv.Reader) -> Bool {
+  reader.separator_byte() == ',' and not reader.is_exact()
+}
+
+spec fn Layout.is_person(self, row: [[u8]]) -> Bool {
+  @respondent is none or any cell in row {
+    any char in utf8_chars(cell) { not is_blank_char(char) }
+  }
+}
+
+spec fn Layout.is_read_from(self, person: Respondent, row: [[u8]]) -> Bool {
+  row.size == @width
+    and person.cells.size == @questions.size
+    and every index, column in @questions {
+      row.get(column) is some(cell) and person.cells[index] == cell
+    }
+}
+
+spec fn Layout.are_read_from(self, people: [Respondent], rows: [[[u8]]]) -> Bool {
+  kept = rows.filter(row => @is_person(row))
+  people.size == kept.size and every index, person in people { @is_read_from(person, kept[index]) }
+}
+
+fn take_respondents(edit reader: csv.Reader, layout: Layout) -> List<Respondent> {
+  proved require is_plain(reader)
+
+  // Each row is one respondent, and each of their cells is the one in its question's column.
+  claim if succeeds { layout.are_read_from(result, rows_left(old reader)) }
+
   var respondents = List<Respondent>(), row_by_id = Map<Text, Int>()
+  spec var done = rows_left(reader)[..0]
   while next_row(edit reader) {
+    invariant is_plain(reader) and done + rows_left(reader) == rows_left(old reader)
+    invariant layout.are_read_from(respondents, done)
+
+    spec done = rows_left(old reader)[..done.size + 1]
     row = reader.row
     number = reader.row_number
 
@@ -46,10 +85,23 @@ fn row_problem(number: Int, reason: Str) -> Invalid {
 }
 
 fn next_row(edit reader: csv.Reader) -> Bool {
+  proved require is_plain(reader)
+  spec rows = rows_left(old reader)
+  claim is_plain(reader)
+  claim if succeeds { result == (rows.size > 0) }
+  claim if succeeds and result {
+    rows_left(reader) == rows[1..]
+      and reader.row.size == rows[0].size
+      and every column, cell in reader.row { cell == rows[0][column] }
+  }
+
   reader.next() catch e { fail Invalid { message: "{e}" } }
 }
 
 fn take_headings(edit reader: csv.Reader, header_rows: Positive) -> List<Heading> {
+  proved require is_plain(reader)
+  claim is_plain(reader)
+
   var rows = List<List<Text>>()
   while rows.size < header_rows {
     if not next_row(edit reader) {
