@@ -47,3 +47,86 @@ test "a row of blanks is a person only where there are no ids" {
   expect outcome(text) == "r1=a|b"
   expect outcome(text, survey.replace(`"respondent": ["ID"],`, "")) == "3=| 5=a|b"
 }
+
+// With so few titles, headings often clash.
+type Title = use | rate | why
+type Titles = List<Title> where 1 <= it.size <= 3
+type Level = Int where 0 <= it <= 2
+
+// A column is under the first `shared_levels` of its left neighbor's titles, and then its own.
+data Column { shared_levels: Level, titles: Titles, is_merged: Bool, is_shouted: Bool }
+type Columns = List<Column> where 1 <= it.size <= 8
+
+// A question's header is some of one column's titles.
+data Wanted { column: u8, left_out: Level?, occurrence: Level? }
+type AllWanted = List<Wanted> where 1 <= it.size <= 3
+
+// Returns the titles that really are above each column, and the header rows that a tool exports.
+fn lay_out(columns: [Column]) -> (List<List<Title>>, Text) {
+  var paths = List<List<Title>>(), rows = List.filled(3, List<Text>())
+  for column in columns {
+    above = (paths.last() else []).first_items(column.shared_levels)
+    path = copy (above + column.titles).first_items(3)
+    for level, edit row in rows {
+      name = if level < above.size and column.is_merged {
+        ""
+      } else {
+        path.get(level)?.name else ""
+      }
+
+      row.push(if column.is_shouted { " {name.upper_ascii()}\u{a0}" } else { "{name}" })
+    }
+
+    paths.push(path)
+  }
+
+  (paths, rows.map(row => "\"{row.join("\",\"")}\"\n").join(""))
+}
+
+// Tries every way to leave out some of the titles.
+fn can_shorten(path: [Title], header: [Title]) -> Bool {
+  if path == header { return true }
+  for level in 0..path.size {
+    if can_shorten(path[..level] + path[level + 1..], header) { return true }
+  }
+
+  false
+}
+
+fn model_column(paths: [List<Title>], header: [Title], occurrence: Level?) -> Int? {
+  fitting = List.filled_by(paths.size, column => column).filter(column => {
+    if paths.has(header) { paths[column] == header } else { can_shorten(paths[column], header) }
+  })
+
+  if occurrence is none and fitting.size > 1 { return none }
+  fitting.get(occurrence else 0)
+}
+
+test "in any layout, answers come from their own columns or the export is refused" (
+  columns: Columns,
+  all_wanted: AllWanted,
+) {
+  (paths, top) = lay_out(columns)
+  text = top + List.filled_by(paths.size, column => "c{column}").join(",")
+
+  var questions = List<Text>(), expected = List<Text>()
+  for index, wanted in all_wanted {
+    var header = copy paths[Int(wanted.column) % paths.size]
+    if wanted.left_out is some(level) and header.size > 1 { _ = header.remove(level % header.size) }
+    if model_column(paths, header, wanted.occurrence) is some(column) {
+      expected.push_unique("c{column}")
+    }
+
+    parts = header.map(title => "\"{title.name}\"").join(", ")
+    more = if wanted.occurrence is some(before) { ", \"occurrence\": {before + 1}" } else { "" }
+    questions.push("\{\"id\": \"q{index}\", \"kind\": \"text\", \"header\": [{parts}]{more}}")
+
+    questionnaire =
+      questionnaires.parse(`{"header_rows": 3, "questions": [` + questions.join(", ") + `]}`)
+    if expected.size == questions.size {
+      expect read_respondents(text, questionnaire) == [Respondent { id: "4", cells: expected }]
+    } else {
+      expect read_respondents(text, questionnaire) fails Invalid { .. }
+    }
+  }
+}

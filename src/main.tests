@@ -206,3 +206,133 @@ test "a damaged file is read or refused, and never crashes the program" (
     }
   })
 }
+
+type Topic = plan | tools | teams
+type Choice = red | green | blue
+
+// A question as one quarter asks it. With `needs`, it's only for those who chose that in the
+// question before, if that offers it.
+data Asked { topic: Topic, choices: Choices, takes_write_in: Bool, needs: Choice? }
+type Choices = List<Choice> where 1 <= it.size <= 3
+
+// What someone would tick and type, if they got the chance.
+data Person { likes: Set<(Topic, Choice)>, types_in: Set<Topic> }
+
+data Wave { asked: List<Asked>, people: List<Person> }
+  where 1 <= asked.size <= 4 and people.size <= 6
+
+type Waves = List<Wave> where 1 <= it.size <= 3
+
+// Returns each topic once, and drops the rules that a questionnaire couldn't have.
+fn Wave.questions(self) -> List<Asked> {
+  var found = List<Asked>()
+  for asked in @asked {
+    if found.any(other => other.topic == asked.topic) { continue }
+    is_offered =
+      asked.needs is some(choice) and found.last() is some(last) and last.choices.has(choice)
+    needs = if is_offered { asked.needs } else { none }
+    found.push(Asked { ..asked, choices: Set.of(asked.choices).keys(), needs })
+  }
+
+  found
+}
+
+// Every quarter rewords every choice.
+fn wording(choice: Choice, quarter: Int) -> Text { "{choice.name}, take {quarter}" }
+
+fn questionnaire_for(questions: [Asked], quarter: Int) -> Text {
+  var listed = List<Text>()
+  for index, asked in questions {
+    choices = asked.choices.map(choice => "'{choice.name}': '{wording(choice, quarter)}'")
+    var fields = "'id': '{asked.topic.name}', 'header': ['{asked.topic.name}'], 'kind': 'multiple'"
+    fields.add(", 'write_in': {asked.takes_write_in}, 'choices': \{{choices.join(", ")}}")
+    if asked.needs is some(choice) {
+      chose = "'question': '{questions[index - 1].topic.name}', 'any_of': ['{choice.name}']"
+      fields.add(", 'shown_if': \{'chose': \{{chose}}}")
+    }
+
+    listed.push("\{{fields}}")
+  }
+
+  "\{'header_rows': 1, 'questions': [{listed.join(", ")}]}".replace("'", "\"")
+}
+
+// Returns the cells that someone leaves, and adds them to the count of each row that they belong
+// in.
+fn Person.respond(
+  self,
+  questions: [Asked],
+  quarter: Int,
+  edit totals: Map<Text, Int>,
+) -> List<Text> {
+  var cells = List<Text>(), ticked = List<Choice>()
+  for asked in questions {
+    topic = asked.topic
+    is_shown = if asked.needs is some(choice) { ticked.has(choice) } else { true }
+    ticked = asked.choices.filter(choice => is_shown and @likes.has((topic, choice)))
+    var parts = ticked.map(choice => wording(choice, quarter))
+    var rows = ticked.map(choice => "choice,{choice.name}")
+    if is_shown and asked.takes_write_in and @types_in.has(topic) {
+      parts.push("mine")
+      rows.push("write_in,")
+    }
+
+    if is_shown { rows.push("base,") }
+    rows.push(
+      if not is_shown { "not_shown," } else if parts.is_empty() { "skipped," } else { "answered," }
+    )
+    for row in rows { totals.increment("{topic.name},{row}") }
+    cells.push(parts.join(", "))
+  }
+
+  cells
+}
+
+// Saves a quarter's files, and returns its true count for each row that it asked or offered.
+fn Wave.save(self, quarter: Int) -> Map<Text, Int> {
+  questions = @questions()
+  var totals = Map<Text, Int>()
+  for asked in questions {
+    var rows = Status.all.map(status => "{status.name},") + ["base,"]
+    rows.append(asked.choices.map(choice => "choice,{choice.name}"))
+    if asked.takes_write_in { rows.push("write_in,") }
+    for row in rows { totals["{asked.topic.name},{row}"] = 0 }
+  }
+
+  var lines: List<List<Text>> = [questions.map(asked => "{asked.topic.name}")]
+  for person in @people { lines.push(person.respond(questions, quarter, edit totals)) }
+
+  // The columns are in the opposite order to the questions.
+  write_file("W{quarter}.csv", lines.map(line => "\"{line.reversed().join("\",\"")}\"\n").join(""))
+  write_file("W{quarter}.json", questionnaire_for(questions, quarter))
+  totals
+}
+
+test "the counts are what people did, however the survey changes" (waves: Waves) with scenarios {
+  with_tool(() => {
+    var command = "counts", totals = List<Map<Text, Int>>(), labels = Map<Text, Text>()
+    for quarter, wave in waves {
+      totals.push(wave.save(quarter))
+      command.add(" W{quarter}.json W{quarter}.csv")
+      for asked in wave.questions() {
+        for choice in asked.choices {
+          labels["{asked.topic.name},choice,{choice.name}"] = wording(choice, quarter)
+        }
+      }
+    }
+
+    outcome = run_command(command)
+    expect outcome.exit_code == 0
+    rows = csv.rows(outcome.stdout, ',')
+    expect rows[1..].map(row => row[..3].join(",")).sorted()
+      == Set.of(totals.flat_map(one => one.keys())).keys().sorted()
+    for row in rows[1..] {
+      name = row[..3].join(",")
+      expect row[3] == (labels.get(name) else "")
+      for quarter, by_row in totals {
+        expect rows[0][4 + 2 * quarter] == "W{quarter}"
+        expect row[4 + 2 * quarter] == (by_row.get(name).map(people => "{people}") else "")
+      }
+    }
+  })
+}
