@@ -69,6 +69,34 @@ test "awkward write-ins come out as they went in" with scenarios {
   })
 }
 
+test "an ambiguous cell's splits are listed with their write-ins" with scenarios {
+  with_tool(() => {
+    write_export_with(", Marketing")
+    record = csv.rows(run_command("answers survey.json typed.csv").stdout, ',')[2]
+    expect record[3..] == [
+      "ambiguous",
+      "",
+      "",
+      "",
+      "Sales, , Marketing",
+      `sales + ", Marketing" | sales + marketing`,
+    ]
+  })
+}
+
+test "a list of splits says when there are more" with scenarios {
+  labels = List.filled_by(each(15, 16), n => "c{n}")
+  choices = labels.map(label => "\"{label}\": \"{label}\"").join(", ")
+  question = `{"id": "q", "header": ["q"], "kind": "multiple", "write_in": true, "choices": {`
+  with_tool(() => {
+    write_file("many.json", `{"header_rows": 1, "questions": [` + question + choices + `}}]}`)
+    write_file("many.csv", "q\n\"mine, {labels.join(", ")}\"\n")
+    splits = csv.rows(run_command("answers many.json many.csv").stdout, ',')[1][8]
+    expect splits.count("mine") == 16
+    expect splits.ends_with(" | ...") == (labels.size == 16)
+  })
+}
+
 test "a spreadsheet gets a byte-order mark, and no formulas" with scenarios {
   with_tool(() => {
     write_export_with("=1+1")

@@ -21,5 +21,12 @@ code=0
 [ "$code" = 2 ]
 grep -q 'no such file or folder' err
 
+if [ -w /dev/full ]; then
+  code=0
+  "$PROGRAM" answers survey.json Q1.csv > /dev/full 2> err || code=$?
+  [ "$code" = 3 ]
+  grep -q 'the output is incomplete' err
+fi
+
 "$PROGRAM" --help > out
 grep -q usage out
