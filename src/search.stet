@@ -190,20 +190,25 @@ fn Search.add_write_ins_after(edit self, draft: Draft, first: Size, cell: Str, p
   claim @grew_from(old self, first + 1) and @adds_write_ins_to(old self, first, cell, pieces)
   claim @has_typed_after(draft, first, pieces.size, cell, pieces)
 
+  // Where there's only whitespace, the box for a write-in was left empty. Only the text that each
+  // piece adds is looked at, so that a long cell takes linear time.
+  start = pieces[first].start
+  var checked = start, is_blank = true
   for last in first..pieces.size {
     invariant @grew_from(old self, first + 1) and @adds_write_ins_to(old self, first, cell, pieces)
     invariant @has_typed_after(draft, first, last, cell, pieces)
+    invariant (checked == start and is_blank) or is_checked(cell, start, checked, is_blank)
+
+    end = pieces[last].end
+    added = cell[checked..end]
+    proof checking_more(cell, start, checked, end, is_blank)
+    is_blank = is_blank and added.is_blank()
+    checked = end
 
     spec before = self
-    @keep(Draft { ..draft, write_in: typed_span(cell, pieces, first, last) }, last + 1)
+    write_in = if is_blank { none } else { Span { start, end } }
+    prove write_in == write_in_at(cell, pieces, first, last + 1)
+    @keep(Draft { ..draft, write_in }, last + 1)
     proof stays_typed(before, self, draft, first, last, cell, pieces)
   }
-}
-
-// Where there's only whitespace, the box for a write-in was left empty.
-fn typed_span(cell: Str, pieces: [Span], first: Int, last: Int) -> Span? {
-  claim result == write_in_at(cell, pieces, first, last + 1)
-
-  span = Span { start: pieces[first].start, end: pieces[last].end }
-  if cell[span.start..span.end].is_blank() { none } else { span }
 }

@@ -95,6 +95,11 @@ test "a cell with 2^50 splits is no trouble" {
   expect splitter(labels).splits(pairs.join(", ") + ", a0, mine", 3).size == 3
 }
 
+test "a write-in of 100,000 pieces is no trouble, even after 500,000 spaces" {
+  cell = " ".repeat(500_000) + ",".repeat(100_000)
+  expect splitter(["A"]).splits(cell, 9) == [split([], cell)]
+}
+
 // Some of a cell's text, and the byte at which it starts.
 data Run { start: Int, text: Text }
 

@@ -1,4 +1,4 @@
-// Why every label in a cell is found.
+// Why every label in a cell is found, and why its text can be checked a piece at a time.
 part of splitting
 
 spec fn Splitter.are_matches(self, cell: Str, matches: [List<Match>]) -> Bool {
@@ -94,4 +94,25 @@ proof fn matches_go_forward(splitter: Splitter, cell: Str, matches: [List<Match>
   prove every start, starting_here in matches {
     every found in starting_here { splitter.is_match(cell, start, found) }
   }
+}
+
+spec fn is_run(cell: Str, start: Int, end: Int) -> Bool {
+  0 <= start <= end <= cell.size and cell.is_boundary(start) and cell.is_boundary(end)
+}
+
+spec fn is_checked(cell: Str, start: Int, end: Int, is_blank: Bool) -> Bool {
+  is_run(cell, start, end) and is_blank == is_whitespace(cell.bytes[start..end])
+}
+
+proof fn checking_more(cell: Str, start: Int, middle: Int, end: Int, is_blank: Bool) {
+  require is_run(cell, middle, end)
+  require (middle == start and is_blank) or is_checked(cell, start, middle, is_blank)
+  claim is_checked(cell, start, end, is_blank and is_whitespace(cell.bytes[middle..end]))
+
+  utf8_part(cell, start, middle)
+  utf8_part(cell, middle, end)
+  head = cell.bytes[start..middle]
+  tail = cell.bytes[middle..end]
+  prove cell.bytes[start..end] == head + tail
+  prove utf8_chars(head + tail) == utf8_chars(head) + utf8_chars(tail)
 }
