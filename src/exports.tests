@@ -53,8 +53,16 @@ type Title = use | rate | why
 type Titles = List<Title> where 1 <= it.size <= 3
 type Level = Int where 0 <= it <= 2
 
-// A column is under the first `shared_levels` of its left neighbor's titles, and then its own.
-data Column { shared_levels: Level, titles: Titles, is_merged: Bool, is_shouted: Bool }
+// A column is under the first `shared_levels` of its left neighbor's titles, and then its own. One
+// that starts a section may have a gap in the middle row.
+data Column {
+  shared_levels: Level,
+  titles: Titles,
+  is_merged: Bool,
+  is_shouted: Bool,
+  has_gap: Bool,
+}
+
 type Columns = List<Column> where 1 <= it.size <= 8
 
 // A question's header is some of one column's titles.
@@ -63,15 +71,17 @@ type AllWanted = List<Wanted> where 1 <= it.size <= 3
 
 // Returns the titles that really are above each column, and the header rows that a tool exports.
 fn lay_out(columns: [Column]) -> (List<List<Title>>, Text) {
-  var paths = List<List<Title>>(), rows = List.filled(3, List<Text>())
+  var paths = List<List<Title?>>(), rows = List.filled(3, List<Text>())
   for column in columns {
     above = (paths.last() else []).first_items(column.shared_levels)
-    path = copy (above + column.titles).first_items(3)
+    var path = copy (above + column.titles.map(title => some(title))).first_items(3)
+    starts_section = if paths.last() is some(left) { left[0] != path[0] } else { true }
+    if column.has_gap and starts_section and path.size == 3 { path[1] = none }
     for level, edit row in rows {
       name = if level < above.size and column.is_merged {
         ""
       } else {
-        path.get(level)?.name else ""
+        (path.get(level) else none)?.name else ""
       }
 
       row.push(if column.is_shouted { " {name.upper_ascii()}\u{a0}" } else { "{name}" })
@@ -80,7 +90,8 @@ fn lay_out(columns: [Column]) -> (List<List<Title>>, Text) {
     paths.push(path)
   }
 
-  (paths, rows.map(row => "\"{row.join("\",\"")}\"\n").join(""))
+  titles = paths.map(path => path.filter_map(title => title))
+  (titles, rows.map(row => "\"{row.join("\",\"")}\"\n").join(""))
 }
 
 // Tries every way to leave out some of the titles.
