@@ -145,7 +145,6 @@ fn shared_doubt(rules: [Rule], earlier: Map<Text, Response>) -> Text? {
     var is_named = false
     for index, rule in rules {
       invariant is_named == any i in 0..index { names(rules[i], id) }
-      invariant is_named_once(id, rules[..index])
 
       if not rule.mentions(id) { continue }
       if is_named { return id }

@@ -32,7 +32,6 @@ pub fn count(quarter: Quarter) -> QuarterCounts {
   }
 
   for index, respondent in quarter.respondents {
-    invariant are_for(by_question, survey.questions)
     invariant are_counts(by_question, quarter.respondents[..index], survey)
 
     add_person(edit by_question, survey.interpret(respondent.cells))
@@ -124,11 +123,7 @@ fn Line.row(self, quarters: [QuarterCounts]) -> List<Text> {
   claim is_row(result, @question, @measure, quarters)
 
   var row = @measure.first_cells(@question)
-  for index, quarter in quarters {
-    invariant is_row(row, @question, @measure, quarters[..index])
-
-    row.append(quarter.cells(@question, @measure))
-  }
+  for quarter in quarters { row.append(quarter.cells(@question, @measure)) }
 
   row
 }

@@ -115,7 +115,6 @@ fn has_in_order(keys: [Text], wanted: [Text]) -> Bool {
 
   var matched = 0
   for index, part in keys {
-    invariant 0 <= matched <= wanted.size
     invariant every size in 0..=wanted.size {
       is_subsequence(wanted[..size], keys[..index]) == (size <= matched)
     }

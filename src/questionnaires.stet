@@ -162,6 +162,7 @@ pub fn Questionnaire.interpret(self, cells: [Text]) -> Map<Text, Response> {
 
   var found = Map<Text, Response>()
   for index, question in @questions {
+    // A rule sees the responses to just the questions before its own.
     invariant @are_responses(found, cells, index)
 
     shown = if question.shown_if is some(rule) { rule.evaluate(found) } else { Truth.yes }

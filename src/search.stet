@@ -111,7 +111,6 @@ fn Search.add_choices(edit self, first: Size) {
   claim @grew_from(old self, first + 1) and @continues(old self) and @has_tried_from(first)
 
   for start in first..@matches.size {
-    invariant @grew_from(old self, first + 1) and @continues(old self)
     invariant every done in first..start { @has_tried_all(done) }
 
     spec before = self
@@ -127,9 +126,6 @@ fn Search.add_choices_at(edit self, start: Size) {
   claim @grew_from(old self, start + 1) and @continues(old self) and @has_tried_all(start)
 
   for index in 0..@matches[start].size {
-    invariant @grew_from(old self, start + 1) and @continues(old self)
-    invariant every done in 0..index { @has_tried(start, @matches[start][done]) }
-
     spec before = self
     @add_choice(start, @matches[start][index])
     proof continuing_twice(old self, before, self, start + 1, start + 1)
@@ -147,7 +143,6 @@ fn Search.add_choice(edit self, start: Size, found: Match) {
   spec origins = drafts
   for index, origin in take drafts {
     invariant @grew_from(old self, start + 1) and @continues(old self)
-    invariant every done in 0..index { @has_extended(origins[done], found) }
 
     spec before = self
     var draft = origin
@@ -170,11 +165,6 @@ fn Search.add_write_ins(edit self, first: Size, cell: Str, pieces: [Span]) {
 
   drafts = @drafts_at(first)
   for index, draft in drafts {
-    invariant @grew_from(old self, first + 1) and @adds_write_ins_to(old self, first, cell, pieces)
-    invariant every done in 0..index {
-      @has_typed_after(drafts[done], first, pieces.size, cell, pieces)
-    }
-
     spec before = self
     @add_write_ins_after(draft, first, cell, pieces)
     prove every done in 0..index {
@@ -195,8 +185,7 @@ fn Search.add_write_ins_after(edit self, draft: Draft, first: Size, cell: Str, p
   start = pieces[first].start
   var checked = start, is_blank = true
   for last in first..pieces.size {
-    invariant @grew_from(old self, first + 1) and @adds_write_ins_to(old self, first, cell, pieces)
-    invariant @has_typed_after(draft, first, last, cell, pieces)
+    // `is_blank` is about all the text from `start` to `checked`.
     invariant (checked == start and is_blank) or is_checked(cell, start, checked, is_blank)
 
     end = pieces[last].end
@@ -207,7 +196,6 @@ fn Search.add_write_ins_after(edit self, draft: Draft, first: Size, cell: Str, p
 
     spec before = self
     write_in = if is_blank { none } else { Span { start, end } }
-    prove write_in == write_in_at(cell, pieces, first, last + 1)
     @keep(Draft { ..draft, write_in }, last + 1)
     proof stays_typed(before, self, draft, first, last, cell, pieces)
   }

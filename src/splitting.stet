@@ -83,7 +83,6 @@ fn Splitter.search(self, cell: Str, limit: Limit) -> Search {
 
   pieces = cut_pieces(cell, @separator)
   matches = @find_matches(cell, pieces)
-  proof matches_go_forward(self, cell, matches)
   var search = Search.new(matches, limit)
   spec fresh = search
   search.add_choices(0)
@@ -121,7 +120,6 @@ fn cut_pieces(cell: Str, separator: Separator?) -> List<Span> {
   mark = separator else ","
   var pieces = List<Span>(), start = 0
   while cell.bytes[start..].find_bytes(mark) is some(size) {
-    invariant 0 <= start <= cell.size
     invariant pieces + pieces_from(cell, separator, start) == pieces_from(cell, separator, 0)
 
     pieces.push(Span { start, end: start + size })

@@ -21,33 +21,7 @@ proof fn pieces_are_in_order(splitter: Splitter, cell: Str, first: Int, last: In
   claim marks_in(cell.bytes[pieces[first].start..pieces[last].start], splitter.separator)
     >= last - first
 
-  if first < last {
-    pieces_are_in_order(splitter, cell, first, last - 1)
-    prove separates(cell, splitter.separator, pieces[last - 1].end, pieces[last].start)
-    one_more_mark(
-      cell,
-      splitter.separator,
-      pieces[first].start,
-      pieces[last - 1].start,
-      pieces[last - 1].end,
-      pieces[last].start,
-    )
-  }
-}
-
-proof fn one_more_mark(
-  text: [u8],
-  separator: Separator?,
-  start: Int,
-  middle: Int,
-  mark: Int,
-  end: Int,
-) {
-  require 0 <= start <= middle <= mark < end <= text.size and text[mark] == mark_of(separator)[0]
-  claim marks_in(text[start..end], separator) > marks_in(text[start..middle], separator)
-
-  prove text[start..end] == text[start..middle] + text[middle..end]
-  prove text[middle..end][mark - middle] == text[mark]
+  if first < last { pieces_are_in_order(splitter, cell, first, last - 1) }
 }
 
 proof fn trimming_keeps_commas(text: [u8]) {
@@ -55,8 +29,6 @@ proof fn trimming_keeps_commas(text: [u8]) {
 
   start = spaces_from(text, 0)
   end = spaces_back(text, start, text.size)
-  prove text == text[..start] + text.trim() + text[end..]
-  prove marks_in(text[..start], none) == 0
   prove marks_in(text[end..], none) == 0
 }
 
@@ -87,15 +59,6 @@ proof fn no_match_is_longer(splitter: Splitter, cell: Str, first: Int) {
   }
 }
 
-proof fn matches_go_forward(splitter: Splitter, cell: Str, matches: [List<Match>]) {
-  require splitter.are_matches(cell, matches)
-  claim go_forward(matches)
-
-  prove every start, starting_here in matches {
-    every found in starting_here { splitter.is_match(cell, start, found) }
-  }
-}
-
 spec fn is_run(cell: Str, start: Int, end: Int) -> Bool {
   0 <= start <= end <= cell.size and cell.is_boundary(start) and cell.is_boundary(end)
 }
@@ -109,10 +72,7 @@ proof fn checking_more(cell: Str, start: Int, middle: Int, end: Int, is_blank: B
   require (middle == start and is_blank) or is_checked(cell, start, middle, is_blank)
   claim is_checked(cell, start, end, is_blank and is_whitespace(cell.bytes[middle..end]))
 
-  utf8_part(cell, start, middle)
-  utf8_part(cell, middle, end)
   head = cell.bytes[start..middle]
   tail = cell.bytes[middle..end]
   prove cell.bytes[start..end] == head + tail
-  prove utf8_chars(head + tail) == utf8_chars(head) + utf8_chars(tail)
 }

@@ -23,15 +23,7 @@ proof fn one_more_response(
 
   claim survey.are_responses(found, cells, index + 1)
 
-  prove can_follow(question, survey.questions[..index])
-  prove every done in 0..index { survey.questions[done].id != question.id }
-  prove survey.is_start_of(earlier, found, index)
-  prove every done in 0..index { survey.has_response(found, cells, done) } by {
-    prove survey.has_response(earlier, cells, done)
-    prove every start: Map<Text, Response> {
-      if survey.is_start_of(start, earlier, done) { survey.is_start_of(start, found, done) }
-    }
-  }
+  prove every done in 0..index { survey.has_response(found, cells, done) }
 }
 
 spec fn Question.is_read_rightly(self, found: Map<Text, Response>, given: Given) -> Bool {

@@ -122,8 +122,6 @@ proof fn supposing_narrows(
     prove every answer: Split? { sure.may_mean(answer) == (reading == answer) }
     prove every answer: Split? {
       if reading == answer { response.may_mean(answer) }
-    } by {
-      equal_answers_are_alike(response, reading, answer)
     }
 
     prove every given: Given {
@@ -132,11 +130,6 @@ proof fn supposing_narrows(
       changing_both(found, supposed, question, given, reading)
     }
   }
-}
-
-proof fn equal_answers_are_alike(response: Response, a: Split?, b: Split?) {
-  require response.may_mean(a) and a == b
-  claim response.may_mean(b)
 }
 
 proof fn changing_both(
@@ -234,9 +227,6 @@ proof fn readings_disagree(rule: Rule, response: Response) {
   if response.content is :clear(split) { prove response.may_mean(split) and passes(rule, split) }
   if response.content is :ambiguous(splits, _) {
     prove every split in splits { response.may_mean(split) }
-    prove response.may_mean(splits[0])
-    prove any split in splits { passes(rule, split) }
-    prove response.shown is :maybe or any split in splits { not passes(rule, split) }
   }
 }
 
@@ -302,12 +292,7 @@ proof fn separate_doubts_stay(
   prove is_open(open[0], found)
 
   if names_only_listed(rule, found) and has_reading(found) {
-    prove every inner in open {
-      names_only_listed(inner, found) and can_be(inner, true, found) and can_be(inner, false, found)
-    }
-
     can_all_be(open, not decisive, found)
-    prove can_be(rule, decisive, found)
     prove can_be(rule, not decisive, found)
   }
 }

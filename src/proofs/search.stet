@@ -203,11 +203,7 @@ proof fn group_stands_for(search: Search, draft: Draft, key: List<Text>, end: In
   claim search.stands_for(draft.choices.keys(), draft.write_in, end)
 
   if search.groups[end].get(key) is some(group) {
-    prove is_group(group, key, search.last_start, end)
-    prove every kept in group { search.holds(kept, end) }
-    if group.size >= search.limit {
-      prove search.is_crowd(group, draft.choices.keys(), end)
-    } else {
+    if group.size < search.limit {
       prove any kept in group {
         search.is_kept(kept, draft.choices.keys(), draft.write_in, end)
       }
@@ -225,28 +221,11 @@ proof fn still_stands_for(
 ) {
   require after.grew_from(before, first_end)
   claim if before.stands_for(ids, write_in, end) { after.stands_for(ids, write_in, end) }
-
-  prove every crowd: List<Draft> {
-    if before.is_crowd(crowd, ids, end) { after.is_crowd(crowd, ids, end) }
-  }
-
-  prove every draft: Draft {
-    if before.is_kept(draft, ids, write_in, end) { after.is_kept(draft, ids, write_in, end) }
-  }
 }
 
 proof fn stays_extended(before: Search, after: Search, first_end: Int, draft: Draft, found: Match) {
   require after.grew_from(before, first_end)
   claim if before.has_extended(draft, found) { after.has_extended(draft, found) }
-
-  still_stands_for(
-    before,
-    after,
-    first_end,
-    draft.choices.keys() + [found.choice],
-    draft.write_in,
-    found.end,
-  )
 }
 
 proof fn stays_tried(before: Search, after: Search, first_end: Int, start: Int, found: Match) {
@@ -257,8 +236,6 @@ proof fn stays_tried(before: Search, after: Search, first_end: Int, start: Int, 
 
   prove every draft: Draft {
     if after.holds(draft, start) { after.has_extended(draft, found) }
-  } by {
-    stays_extended(before, after, first_end, draft, found)
   }
 }
 
@@ -284,11 +261,6 @@ proof fn one_choice_continues(
   require draft.write_in == origin.write_in
     and draft.choices.keys() == origin.choices.keys() + [found.choice]
   claim search.has_origin(draft, found.end)
-
-  added = draft.choices.keys()[origin.choices.keys().size..]
-  prove is_chain(search.matches, added[..0], start, start)
-  prove is_chain(search.matches, added, start, found.end)
-  prove leads_to(search.matches, origin, start, draft, found.end)
 }
 
 proof fn chains_join(
@@ -305,7 +277,6 @@ proof fn chains_join(
 
   if tail.size > 0 {
     rest = tail[..tail.size - 1]
-    prove (head + tail)[..head.size + tail.size - 1] == head + rest
     prove every start in 0..matches.size {
       if is_chain(matches, rest, middle, start) { is_chain(matches, head + rest, first, start) }
     } by {
@@ -328,7 +299,6 @@ proof fn origins_join(search: Search, between: Draft, middle: Int, draft: Draft,
     head = between.choices.keys()[origin.choices.keys().size..]
     tail = ids[between.choices.keys().size..]
     chains_join(search.matches, head, tail, first, middle, end)
-    prove ids[origin.choices.keys().size..] == head + tail
   }
 }
 
@@ -388,13 +358,6 @@ proof fn stays_typed(
   require after.grew_from(before, first + 1)
     and before.has_typed_after(draft, first, most, cell, pieces)
   claim after.has_typed_after(draft, first, most, cell, pieces)
-
-  ids = draft.choices.keys()
-  prove every end in first + 1..most + 1 {
-    after.stands_for(ids, write_in_at(cell, pieces, first, end), end)
-  } by {
-    still_stands_for(before, after, first + 1, ids, write_in_at(cell, pieces, first, end), end)
-  }
 }
 
 spec fn Search.are_finished(self, drafts: [Draft]) -> Bool {
@@ -406,12 +369,7 @@ proof fn one_group_at_the_end(search: Search) {
   claim search.groups[search.matches.size].size <= 1
 
   entries = search.groups[search.matches.size].entry_list()
-  prove every entry in entries { entry.key.size == 0 } by {
-    prove is_key(entry.key, entry.value[0], search.last_start, search.matches.size)
-    if entry.key.size > 0 { prove entry.key.has(entry.key[0]) }
-  }
-
-  if entries.size > 1 { prove entries[0].key == entries[1].key }
+  prove every entry in entries { entry.key.size == 0 }
 }
 
 // A way to go on from the drafts that end at `start`: with more choices, or with a write-in.
@@ -475,16 +433,10 @@ proof fn alike_moves_on(search: Search, step: Step, draft: Draft, ids: [Text]) {
   own = draft.choices.keys() + step.added
   prove step.fits(draft)
   prove every id: Text { own.has(id) == (draft.choices.has(id) or step.added.has(id)) }
-  prove every id: Text {
-    (ids + step.added).has(id) == (ids.has(id) or step.added.has(id))
-  }
 
   prove every crowd: List<Draft> {
     if search.is_crowd(crowd, own, step.end) { search.is_crowd(crowd, ids + step.added, step.end) }
   }
-
-  prove search.stands_for(own, draft.write_in else step.write_in, step.end)
-  prove any kept: Draft { search.holds(kept, step.end) and step.turns(draft, kept) }
 }
 
 // This is why a full group loses nothing: its drafts all take the step, and stay different.
@@ -508,8 +460,6 @@ proof fn crowd_moves_on(search: Search, step: Step, crowd: List<Draft>, ids: [Te
     } by {
       stay_different(step, crowd[j], crowd[i], moved[j], moved[i])
     }
-
-    prove search.is_crowd(moved, ids + step.added, step.end)
   }
 }
 
@@ -547,8 +497,6 @@ proof fn follows_match(search: Search, ids: [Text], write_in: Span?, start: Int,
   require search.stands_for(ids, write_in, start)
   claim search.stands_for(ids + [found.choice], write_in, found.end)
 
-  prove search.has_tried(start, found)
-
   takes_step(
     search,
     Step { start, end: found.end, added: [found.choice], write_in: none },
@@ -572,8 +520,6 @@ proof fn follows_chain(
 
   if ids.last() is some(id) {
     rest = ids[..ids.size - 1]
-    prove had + ids == had + rest + [id]
-    starts_distinct(had + rest, [id])
     prove every start in 0..search.matches.size {
       every found in search.matches[start] {
         if found.choice == id
@@ -592,7 +538,4 @@ proof fn follows_chain(
 proof fn starts_distinct(head: [Text], tail: [Text]) {
   require are_distinct(head + tail)
   claim are_distinct(head) and (tail.size == 0 or not head.has(tail[0]))
-
-  prove every i in 0..head.size { (head + tail)[i] == head[i] }
-  prove tail.size == 0 or (head + tail)[head.size] == tail[0]
 }

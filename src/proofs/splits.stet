@@ -75,10 +75,6 @@ spec fn Splitter.is_stuck_at(self, cell: Str, search: Search, stuck: Int) -> Boo
 proof fn holds_some(search: Search, ids: [Text], write_in: Span?, end: Int) {
   require search.stands_for(ids, write_in, end)
   claim any draft: Draft { search.holds(draft, end) }
-
-  prove every crowd: List<Draft> {
-    if search.is_crowd(crowd, ids, end) { search.holds(crowd[0], end) }
-  }
 }
 
 proof fn choices_get_stuck(
@@ -243,12 +239,6 @@ proof fn is_not_missed(
 
   write_in = splitter.write_in_of(cell, parse)
   still_stands_for(plain, typed, stuck + 1, parse.before, none, stuck)
-  prove parse.first == stuck
-  prove every draft: Draft {
-    if typed.holds(draft, stuck) {
-      draft.write_in is none and typed.stands_for(draft.choices.keys(), write_in, parse.end)
-    }
-  }
 
   takes_step(typed, Step { start: stuck, end: parse.end, added: [], write_in }, parse.before, none)
   still_stands_for(typed, search, stuck + 2, parse.before, write_in, parse.end)
@@ -302,13 +292,6 @@ proof fn splits_differ(
 
   prove every one: Parse, other: Parse {
     if splitter.is_parse(cell, one) and splitter.is_parse(cell, other) { one.first <= other.first }
-  } by {
-    starts_distinct(one.before, one.after)
-    goes_no_further(splitter, cell, one, other.first)
-  }
-
-  prove if a.write_in is some(span_a) and b.write_in is some(span_b) {
-    span_a.start == span_b.start
   }
 }
 
@@ -317,11 +300,6 @@ proof fn crowd_is_finished(search: Search, drafts: [Draft], crowd: [Draft], ids:
   claim drafts.size >= search.limit
 
   places = crowd.map(draft => drafts.find_where(other => identical(other, draft)) else -1)
-  prove every i in 0..crowd.size {
-    0 <= places[i] < drafts.size and identical(drafts[places[i]], crowd[i])
-  } by {
-    prove includes(drafts, crowd[i])
-  }
 
   pigeonhole_in_range(places, place => place, 0, drafts.size)
 }
