@@ -119,6 +119,9 @@ test "in any layout, answers come from their own columns or the export is refuse
 ) {
   (paths, top) = lay_out(columns)
   text = top + List.filled_by(paths.size, column => "c{column}").join(",")
+  expect read_headings(text, questionnaires.parse(`{"header_rows": 3, "questions": []}`))
+      .map(heading => heading.parts.join("/").lower_ascii())
+    == paths.map(path => path.map(title => title.name).join("/"))
 
   var questions = List<Text>(), expected = List<Text>()
   for index, wanted in all_wanted {
