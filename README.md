@@ -37,7 +37,7 @@ There's a record for each choice and each write-in, or else one that says why th
 | `unrecognized` | Shown, and the cell has unknown text where no write-in is allowed | yes | yes |
 | `not_shown` | Hidden by its rule | | |
 | `stray` | Hidden by its rule, and yet the cell has text | | yes |
-| `maybe_shown` | Its rule depends on an ambiguous or unrecognized cell | | yes |
+| `maybe_shown` | Its rule hinges on an ambiguous or unrecognized cell | | yes |
 
 A flagged record has the whole cell in `cell`, and adds to no choice's count.
 
@@ -87,21 +87,29 @@ A split of a cell has no choice twice, and at most one write-in, which starts wh
 go no further. [NOTES.md](NOTES.md) has the finer points.
 
 ## What's proved and what's tested
-Proved, of each step by itself:
-- When a rule gives yes or no, that's right whichever of the splits found for earlier cells were
-  meant. It's only undecided if an earlier response is flagged.
-- A blank cell is `skipped` exactly if its question was found to be shown, and `not_shown` exactly if
-  it was found to be hidden.
-- A response adds one to the base if it was found to be shown, and otherwise nothing. It adds one to
-  a choice exactly if it was shown and has one split, with that choice in it.
-- A cell for which two splits are found is flagged. A flagged cell adds to no choice's count, and its
-  one record has the whole cell and no choice.
-- A write-in is an unaltered run of its cell's text, and an answer's reaches its record unchanged.
+These are proved of every call that returns. That the program never crashes or hangs is only tested.
 
-Only tested:
-- Finding every valid split, and where a write-in starts and ends, against a brute-force model.
-- Reading files, mapping headers, lining up quarters, percentages and writing CSV.
-- That the steps are joined up correctly. test/large.py compares the built program's records and
-  counts with what 100,000 simulated people really did.
+| Proved | Where the proof stops |
+|-|-|
+| **Splits.** A cell with two valid splits is flagged, and one with just one is read as that. A split accounts for the whole cell, with whole labels and no choice twice. If there are at most 16, all are found. | [src/split_rules.stet](src/split_rules.stet) defines "valid". That it means what NOTES.md says is tested, against a separate brute-force model. |
+| **Write-ins.** A write-in is all the text between the separators on either side of it, or the cell's ends. It's never blank, and an answer's reaches its record unchanged. | Writing records as CSV is only tested. |
+| **Who was shown what.** A response comes from its question's own cell and rule. Whichever valid splits a person meant, it never says that they saw a question that the rules hid, or the reverse. A blank cell is `skipped` exactly if its question was found to be shown, and `not_shown` exactly if it was found to be hidden. | It starts from the questionnaire once that's been read. Reading its JSON is only tested. |
+| **Doubt.** A rule is undecided only if it names a question that's `ambiguous`, `unrecognized` or `maybe_shown`, and not if all the readings of what it names agree. | It may stay undecided if it names a cell with no split or over 16. Each named response is read by itself, so a link between two of them through an earlier cell isn't used. |
+| **Records.** An answer has one record for each of its choices and one for its write-in. A flagged cell has one record, with the whole cell and no choice. | That `answers` prints them for each person, beside the right ids, is only tested. |
+| **Counts.** A quarter's base is the number of its people who were found to be shown the question. A choice's count is those of them whose one split has it, so a flagged cell adds nothing. Write-ins and statuses are numbers of people too. | Pairing exports with questionnaires, and naming quarters, are only tested. |
+| **Columns.** A heading is a column's own cells and those merged over it. Each question gets the column that its header picks, and shares it with nothing. Mapping fails exactly if that can't be done. Given those columns, each row that's a person is one respondent, with each cell unchanged and under its own question. | Ignoring case and spacing, passing the header rows to the mapping and its result to the row reader, and respondents' ids are only tested. |
+| **Quarters.** There's just one row for each thing that any quarter asked or offered. Under a quarter's name it has that quarter's count and percentage, or blanks if that quarter didn't ask or offer it. | The `label` column, the warnings and printing the table are only tested. |
+
+The tests of the rest:
+- The model of splits sees every text of up to six characters from a small alphabet, with seven
+  settings of `separator`, and longer cells with odd spacing, empty pieces and last commas.
+- Generated exports have three rows of merged, repeated and clashing headers, and each has to be read
+  from the right columns or refused.
+- Generated surveys change their questions, choices, wording and rules between quarters, and `counts`
+  has to print what their people did.
+- test/large.py compares the built program's records and counts with what 100,000 simulated people
+  really did.
 
 Exports are held in memory. A million respondents to nine questions take about 6 seconds and 560 MB.
+A contrived questionnaire can take exponential time, if dozens of its labels overlap and recur, or if
+one rule entangles dozens of a person's ambiguous cells.
