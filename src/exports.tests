@@ -94,6 +94,41 @@ fn lay_out(columns: [Column]) -> (List<List<Title>>, Text) {
   (titles, rows.map(row => "\"{row.join("\",\"")}\"\n").join(""))
 }
 
+fn expect_headings(top: Str, paths: [List<Title>]) {
+  expect headings.unstack(csv.rows(top, ',')).map(heading => heading.parts.join("/").lower_ascii())
+    == paths.map(path => path.map(title => title.name).join("/"))
+}
+
+test "every pair of neighboring columns gets its true headings" {
+  stacks: List<Titles> = [
+    [:use],
+    [:use, :rate],
+    [:use, :rate, :why],
+    [:use, :why, :why],
+    [:why],
+    [:why, :rate],
+    [:why, :rate, :use],
+  ]
+
+  var shapes = List<Column>()
+  for titles in stacks {
+    for shared_levels in 0..=2 {
+      for is_merged in [false, true] {
+        for has_gap in [false, true] {
+          shapes.push(Column { shared_levels, titles, is_merged, is_shouted: false, has_gap })
+        }
+      }
+    }
+  }
+
+  for left in shapes {
+    for right in shapes {
+      (paths, top) = lay_out([left, right])
+      expect_headings(top, paths)
+    }
+  }
+}
+
 // Tries every way to leave out some of the titles.
 fn can_shorten(path: [Title], header: [Title]) -> Bool {
   if path == header { return true }
@@ -119,9 +154,7 @@ test "in any layout, answers come from their own columns or the export is refuse
 ) {
   (paths, top) = lay_out(columns)
   text = top + List.filled_by(paths.size, column => "c{column}").join(",")
-  expect read_headings(text, questionnaires.parse(`{"header_rows": 3, "questions": []}`))
-      .map(heading => heading.parts.join("/").lower_ascii())
-    == paths.map(path => path.map(title => title.name).join("/"))
+  expect_headings(top, paths)
 
   var questions = List<Text>(), expected = List<Text>()
   for index, wanted in all_wanted {
