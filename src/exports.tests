@@ -48,6 +48,16 @@ test "a row of blanks is a person only where there are no ids" {
   expect outcome(text, survey.replace(`"respondent": ["ID"],`, "")) == "3=| 5=a|b"
 }
 
+test "an empty line among the header rows is one of them" {
+  titled = survey.replace(`"header_rows": 2`, `"header_rows": 4`)
+  expect outcome("Survey\n\nID,A,B\n,Why,Why\nr1,a,b\nr2,c,d\n", titled) == "r1=a|b r2=c|d"
+}
+
+test "in an export of one column, an empty line is someone who answered nothing" {
+  poll = `{"header_rows": 1, "questions": [{"id": "a", "kind": "text", "header": ["A"]}]}`
+  expect outcome("A\nyes\n\nno\n", poll) == "2=yes 3= 4=no"
+}
+
 // With so few titles, headings often clash.
 type Title = use | rate | why
 type Titles = List<Title> where 1 <= it.size <= 3
