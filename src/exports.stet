@@ -15,9 +15,38 @@ pub fn read_headings(text: Str, questionnaire: Questionnaire) -> List<Heading> {
 }
 
 pub fn read_respondents(text: Str, questionnaire: Questionnaire) -> List<Respondent> {
+  spec rows = rows_of(csv.without_bom(text, true))
+
+  // The first `header_rows` rows of the file decide the columns, and each later row that's a person
+  // is one respondent.
+  claim if succeeds {
+    any top: List<List<Text>>, columns: Layout {
+      are_first_rows(top, questionnaire.header_rows, rows)
+        and columns.is_right(headings.unstack(top), questionnaire)
+        and columns.are_read_from(result, rows[top.size..])
+    }
+  }
+
   var reader = csv.reader(text, ',')
   layout = map_columns(take_headings(edit reader, questionnaire.header_rows), questionnaire)
   take_respondents(edit reader, layout)
+}
+
+// A file's rows as a spreadsheet shows them, so an empty line is a row with one empty cell.
+spec fn rows_of(text: [u8]) -> [[[u8]]] {
+  decreases text.size
+
+  rest = csv.after_records(text, ',', true, 1)
+  if rest.size >= text.size { return [] }
+  [csv.cells_of(text, ',')] + rows_of(rest)
+}
+
+spec fn is_same_row(cells: [Text], row: [[u8]]) -> Bool {
+  cells.size == row.size and every column, cell in cells { cell == row[column] }
+}
+
+spec fn are_first_rows(top: [List<Text>], count: Int, rows: [[[u8]]]) -> Bool {
+  top.size == count <= rows.size and every level, cells in top { is_same_row(cells, rows[level]) }
 }
 
 spec fn rows_left(reader: csv.Reader) -> [[[u8]]] { csv.table_of(reader.remaining(), ',') }
@@ -26,8 +55,10 @@ spec fn is_plain(reader: csv.Reader) -> Bool {
   reader.separator_byte() == ',' and not reader.is_exact()
 }
 
+// Without ids, any row is a person, except for an empty line where a row needs several cells.
 spec fn Layout.is_person(self, row: [[u8]]) -> Bool {
-  @respondent is none or any cell in row {
+  if @respondent is none { return @width == 1 or row.size != 1 or row[0].size > 0 }
+  any cell in row {
     any char in utf8_chars(cell) { not is_blank_char(char) }
   }
 }
