@@ -10,7 +10,7 @@ pub data Respondent { id: Text, cells: List<Text> }
 pub data Layout { respondent: Int?, questions: List<Int>, width: Int }
 
 pub fn read_headings(text: Str, questionnaire: Questionnaire) -> List<Heading> {
-  var reader = csv.reader(text, ',')
+  var reader = reader_for(text)
   take_headings(edit reader, questionnaire.header_rows)
 }
 
@@ -27,9 +27,16 @@ pub fn read_respondents(text: Str, questionnaire: Questionnaire) -> List<Respond
     }
   }
 
-  var reader = csv.reader(text, ',')
+  var reader = reader_for(text)
   layout = map_columns(take_headings(edit reader, questionnaire.header_rows), questionnaire)
   take_respondents(edit reader, layout)
+}
+
+// `csv.reader` would pass over an empty line, which may be a header row or a person.
+fn reader_for(text: Str) -> csv.Reader {
+  claim sees_every_row(result) and result.remaining() == csv.without_bom(text, true)
+
+  csv.reader_with_blank_lines(text.trim_prefix("\u{feff}"), ',')
 }
 
 // A file's rows as a spreadsheet shows them, so an empty line is a row with one empty cell.
@@ -49,10 +56,10 @@ spec fn are_first_rows(top: [List<Text>], count: Int, rows: [[[u8]]]) -> Bool {
   top.size == count <= rows.size and every level, cells in top { is_same_row(cells, rows[level]) }
 }
 
-spec fn rows_left(reader: csv.Reader) -> [[[u8]]] { csv.table_of(reader.remaining(), ',') }
+spec fn rows_left(reader: csv.Reader) -> [[[u8]]] { rows_of(reader.remaining()) }
 
-spec fn is_plain(reader: csv.Reader) -> Bool {
-  reader.separator_byte() == ',' and not reader.is_exact()
+spec fn sees_every_row(reader: csv.Reader) -> Bool {
+  reader.separator_byte() == ',' and reader.is_exact()
 }
 
 // Without ids, any row is a person, except for an empty line where a row needs several cells.
@@ -77,7 +84,7 @@ spec fn Layout.are_read_from(self, people: [Respondent], rows: [[[u8]]]) -> Bool
 }
 
 fn take_respondents(edit reader: csv.Reader, layout: Layout) -> List<Respondent> {
-  proved require is_plain(reader)
+  proved require sees_every_row(reader)
 
   // Each row is one respondent, and each of their cells is the one in its question's column.
   claim if succeeds { layout.are_read_from(result, rows_left(old reader)) }
@@ -85,7 +92,7 @@ fn take_respondents(edit reader: csv.Reader, layout: Layout) -> List<Respondent>
   var respondents = List<Respondent>(), row_by_id = Map<Text, Int>()
   spec var done = rows_left(reader)[..0]
   while next_row(edit reader) {
-    invariant is_plain(reader) and done + rows_left(reader) == rows_left(old reader)
+    invariant sees_every_row(reader) and done + rows_left(reader) == rows_left(old reader)
     invariant layout.are_read_from(respondents, done)
 
     spec done = rows_left(old reader)[..done.size + 1]
@@ -94,6 +101,7 @@ fn take_respondents(edit reader: csv.Reader, layout: Layout) -> List<Respondent>
 
     // Where there are no ids, a row of blanks may be someone who skipped everything.
     if layout.respondent is not none and row.all(cell => cell.is_blank()) { continue }
+    if layout.width != 1 and row is [only] and only.is_empty() { continue }
     if row.size != layout.width {
       fail row_problem(number, "the header has {layout.width} cells, but this row has {row.size}")
     }
@@ -116,25 +124,34 @@ fn row_problem(number: Int, reason: Str) -> Invalid {
 }
 
 fn next_row(edit reader: csv.Reader) -> Bool {
-  proved require is_plain(reader)
+  proved require sees_every_row(reader)
   spec rows = rows_left(old reader)
-  claim is_plain(reader)
+  claim sees_every_row(reader)
   claim if succeeds { result == (rows.size > 0) }
   claim if succeeds and result {
-    rows_left(reader) == rows[1..]
-      and reader.row.size == rows[0].size
-      and every column, cell in reader.row { cell == rows[0][column] }
+    rows_left(reader) == rows[1..] and is_same_row(reader.row, rows[0])
   }
 
   reader.next() catch e { fail Invalid { message: "{e}" } }
 }
 
 fn take_headings(edit reader: csv.Reader, header_rows: Positive) -> List<Heading> {
-  proved require is_plain(reader)
-  claim is_plain(reader)
+  proved require sees_every_row(reader)
+  spec all = rows_left(old reader)
+  claim sees_every_row(reader)
+  claim if succeeds {
+    any top: List<List<Text>> {
+      are_first_rows(top, header_rows, all)
+        and identical(result, headings.unstack(top))
+        and rows_left(reader) == all[top.size..]
+    }
+  }
 
   var rows = List<List<Text>>()
   while rows.size < header_rows {
+    invariant sees_every_row(reader) and rows.size <= header_rows
+    invariant are_first_rows(rows, rows.size, all) and rows_left(reader) == all[rows.size..]
+
     if not next_row(edit reader) {
       fail Invalid { message: "it ends before its last header row" }
     }

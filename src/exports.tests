@@ -12,6 +12,10 @@ test "columns are found in any order, and others are ignored" {
   expect outcome("\u{feff}B,Time,A,ID\r\nWhy,,Why,\r\nb,9:00,a,r1\r\n") == "r1=a|b"
 }
 
+test "a byte-order mark may come before a quote" {
+  expect outcome("\u{feff}\"ID\",A,B\n,Why,Why\nr1,a,b\n") == "r1=a|b"
+}
+
 test "cells come through unchanged" {
   expect outcome("ID,A,B\n,Why,Why\nr1,\" \"\"x\"\",\r\ny\r\", =1 ") == "r1= \"x\",\r\ny\r| =1 "
 }
