@@ -27,6 +27,17 @@ test "case and spacing don't matter, and a header may leave out rows" {
   expect find(["Which"], found).is_empty()
 }
 
+test "a title that's repeated in another case is still one section" {
+  found = stacked(["Use|USE|Use", "Rate||Buy", "Speed|Price|Price"])
+  expect find(["Use", "Rate", "Price"], found) == [1]
+  expect find(["Use", "Price"], found) == [1, 2]
+}
+
+test "a zero-width space doesn't hide a column" {
+  expect find(["Price"], stacked(["Rate|Buy", "Price\u{200b}|Price"])) == [0, 1]
+  expect find(["Use", "Price"], stacked(["Use|\u{200b}", "Speed|Price"])) == [1]
+}
+
 test "a whole heading wins over a part of one" {
   found = stacked(["Tools|", "|Other"])
   expect find(["Tools"], found) == [0]
