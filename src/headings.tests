@@ -45,3 +45,42 @@ test "a whole heading wins over a part of one" {
 }
 
 expect [0, 25, 26, 701, 702].map(column => letter(column)).join(" ") == "A Z AA ZZ AAA"
+
+type Title = use | price
+
+// What may come before and after a word.
+table Padding | text: Str {
+  nothing     | ""
+  space       | " "
+  line_break  | "\r\n"
+  no_break    | "\u{a0}"
+  zero_width  | "\u{200b}"
+  mixed       | "\u{feff} \u{2060}"
+}
+
+// A header cell as someone typed it. With no title, it's blank.
+data Typed { title: Title?, is_shouted: Bool, before: Padding, after: Padding }
+type Columns = List<[Typed; 3]> where 1 <= it.size <= 6
+
+fn Typed.plain(self) -> Text { @title.map(title => "the {title.name}") else "" }
+
+fn Typed.text(self) -> Text {
+  words = if @is_shouted { @plain().upper_ascii() } else { @plain() }
+  "{@before.text}{words.replace(" ", "{@after.text} {@before.text}")}{@after.text}"
+}
+
+fn spelled(columns: Columns, spell: fn(Typed) -> Text) -> List<Heading> {
+  unstack(List.filled_by(3, level => columns.map(column => spell(column[level]))))
+}
+
+test "however each cell is typed, a header finds the same columns" (columns: Columns) {
+  plain = spelled(columns, cell => cell.plain())
+  typed = spelled(columns, cell => cell.text())
+  expect typed.map(heading => heading.parts.size) == plain.map(heading => heading.parts.size)
+  for heading in plain + typed {
+    for first in 0..heading.parts.size {
+      header = heading.parts[first..]
+      expect find(header, typed) == find(header, plain)
+    }
+  }
+}
