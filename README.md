@@ -104,7 +104,7 @@ The tests of the rest:
 - The model of splits sees every text of up to six characters from a small alphabet, with seven
   settings of `separator`, and longer cells with odd spacing, empty pieces and last commas.
 - Generated exports have three rows of merged, repeated and clashing headers, and each has to be read
-  from the right columns or refused.
+  from the right columns or refused. Changing each cell's case and spacing has to change nothing.
 - Generated surveys change their questions, choices, wording and rules between quarters, and `counts`
   has to print what their people did.
 - test/large.py compares the built program's records and counts with what 100,000 simulated people

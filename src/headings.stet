@@ -16,7 +16,7 @@ spec fn is_unmerged(cells: [Text], own: [Text], left: [Text]) -> Bool {
   cells.size == own.size == left.size and every level in 0..own.size {
     cells[level]
       == if own[level].is_empty()
-          and (every above in 0..level { cells[above] == left[above] })
+          and (every above in 0..level { key_of(cells[above]) == key_of(left[above]) })
           and (any below in level + 1..own.size { not own[below].is_empty() }) {
             left[level]
           } else {
@@ -63,7 +63,7 @@ fn unmerge(edit cells: List<Text>, left: [Text]) {
   lowest = cells.find_last_where(cell => not cell.is_empty()) else 0
   for level in 0..lowest {
     if cells[level].is_empty() { cells[level] = left[level] }
-    if cells[level] != left[level] { break }
+    if key_of(cells[level]) != key_of(left[level]) { break }
   }
 }
 
@@ -125,8 +125,19 @@ fn has_in_order(keys: [Text], wanted: [Text]) -> Bool {
   matched == wanted.size
 }
 
-fn tidy(cell: Str) -> Text { unicode.words(cell).join(" ") }
-fn keys_of(parts: [Text]) -> List<Text> { parts.map(part => unicode.name_key(tidy(part))) }
+// Leaves one space between words, and none of the zero-width ones, which `unicode.words` keeps.
+fn tidy(cell: Str) -> Text {
+  var visible = ""
+  for char in cell.chars {
+    if char.is_space() or not "{char}".is_blank() { visible.push_char(char) }
+  }
+
+  unicode.words(visible).join(" ")
+}
+
+// Header cells are only compared by their keys, so that case and spacing never matter.
+fn key_of(cell: Str) -> Text { unicode.name_key(tidy(cell)) }
+fn keys_of(parts: [Text]) -> List<Text> { parts.map(part => key_of(part)) }
 
 // Returns a column's name in a spreadsheet: A to Z, then AA.
 pub fn letter(column: Size) -> Text {
