@@ -46,6 +46,16 @@ test "damaged rows are refused" {
   expect outcome("{top}r1,a,\"b") == "a quote isn't closed, on line 3"
 }
 
+test "an id of any kind of space is blank" {
+  id = each(" ", "\u{a0}", "\u{200b}", "\u{3000}\u{feff}")
+  expect outcome("ID,A,B\n,Why,Why\n{id},a,b") == "row 3: the respondent's id is blank"
+}
+
+test "a no-break space doesn't hide a repeated id" {
+  expect outcome("ID,A,B\n,Why,Why\nr1,a,b\nr1\u{a0},a,b")
+    == `row 4: respondent "r1" is also in row 3`
+}
+
 test "a row of blanks is a person only where there are no ids" {
   text = "ID,A,B\n,Why,Why\n,,\n\nr1,a,b\n"
   expect outcome(text) == "r1=a|b"
