@@ -46,6 +46,7 @@ SPEC.md leaves these open. Each says what the program does until the owner decid
 - A header that is a column's whole heading wins over one that's only part of another's.
 - An export is refused if a question has no column, several, or another's; if a row is wider or
   narrower than the header; if an id is blank or repeated; or if another export has its name.
+- Spaces around an id are dropped, including no-break ones. Otherwise ids are compared exactly.
 - `header_rows` counts empty lines, as a spreadsheet does. After the header, a row of blank cells is
   ignored, unless there's no column of ids, and then it's someone who answered nothing. An empty line
   is such a row if the export has one column, even at the file's end, and is otherwise ignored.

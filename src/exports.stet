@@ -1,5 +1,6 @@
 // Reads a CSV export, and picks out the columns that a questionnaire names.
 import csv
+import unicode
 import ./headings { Heading }
 import ./questionnaires { Header, Invalid, Positive, Questionnaire }
 
@@ -106,8 +107,8 @@ fn take_respondents(edit reader: csv.Reader, layout: Layout) -> List<Respondent>
       fail row_problem(number, "the header has {layout.width} cells, but this row has {row.size}")
     }
 
-    id = if layout.respondent is some(column) { "{row[column].trim()}" } else { "{number}" }
-    if id.is_empty() { fail row_problem(number, "the respondent's id is blank") }
+    id = if layout.respondent is some(column) { "{unicode.trim(row[column])}" } else { "{number}" }
+    if id.is_blank() { fail row_problem(number, "the respondent's id is blank") }
     if row_by_id.get(id) is some(first) {
       fail row_problem(number, "respondent \"{id}\" is also in row {first}")
     }
