@@ -113,6 +113,14 @@ test "a spreadsheet gets counts and percentages as numbers" with scenarios {
   })
 }
 
+test "a spreadsheet doesn't take a quarter's name for a number" with scenarios {
+  with_tool(() => {
+    write_file("2026.10.csv", first_quarter)
+    output = run_command("counts --spreadsheet survey.json 2026.10.csv").stdout
+    expect csv.rows(output, ',')[0][4..] == ["'2026.10", "'2026.10 %"]
+  })
+}
+
 fn expect_refused(command: Str, message: Str) {
   expect run_command(command) == CommandResult { exit_code: 2, stderr: "untangle: {message}\n" }
 }
