@@ -121,6 +121,20 @@ test "a spreadsheet doesn't take a quarter's name for a number" with scenarios {
   })
 }
 
+test "a spreadsheet gets every name as text, from every command" with scenarios {
+  command = each("answers", "counts", "columns")
+  name = each("007", "3-4", "=1")
+  question = `{"id": "@", "header": ["@"], "kind": "single", "choices": {"@": "@"}}`
+  questionnaire = `{"header_rows": 1, "respondent": ["ID"], "questions": [` + question + `]}`
+  with_tool(() => {
+    write_file("names.json", questionnaire.replace("@", name))
+    write_file("./{name}.csv", "ID,{name}\n{name},{name}\n")
+    output = run_command("{command} --spreadsheet names.json {name}.csv").stdout
+    cells = csv.rows(output, ',').flat_map(row => row).filter(cell => cell.contains(name))
+    expect not cells.is_empty() and cells.all(cell => cell.starts_with("'{name}"))
+  })
+}
+
 fn expect_refused(command: Str, message: Str) {
   expect run_command(command) == CommandResult { exit_code: 2, stderr: "untangle: {message}\n" }
 }
