@@ -96,20 +96,34 @@ table text_columns(command: Command) -> Size {
   :columns(_) => columns.header.size
 }
 
+fn sheet_writer(text_cells: Size) -> csv.Writer {
+  csv.Writer.for_people(',', List.filled(text_cells, csv.ColumnFormat.words))
+}
+
+// Excel only takes a file for UTF-8 if it starts with a byte-order mark. The whole header is text,
+// even above the columns of numbers.
+fn sheet_start(header: [Text]) -> Text {
+  var writer = sheet_writer(header.size)
+  writer.write_row(header)
+  "\u{feff}{writer.take_text()}"
+}
+
 fn run(options: Options) {
   var writer = if options.spreadsheet {
-    csv.Writer.for_people(',', List.filled(text_columns(options.command), csv.ColumnFormat.words))
+    sheet_writer(text_columns(options.command))
   } else {
     csv.Writer.for_programs(',', line_ending: :lf)
   }
 
-  // Excel only takes a file for UTF-8 if it starts with a byte-order mark.
-  var needs_mark = options.spreadsheet
+  var starts_sheet = options.spreadsheet
   io.with_stdout(add => {
     print_table(options.command, row => {
-      if replace(edit needs_mark, false) { add("\u{feff}") }
-      writer.write_row(row)
-      add(writer.take_text())
+      if replace(edit starts_sheet, false) {
+        add(sheet_start(row))
+      } else {
+        writer.write_row(row)
+        add(writer.take_text())
+      }
     })
   })
 }
