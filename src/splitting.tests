@@ -100,6 +100,19 @@ test "a write-in of 100,000 pieces is no trouble, even after 500,000 spaces" {
   expect splitter(["A"]).splits(cell, 9) == [split([], cell)]
 }
 
+// The search's time and memory go on its drafts.
+fn drafts_kept(labels: [Text], cell: Str, limit: Limit) -> Int {
+  search = splitter(labels).search(cell, limit)
+  List.filled_by(search.groups.size, end => search.drafts_at(end).size).sum()
+}
+
+test "a write-in that repeats the list of choices is no trouble" {
+  labels = List.filled_by(40, n => "c{n}")
+  cell = "mine" + ", {labels.join(", ")}".repeat(each(2, 10))
+  expect splitter(labels).splits(cell, 99).size == 41
+  expect drafts_kept(labels, cell, 17) <= 18 * 41
+}
+
 // Some of a cell's text, and the byte at which it starts.
 data Run { start: Int, text: Text }
 
