@@ -191,6 +191,15 @@ test "the splits are the model's" (labels: List<Label>, cell: Cell, allows_write
   expect_model(texts, cell.map(word => word.name).join(", "), allows_write_in)
 }
 
+test "if no labels overlap, a longer cell takes no more drafts" (pieces: List<Word?>) {
+  labels: List<Text> = ["a", "b", "c, d"]
+  texts = pieces.map(piece => if piece is some(word) { labels[Int(word)] } else { "mine" })
+  if not texts.is_empty() {
+    limit = each(2, 17)
+    expect drafts_kept(labels, texts.join(", "), limit) <= (limit + 1) * (labels.size + 1)
+  }
+}
+
 test "every short cell has the model's splits, where labels overlap heavily" {
   labels: List<Text> = ["a", "b", "a, a", "a, b", "b, a", "a, b, a"]
   for size in 1..=6 {
