@@ -111,5 +111,6 @@ The tests of the rest:
   really did.
 
 Exports are held in memory. A million respondents to nine questions take about 6 seconds and 560 MB.
-A contrived questionnaire can take exponential time, if dozens of its labels overlap and recur, or if
-one rule entangles dozens of a person's ambiguous cells.
+A contrived questionnaire can take exponential time and memory, if dozens of its labels overlap and
+recur, or if one rule entangles dozens of a person's ambiguous cells. With 17 sets of labels like `A`,
+`B` and `A, B`, one cell that has all 51 takes 2.5 GB.

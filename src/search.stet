@@ -156,17 +156,18 @@ fn Search.add_choice(edit self, start: Size, found: Match) {
   }
 }
 
-// Tries a write-in from the piece `first` to each later piece.
+// Tries a write-in from the piece `first` to each later piece at which it may end.
 fn Search.add_write_ins(edit self, first: Size, cell: Str, pieces: [Span]) {
   claim @grew_from(old self, first + 1) and @adds_write_ins_to(old self, first, cell, pieces)
   claim every draft: Draft {
     if @holds(draft, first) { @has_typed_after(draft, first, pieces.size, cell, pieces) }
   }
 
+  may_finish = possible_endings(@matches)
   drafts = @drafts_at(first)
   for index, draft in drafts {
     spec before = self
-    @add_write_ins_after(draft, first, cell, pieces)
+    @add_write_ins_after(draft, first, cell, pieces, may_finish)
     prove every done in 0..index {
       @has_typed_after(drafts[done], first, pieces.size, cell, pieces)
     } by {
@@ -175,8 +176,15 @@ fn Search.add_write_ins(edit self, first: Size, cell: Str, pieces: [Span]) {
   }
 }
 
-fn Search.add_write_ins_after(edit self, draft: Draft, first: Size, cell: Str, pieces: [Span]) {
-  proved require @holds(draft, first)
+fn Search.add_write_ins_after(
+  edit self,
+  draft: Draft,
+  first: Size,
+  cell: Str,
+  pieces: [Span],
+  may_finish: [Bool],
+) {
+  proved require @holds(draft, first) and has_every_ending(may_finish, @matches)
   claim @grew_from(old self, first + 1) and @adds_write_ins_to(old self, first, cell, pieces)
   claim @has_typed_after(draft, first, pieces.size, cell, pieces)
 
@@ -193,6 +201,7 @@ fn Search.add_write_ins_after(edit self, draft: Draft, first: Size, cell: Str, p
     proof checking_more(cell, start, checked, end, is_blank)
     is_blank = is_blank and added.is_blank()
     checked = end
+    if not may_finish[last + 1] { continue }
 
     spec before = self
     write_in = if is_blank { none } else { Span { start, end } }

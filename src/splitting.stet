@@ -3,7 +3,7 @@
 // A cell is cut into pieces at every separator. A split covers those pieces with choices, none of
 // them twice, and at most one write-in. The valid splits are those whose write-in starts latest, so
 // text is a write-in only if the choices can't account for it.
-part search, split_rules, proofs/labels, proofs/search, proofs/splits
+part endings, search, split_rules, proofs/endings, proofs/labels, proofs/search, proofs/splits
 
 // One way to read a cell. `choices` holds their ids.
 pub data Split { choices: Set<Text> = Set(), write_in: Text? = none }

@@ -316,7 +316,8 @@ proof fn continuing_twice(a: Search, b: Search, c: Search, first_end: Int, later
   }
 }
 
-// Each write-in from the piece `first` up to the piece `most` has been tried after this draft.
+// Each write-in from the piece `first` up to the piece `most` has been tried after this draft,
+// unless it leads nowhere.
 spec fn Search.has_typed_after(
   self,
   draft: Draft,
@@ -326,7 +327,8 @@ spec fn Search.has_typed_after(
   pieces: [Span],
 ) -> Bool {
   every end in first + 1..most + 1 {
-    @stands_for(draft.choices.keys(), write_in_at(cell, pieces, first, end), end)
+    not can_finish(@matches, end)
+      or @stands_for(draft.choices.keys(), write_in_at(cell, pieces, first, end), end)
   }
 }
 

@@ -1,0 +1,72 @@
+// Why working back from a cell's end rules out no write-in that a valid split has.
+part of splitting
+
+// Whether `needed` leaves room to go on with this choice, and then with what's needed after it.
+spec fn allows(needed: Set<Text>?, choice: Text, after: Set<Text>?) -> Bool {
+  later = after else return true
+  later.has(choice)
+    or (needed is some(ids) and every id: Text {
+      if ids.has(id) { id == choice or later.has(id) }
+    })
+}
+
+spec fn meets(ids: [Text], needs: [Set<Text>?], start: Int) -> Bool {
+  0 <= start < needs.size and needs[start] is some(needed) and every id: Text {
+    if needed.has(id) { ids.has(id) }
+  }
+}
+
+spec fn are_needs_from(needs: [Set<Text>?], matches: [List<Match>], first: Int) -> Bool {
+  0 <= first
+    and needs.size == matches.size + 1
+    and go_forward(matches)
+    and meets([], needs, matches.size)
+    and every start in first..matches.size {
+      every found in matches[start] { allows(needs[start], found.choice, needs[found.end]) }
+    }
+}
+
+proof fn chain_meets_needs(
+  needs: [Set<Text>?],
+  matches: [List<Match>],
+  head: [Text],
+  tail: [Text],
+  first: Int,
+  middle: Int,
+) {
+  require are_needs_from(needs, matches, 0) and is_chain(matches, head, first, middle)
+  require are_distinct(head + tail) and meets(tail, needs, middle)
+  decreases head.size
+  claim meets(head + tail, needs, first)
+
+  if head.last() is some(id) {
+    rest = head[..head.size - 1]
+    prove rest + ([id] + tail) == head + tail
+    prove not tail.has(id)
+    prove every start in 0..matches.size {
+      every found in matches[start] {
+        if found.choice == id and found.end == middle and is_chain(matches, rest, first, start) {
+          meets(head + tail, needs, first)
+        }
+      }
+    } by {
+      prove meets([id] + tail, needs, start)
+      chain_meets_needs(needs, matches, rest, [id] + tail, first, start)
+    }
+  }
+}
+
+proof fn no_ending_is_missed(needs: [Set<Text>?], matches: [List<Match>]) {
+  require are_needs_from(needs, matches, 0)
+  claim every first in 0..needs.size {
+    if can_finish(matches, first) { needs[first] is not none }
+  }
+
+  prove every first: Int, parse: Parse {
+    if is_chain(matches, parse.after, first, matches.size) and are_distinct(parse.after) {
+      meets(parse.after, needs, first)
+    }
+  } by {
+    chain_meets_needs(needs, matches, parse.after, [], first, matches.size)
+  }
+}
