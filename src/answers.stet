@@ -46,11 +46,11 @@ pub fn records(question: Question, response: Response, cell: Str) -> List<Record
     }
   }
 
-  // An answer's write-in is its last record, unchanged.
+  // An answer's write-in is its last record, unchanged, and isn't also a choice.
   claim if response.shown is :yes
       and response.content is :clear(split)
       and split.write_in is some(typed) {
-    result.last() is some(record) and record.write_in == typed
+    result.last() is some(record) and record.write_in == typed and record.choice == ""
   }
 
   status = response.status()

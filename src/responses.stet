@@ -56,6 +56,10 @@ pub fn Response.status(self) -> Status {
   // An ambiguous cell is flagged, whether or not its question was shown.
   claim if @content is :ambiguous(_, _) { result.is_flagged }
 
+  // Nobody is put in doubt without cause, and all but a clear answer or a sure blank is flagged.
+  claim (result is :maybe_shown) == (@shown is :maybe)
+  claim result.is_flagged == (result is not :answered | :skipped | :not_shown)
+
   status_of(@shown, @content)
 }
 
