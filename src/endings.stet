@@ -26,6 +26,7 @@ fn possible_endings(matches: [List<Match>]) -> List<Bool> {
   var needs: Needs = List.filled(matches.size + 1, none)
   needs[matches.size] = Set()
   for start in reverse 0..matches.size {
+    // Matches only go forward, so the pieces that they lead to are already done.
     invariant are_needs_from(needs, matches, start)
 
     needs[start] = needed_for(matches[start], needs)
@@ -41,9 +42,7 @@ fn needed_for(starting_here: [Match], needs: Needs) -> Set<Text>? {
   claim every found in starting_here { allows(result, found.choice, needs[found.end]) }
 
   var common: Set<Text>? = none
-  for index, found in starting_here {
-    invariant every done in starting_here[..index] { allows(common, done.choice, needs[done.end]) }
-
+  for found in starting_here {
     later = needs[found.end] else continue
     if later.has(found.choice) { continue }
 

@@ -150,7 +150,6 @@ fn take_headings(edit reader: csv.Reader, header_rows: Positive) -> List<Heading
 
   var rows = List<List<Text>>()
   while rows.size < header_rows {
-    invariant sees_every_row(reader) and rows.size <= header_rows
     invariant are_first_rows(rows, rows.size, all) and rows_left(reader) == all[rows.size..]
 
     if not next_row(edit reader) {

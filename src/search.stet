@@ -142,8 +142,6 @@ fn Search.add_choice(edit self, start: Size, found: Match) {
   drafts = @drafts_at(start)
   spec origins = drafts
   for index, origin in take drafts {
-    invariant @grew_from(old self, start + 1) and @continues(old self)
-
     spec before = self
     var draft = origin
     if draft.choices.add(found.choice) {

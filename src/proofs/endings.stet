@@ -41,8 +41,6 @@ proof fn chain_meets_needs(
 
   if head.last() is some(id) {
     rest = head[..head.size - 1]
-    prove rest + ([id] + tail) == head + tail
-    prove not tail.has(id)
     prove every start in 0..matches.size {
       every found in matches[start] {
         if found.choice == id and found.end == middle and is_chain(matches, rest, first, start) {
@@ -50,7 +48,6 @@ proof fn chain_meets_needs(
         }
       }
     } by {
-      prove meets([id] + tail, needs, start)
       chain_meets_needs(needs, matches, rest, [id] + tail, first, start)
     }
   }

@@ -22,8 +22,6 @@ proof fn one_more_response(
     and question.is_judged(response.shown, earlier)
 
   claim survey.are_responses(found, cells, index + 1)
-
-  prove every done in 0..index { survey.has_response(found, cells, done) }
 }
 
 spec fn Question.is_read_rightly(self, found: Map<Text, Response>, given: Given) -> Bool {

@@ -201,14 +201,6 @@ proof fn group_stands_for(search: Search, draft: Draft, key: List<Text>, end: In
   require 0 <= end < search.groups.size and is_key(key, draft, search.last_start, end)
   require search.groups[end].get(key) is some(drafts) and is_needless(drafts, draft, search.limit)
   claim search.stands_for(draft.choices.keys(), draft.write_in, end)
-
-  if search.groups[end].get(key) is some(group) {
-    if group.size < search.limit {
-      prove any kept in group {
-        search.is_kept(kept, draft.choices.keys(), draft.write_in, end)
-      }
-    }
-  }
 }
 
 proof fn still_stands_for(

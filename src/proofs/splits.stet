@@ -241,7 +241,6 @@ proof fn is_not_missed(
   still_stands_for(plain, typed, stuck + 1, parse.before, none, stuck)
   chains_list_labels(splitter, cell, search.matches, parse.after, parse.end, search.matches.size)
   prove are_distinct(parse.after)
-  prove can_finish(typed.matches, parse.end)
 
   takes_step(typed, Step { start: stuck, end: parse.end, added: [], write_in }, parse.before, none)
   still_stands_for(typed, search, stuck + 2, parse.before, write_in, parse.end)
