@@ -38,6 +38,11 @@ pub table Status | is_in_base: Bool | is_flagged: Bool {
   maybe_shown    | false            | true
 }
 
+// All but a clear answer or a sure blank is flagged, and so keeps its whole cell.
+claim every status: Status {
+  status.is_flagged == (status is not :answered | :skipped | :not_shown)
+}
+
 table status_of(shown: Truth, content: Content) -> Status {
   :yes   | :clear(_)        => :answered
   :yes   | :blank           => :skipped
@@ -56,9 +61,8 @@ pub fn Response.status(self) -> Status {
   // An ambiguous cell is flagged, whether or not its question was shown.
   claim if @content is :ambiguous(_, _) { result.is_flagged }
 
-  // Nobody is put in doubt without cause, and all but a clear answer or a sure blank is flagged.
+  // Nobody is put in doubt without cause.
   claim (result is :maybe_shown) == (@shown is :maybe)
-  claim result.is_flagged == (result is not :answered | :skipped | :not_shown)
 
   status_of(@shown, @content)
 }
