@@ -21,13 +21,28 @@ SPEC.md leaves these open. Each says what the program does until the owner decid
   which split of an earlier cell goes with which.
 - **Is someone with an ambiguous cell in the base?** Yes, since they were shown the question.
   Percentages are of the base, so such cells can only lower a choice's share.
+- **Should text that's nearly a label be flagged?** It isn't. Where write-ins are allowed, `Don’t know`
+  with a curly apostrophe, an accent typed as two characters, a reworded label, or `A, B` under the
+  `separator` `","` all become write-ins, and the choice's count drops with no warning.
+- **Should `header_rows` be checked against the export?** It's trusted. If a quarter has one header
+  row fewer, its first respondent is lost, and one more may be counted as a person. Requiring each
+  `header` to end in its column's lowest cell would catch the first, but refuse some short headers.
+- **Is a header in doubt if it's one column's whole heading and part of another's?** No, the whole
+  one wins, and `occurrence` then counts only whole ones. So `Comments` passes over
+  `Sales > Comments` if there's a plain `Comments`.
+- **Does a merged cell cover a column that has no header below it?** No. That column has no heading
+  and is ignored, even if it has answers, and the merged cells above stop there.
+- **Should a warning about a changed rule pass on to the questions that depend on it?** It doesn't,
+  though their bases change too.
+- **Should `--spreadsheet` mark every text with a digit?** It doesn't, since Excel would show the `'`
+  on names like `2026-Q1`. So Excel may turn `May 2026` into a date.
 
 ## Rules that must always hold
 1. A question's base counts only people who were shown it.
 2. A question that someone skipped is never confused with one that they never saw.
 3. A cell with two valid splits is flagged, and adds to no choice's count.
 4. A choice that has commas in it is read as one choice, and nobody is counted twice for a choice.
-5. Write-in text comes out character for character as it went in.
+5. Write-in text comes out character for character as it went in, but for `--spreadsheet`'s marks.
 6. An answer is never filed under the wrong question: a column in doubt stops the run.
 7. Quarters line up by question and choice, and what wasn't asked never looks like a count of zero.
 
@@ -43,7 +58,6 @@ SPEC.md leaves these open. Each says what the program does until the owner decid
 - Two splits that differ only in the order of their choices are the same split.
 - At most 16 of a cell's splits are listed, and then `...`. If there are more, a `chose` or
   `wrote_in` rule about that cell is undecided.
-- A header that is a column's whole heading wins over one that's only part of another's.
 - An export is refused if a question has no column, several, or another's; if a row is wider or
   narrower than the header; if an id is blank or repeated; or if another export has its name.
 - Spaces around an id are dropped, including no-break ones. Otherwise ids are compared exactly.

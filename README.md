@@ -13,10 +13,12 @@ An export is a comma-separated UTF-8 file, and its name is its quarter. It's rea
 questionnaire (`.json`) before it, so if the survey changed, list `old.json Q1.csv new.json Q2.csv`.
 
 The output is exact, so a spreadsheet could run a respondent's `=…` as a formula. **To open it in
-Excel, add `--spreadsheet`,** which puts a `'` before text that Excel would run or convert.
+Excel, add `--spreadsheet`,** which puts a `'` before text that Excel would run or take for a number.
+That includes a formula after a comma or a line break inside a write-in. A date with letters in it,
+such as `May 2026`, isn't marked, so Excel may still convert it.
 
 Flagged cells are totaled on standard error, and don't fail the run. The exit code is 2 for a bad
-command line or input, and 3 if the output couldn't be written.
+command line or input, 3 if the output couldn't be written, and 141 if a pipe closed, as with `| head`.
 
 ## Answers
 There's a record for each choice and each write-in, or else one that says why there's none:
@@ -57,7 +59,7 @@ Start from [example/survey.json](example/survey.json).
 
 | Field | Meaning |
 |-|-|
-| `header_rows` | How many rows come before the first respondent |
+| `header_rows` | How many rows come before the first respondent, counting empty ones |
 | `respondent` | Optional. The header of the column of ids. Without it, the id is the row's number |
 | `separator` | Optional. The exact text between choices, such as `","`. Without it, a comma with or without a space. Giving it can settle some ambiguous cells |
 | `questions` | The questions, in the order that they're asked |
@@ -72,7 +74,7 @@ Start from [example/survey.json](example/survey.json).
 | `write_in` | Optional. `true` if people could type an answer of their own |
 | `shown_if` | Optional. The rule for who is shown it |
 
-A merged header cell covers every column under it, and case and spacing in headers don't matter.
+A merged header cell covers the headers under it, and case and spacing in headers don't matter.
 `columns` prints each column's heading and question. Columns that no question names are ignored.
 
 A rule is one of these, and may only name earlier questions. For "skip to question 9", put a `not`
@@ -112,5 +114,5 @@ The tests of the rest:
 
 Exports are held in memory. A million respondents to nine questions take about 6 seconds and 560 MB.
 A contrived questionnaire can take exponential time and memory, if dozens of its labels overlap and
-recur, or if one rule entangles dozens of a person's ambiguous cells. With 17 sets of labels like `A`,
+recur, or if one rule entangles 20 or so of a person's ambiguous cells. With 17 sets of labels like `A`,
 `B` and `A, B`, one cell that has all 51 takes 2.5 GB.

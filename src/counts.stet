@@ -128,7 +128,7 @@ fn Line.row(self, quarters: [QuarterCounts]) -> List<Text> {
   row
 }
 
-// Returns a warning for each question whose counts don't mean the same in every quarter.
+// Returns a warning for each question whose own kind or rule isn't the same in every quarter.
 pub fn caveats(quarters: [QuarterCounts]) -> List<Text> {
   var found = List<Text>()
   for id, versions in versions_by_id(quarters) {
