@@ -3,39 +3,14 @@
 ## Open questions
 SPEC.md leaves these open. Each says what the program does until the owner decides otherwise.
 
-- **What is a valid split, when any text could be a write-in?** Taken literally, every cell would
-  have two, since someone might have typed all of it. So known choices are read from the start of
-  the cell as far as they go, and the write-in starts there. Someone who ticks nothing and types
-  `Search, but faster` is counted for Search, with the write-in `but faster`.
-- **Does the write-in always come last?** That isn't assumed. `my own, Search` may be one write-in,
-  or a write-in and a choice, so it's flagged. So is `my own, Search,` with a last comma.
-- **What is an empty piece, as in `A,, D`?** It's never a write-in by itself. The cell may be A and D
-  with the write-in's box left empty, or A with the write-in `, D`, so it's flagged as `ambiguous`.
-  If the question takes no write-in, it's `unrecognized`.
-- **Does an answer prove that its question was shown?** No, the branching rules decide, since survey
-  tools keep the answers of people who went back and took another branch. Such a cell is flagged,
-  and is left out of the base.
-- **What if a rule depends on a flagged cell?** If the cell's splits agree on the whole rule, it's
-  decided. Otherwise the person is counted as `maybe_shown`, outside the base, even if they answered.
-  A rule that names a `maybe_shown` question tries it as both shown and hidden, and doesn't work out
-  which split of an earlier cell goes with which.
-- **Is someone with an ambiguous cell in the base?** Yes, since they were shown the question.
-  Percentages are of the base, so such cells can only lower a choice's share.
 - **Should text that's nearly a label be flagged?** It isn't. Where write-ins are allowed, `Don’t know`
   with a curly apostrophe, an accent typed as two characters, a reworded label, or `A, B` under the
   `separator` `","` all become write-ins, and the choice's count drops with no warning.
 - **Should `header_rows` be checked against the export?** It's trusted. If a quarter has one header
   row fewer, its first respondent is lost, and one more may be counted as a person. Requiring each
   `header` to end in its column's lowest cell would catch the first, but refuse some short headers.
-- **Is a header in doubt if it's one column's whole heading and part of another's?** No, the whole
-  one wins, and `occurrence` then counts only whole ones. So `Comments` passes over
-  `Sales > Comments` if there's a plain `Comments`.
-- **Does a merged cell cover a column that has no header below it?** No. That column has no heading
-  and is ignored, even if it has answers, and the merged cells above stop there.
 - **Should a warning about a changed rule pass on to the questions that depend on it?** It doesn't,
   though their bases change too.
-- **Should `--spreadsheet` mark every text with a digit?** It doesn't, since Excel would show the `'`
-  on names like `2026-Q1`. So Excel may turn `May 2026` into a date.
 
 ## Rules that must always hold
 1. A question's base counts only people who were shown it.
@@ -47,6 +22,14 @@ SPEC.md leaves these open. Each says what the program does until the owner decid
 7. Quarters line up by question and choice, and what wasn't asked never looks like a count of zero.
 
 ## Other rules
+- Known choices are read from the start of a cell as far as they go, and the write-in starts there.
+  Someone who ticks nothing and types `Search, but faster` is counted for Search, with the write-in
+  `but faster`.
+- A write-in needn't come last. `my own, Search` may be one write-in, or a write-in and a choice, so
+  it's flagged. So is `my own, Search,` with a last comma.
+- An empty piece is never a write-in by itself. `A,, D` may be A and D with the write-in's box left
+  empty, or A with the write-in `, D`, so it's `ambiguous`. If the question takes no write-in, it's
+  `unrecognized`.
 - A choice's label has to match in case. ASCII whitespace around it is ignored, except for any before
   it in a multiple-choice cell when the questionnaire gives a `separator`.
 - Separators are found from the left and don't overlap. One is never taken for a space after a label.
@@ -58,6 +41,16 @@ SPEC.md leaves these open. Each says what the program does until the owner decid
 - Two splits that differ only in the order of their choices are the same split.
 - At most 16 of a cell's splits are listed, and then `...`. If there are more, a `chose` or
   `wrote_in` rule about that cell is undecided.
+- The branching rules decide who was shown a question, and an answer doesn't, since survey tools keep
+  the answers of people who went back and took another branch.
+- A rule that depends on a flagged cell is decided if the cell's splits agree on the whole rule.
+  Otherwise the person is `maybe_shown`, outside the base, even if they answered.
+- A rule that names a `maybe_shown` question tries it as both shown and hidden, and doesn't work out
+  which split of an earlier cell goes with which.
+- There's no limit on the work that a cell or a rule may take.
+- A header that's one column's whole heading and part of another's isn't in doubt: the whole one wins.
+- A merged cell doesn't cover a column that has no header below it. That column has no heading and is
+  ignored, even if it has answers, and the merged cells above stop there.
 - An export is refused if a question has no column, several, or another's; if a row is wider or
   narrower than the header; if an id is blank or repeated; or if another export has its name.
 - Spaces around an id are dropped, including no-break ones. Otherwise ids are compared exactly.
@@ -68,3 +61,6 @@ SPEC.md leaves these open. Each says what the program does until the owner decid
   since only the rules say what was shown.
 - Quarters are in command-line order. A reworded choice has the label from the last quarter that
   offered it. Percentages round half up to one place, and are blank if the base is 0.
+- Someone with an ambiguous cell is in the base, so such cells can only lower a choice's share.
+- `--spreadsheet` doesn't mark every text with a digit, since Excel would show the `'` on names like
+  `2026-Q1`.

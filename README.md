@@ -75,6 +75,8 @@ Start from [example/survey.json](example/survey.json).
 | `shown_if` | Optional. The rule for who is shown it |
 
 A merged header cell covers the headers under it, and case and spacing in headers don't matter.
+A whole heading wins over part of another, and `occurrence` then counts only whole ones. So `Comments`
+passes over `Sales > Comments` if there's a plain `Comments`.
 `columns` prints each column's heading and question. Columns that no question names are ignored.
 
 A rule is one of these, and may only name earlier questions. For "skip to question 9", put a `not`
