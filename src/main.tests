@@ -211,6 +211,115 @@ test "counts warns of a question whose meaning changed" with scenarios {
   })
 }
 
+const poll = `{"header_rows": 1, "respondent": ["ID"], "questions": [`
+  + `{"id": "use", "header": ["Use"], "kind": "multiple", "write_in": true,`
+  + ` "choices": {"search": "Search", "reports": "Reports", "dk": "Don't know"}}]}`
+
+// Runs a command on one quarter, Q1.
+fn run_on(command: Str, questionnaire: Str, export: Str) -> CommandResult {
+  write_file("survey.json", questionnaire)
+  write_file("Q1.csv", export)
+  run_command("{command} survey.json Q1.csv")
+}
+
+fn lookalike_warning(quarter: Str, question: Str, choice: Str, people: Int) -> Text {
+  "untangle: {quarter}: question \"{question}\": "
+    + "write-ins that look like choice \"{choice}\": {people}\n"
+}
+
+test "a curly apostrophe makes a write-in, and a warning" with scenarios {
+  export =
+    "ID,Use\nr1,Don’t know\nr2,\"Search, Don’t know, really\"\nr3,Don't know\nr4,Don’t know yet\n"
+  stdout = """
+    quarter,respondent,question,status,choice,label,write_in,cell,splits
+    Q1,r1,use,answered,,,Don’t know,,
+    Q1,r2,use,answered,search,Search,,,
+    Q1,r2,use,answered,,,"Don’t know, really",,
+    Q1,r3,use,answered,dk,Don't know,,,
+    Q1,r4,use,answered,,,Don’t know yet,,
+
+    """
+  stderr = "untangle: Q1: question \"use\": write-ins that look like choice \"dk\": 2\n"
+  with_tool(() => {
+    expect run_on("answers", poll, export) == CommandResult { stdout, stderr }
+  })
+}
+
+test "a wrong separator makes a write-in, and a warning" with scenarios {
+  tight = poll.replace(`"questions"`, `"separator": ",", "questions"`)
+  stdout = """
+    question,measure,choice,label,Q1,Q1 %
+    use,base,,,2,
+    use,choice,search,Search,2,100.0
+    use,choice,reports,Reports,1,50.0
+    use,choice,dk,Don't know,0,0.0
+    use,write_in,,,1,50.0
+    use,answered,,,2,100.0
+    use,skipped,,,0,0.0
+    use,ambiguous,,,0,0.0
+    use,unrecognized,,,0,0.0
+    use,not_shown,,,0,
+    use,stray,,,0,
+    use,maybe_shown,,,0,
+
+    """
+  with_tool(() => {
+    expect run_on("counts", tight, "ID,Use\nr1,\"Search, Reports\"\nr2,\"Search,Reports\"\n")
+      == CommandResult { stdout, stderr: lookalike_warning("Q1", "use", "reports", 1) }
+  })
+}
+
+test "in a single question, only a whole write-in can look like a choice" with scenarios {
+  places = `{"header_rows": 1, "respondent": ["ID"], "questions": [`
+    + `{"id": "where", "header": ["Where"], "kind": "single", "write_in": true,`
+    + ` "choices": {"cafe": "Caf\u00e9", "home": "Home"}}]}`
+  export = "ID,Where\nr1,Cafe\u{301}\nr2,Café\u{a0}\nr3,CAFÉ\nr4,Cafe\nr5,\"café, mostly\"\n"
+  stdout = """
+    quarter,respondent,question,status,choice,label,write_in,cell,splits
+    Q1,r1,where,answered,,,Cafe\u{301},,
+    Q1,r2,where,answered,,,Café\u{a0},,
+    Q1,r3,where,answered,,,CAFÉ,,
+    Q1,r4,where,answered,,,Cafe,,
+    Q1,r5,where,answered,,,"café, mostly",,
+
+    """
+  with_tool(() => {
+    expect run_on("answers", places, export)
+      == CommandResult { stdout, stderr: lookalike_warning("Q1", "where", "cafe", 3) }
+  })
+}
+
+// Returns a question whose header is its id. With `needs`, it's for those who said yes to that one.
+fn yes_or_no(id: Str, needs: Str? = none) -> Text {
+  fields = `"id": "@", "header": ["@"], "kind": "single", "choices": {"yes": "Yes", "no": "No"}`
+  "\{{needs.map(other => only_if_yes(other)) else ""}{fields.replace("@", id)}}"
+}
+
+fn only_if_yes(id: Str) -> Text {
+  `"shown_if": {"chose": {"question": "@", "any_of": ["yes"]}}, `.replace("@", id)
+}
+
+test "a warning leaves out stray cells, and those who are counted for the choice" with scenarios {
+  branched = poll.replace(`[{`, "[{yes_or_no("paid")}, \{{only_if_yes("paid")}")
+  export = "ID,Paid,Use\nr1,Yes,\"Search, search\"\nr2,No,search\nr3,Yes,\"Reports, search\"\n"
+  stdout = """
+    quarter,respondent,question,status,choice,label,write_in,cell,splits
+    Q1,r1,paid,answered,yes,Yes,,,
+    Q1,r1,use,answered,search,Search,,,
+    Q1,r1,use,answered,,,search,,
+    Q1,r2,paid,answered,no,No,,,
+    Q1,r2,use,stray,,,,search,
+    Q1,r3,paid,answered,yes,Yes,,,
+    Q1,r3,use,answered,reports,Reports,,,
+    Q1,r3,use,answered,,,search,,
+
+    """
+  stderr = "untangle: Q1: flagged 1 stray\n" + lookalike_warning("Q1", "use", "search", 1)
+  with_tool(() => {
+    expect run_on("answers", branched, export) == CommandResult { stdout, stderr }
+  })
+}
+
 test "columns shows what each column maps to" with scenarios {
   expected = """
     quarter,column,heading,question
