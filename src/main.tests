@@ -1,4 +1,5 @@
 // These tests run the real main on a simulated machine.
+import json
 import server/scenarios { CommandResult, run_command, write_file }
 
 const survey: Str = embed "../example/survey.json"
@@ -491,6 +492,119 @@ test "the counts are what people did, however the survey changes" (waves: Waves)
       for quarter, by_row in totals {
         expect rows[0][4 + 2 * quarter] == "W{quarter}"
         expect row[4 + 2 * quarter] == (by_row.get(name).map(people => "{people}") else "")
+      }
+    }
+  })
+}
+
+// Two of these look alike, and one starts with another.
+table Offered | label: Str {
+  unsure      | "Don't know"
+  cafe        | "Café"
+  cafe_bar    | "Café, \"bar\""
+  country     | "US"
+  ourselves   | "us"
+}
+
+// What may happen to a label on its way into an export. The last three change what it says.
+type Slip = shouted | curled | decomposed | squeezed | padded | unaccented | extended | cut_short
+
+fn Slip.apply(self, text: Str) -> Text {
+  match self {
+    :shouted => text.upper_ascii().replace("é", "É")
+    :curled => text.replace("'", "’").replace_first("\"", "“").replace("\"", "”")
+    :decomposed => text.replace("é", "e\u{301}").replace("É", "E\u{301}")
+    :squeezed => text.replace(" ", "")
+    :padded => "\u{a0}\n" + text.char_list().map(char => "{char}\u{200b}").join("")
+    :unaccented => text.replace("é", "e")
+    :extended => "{text} yet"
+    :cut_short => text.first_bytes(3)
+  }
+}
+
+// Undoes the slips that don't change what a label says.
+fn model_key(text: Str) -> Text {
+  var key = text.lower_ascii()
+  for space in [" ", "\n", "\u{a0}", "\u{200b}"] { key = key.replace(space, "") }
+  for (odd, usual) in [("É", "é"), ("e\u{301}", "é"), ("’", "'"), ("“", "\""), ("”", "\"")] {
+    key = key.replace(odd, usual)
+  }
+
+  key
+}
+
+fn model_looks_like(write_in: Str, label: Str, separator: Str?) -> Bool {
+  if model_key(write_in) == model_key(label) { return true }
+  mark = separator else return false
+  pieces = write_in.split_text(mark)
+  pieces.size > 1 and model_looks_like(pieces[..pieces.size - 1].join(mark), label, mark)
+}
+
+data Retyped { choice: Offered, slips: List<Slip> } where slips.size <= 3
+type RetypedCell = List<Retyped> where it.size <= 3
+type RetypedCells = List<RetypedCell> where it.size <= 12
+
+fn Retyped.text(self) -> Text {
+  var text = "{@choice.label}"
+  for slip in @slips { text = slip.apply(text) }
+  text
+}
+
+// Each person leaves the same cell under all three questions. The last is hidden from some of them.
+fn retyped_survey(separator: Str?) -> Text {
+  choices = Offered.all.map(choice => "\"{choice.name}\": {json.quote(choice.label)}").join(", ")
+  questions = `{"id": "one", "header": ["one"], "kind": "single", @},`
+    + `{"id": "many", "header": ["many"], "kind": "multiple", @},`
+    + `{"id": "later", "header": ["later"], "kind": "multiple", @,`
+    + ` "shown_if": {"not": {"chose": {"question": "many", "any_of": ["country"]}}}}`
+  setting = separator.map(mark => "\"separator\": \"{mark}\", ") else ""
+  shared = "\"write_in\": true, \"choices\": \{{choices}}"
+  "\{\"header_rows\": 1, {setting}\"questions\": [{questions.replace("@", shared)}]}"
+}
+
+fn retyped_export(cells: RetypedCells, joint: Str) -> Text {
+  texts = cells.map(cell => cell.map(part => part.text()).join(joint).replace("\"", "\"\""))
+  "one,many,later\n" + texts.map(text => "\"{text}\",\"{text}\",\"{text}\"\n").join("")
+}
+
+// Works out a quarter's warnings from the records that `answers` printed.
+fn model_lookalikes(records: [List<Text>], quarter: Str, separator: Str) -> Text {
+  var warnings = ""
+  for question in ["one", "many", "later"] {
+    mark = if question == "one" { none } else { some(separator) }
+    rows = records.filter(row => row[0] == quarter and row[2] == question and row[3] == "answered")
+    for choice in Offered.all {
+      people = rows.count(row => {
+        model_looks_like(row[6], choice.label, mark)
+          and not rows.any(other => other[1] == row[1] and other[4] == choice.name)
+      })
+
+      if people > 0 {
+        warnings.add(lookalike_warning(quarter, question, choice.name, people))
+      }
+    }
+  }
+
+  warnings
+}
+
+test "however labels are retyped, the warnings count just those who look to have lost a choice" (
+  earlier: RetypedCells,
+  later: RetypedCells,
+) with scenarios {
+  settings: List<(Str?, Str)> = [(none, ", "), (",", ", "), (";", ";"), (" ", " ")]
+  with_tool(() => {
+    for (separator, joint) in settings {
+      write_file("survey.json", retyped_survey(separator))
+      write_file("Q4.csv", retyped_export(earlier, joint))
+      write_file("Q1.csv", retyped_export(later, joint))
+      outcomes = ["answers", "counts"].map(name => run_command("{name} survey.json Q4.csv Q1.csv"))
+      records = csv.rows(outcomes[0].stdout, ',')
+      expected = ["Q4", "Q1"].map(name => model_lookalikes(records, name, separator else ","))
+      for outcome in outcomes {
+        warnings = outcome.stderr.lines().filter(line => not line.contains(": flagged "))
+        expect outcome.exit_code == 0
+        expect warnings == expected.join("").lines()
       }
     }
   })
