@@ -3,9 +3,6 @@
 ## Open questions
 SPEC.md leaves these open. Each says what the program does until the owner decides otherwise.
 
-- **Should text that's nearly a label be flagged?** It isn't. Where write-ins are allowed, `Don’t know`
-  with a curly apostrophe, an accent typed as two characters, a reworded label, or `A, B` under the
-  `separator` `","` all become write-ins, and the choice's count drops with no warning.
 - **Should `header_rows` be checked against the export?** It's trusted. If a quarter has one header
   row fewer, its first respondent is lost, and one more may be counted as a person. Requiring each
   `header` to end in its column's lowest cell would catch the first, but refuse some short headers.
@@ -20,6 +17,8 @@ SPEC.md leaves these open. Each says what the program does until the owner decid
 5. Write-in text comes out character for character as it went in, but for `--spreadsheet`'s marks.
 6. An answer is never filed under the wrong question: a column in doubt stops the run.
 7. Quarters line up by question and choice, and what wasn't asked never looks like a count of zero.
+8. A warning's number is exactly the number of people that it describes.
+9. A warning changes no record or count.
 
 ## Other rules
 - Known choices are read from the start of a cell as far as they go, and the write-in starts there.
@@ -38,6 +37,8 @@ SPEC.md leaves these open. Each says what the program does until the owner decid
   whitespace after the last choice's separator isn't a write-in.
 - A choice's label between two pieces of unknown text is part of the write-in. A second copy of a
   label that's already been read starts a write-in.
+- When a write-in is compared with labels, the curly marks are U+2018 to U+201F, which include `‚` and
+  `„`. Single and double quotes still differ. A write-in that looks like several choices counts for each.
 - Two splits that differ only in the order of their choices are the same split.
 - At most 16 of a cell's splits are listed, and then `...`. If there are more, a `chose` or
   `wrote_in` rule about that cell is undecided.

@@ -54,6 +54,20 @@ quarters, there's a warning.
     teams,choice,marketing,Marketing,0,0.0,2,100.0
     teams,ambiguous,,,1,33.3,0,0.0
 
+## Write-ins that look like a choice
+A label has to match exactly, so if yours is `Don't know`, an export's `Don’t know` is a write-in. It
+stays one in the records and counts, but `answers` and `counts` warn on standard error, and exit with 0:
+
+    untangle: Q1: question "use": write-ins that look like choice "dk": 2
+
+A write-in looks like a choice if it equals the label but for case, whitespace, curly quotes and
+apostrophes, and whether an accented letter is one character or two. In a `multiple` question, it's
+enough that its start does, up to any separator. The number is of people whose status is `answered`,
+and who aren't already counted for that choice.
+
+**A reworded label isn't caught.** Nor is one that comes after other text in a write-in, or one whose
+first part was read as another choice.
+
 ## Questionnaires
 Start from [example/survey.json](example/survey.json).
 
@@ -101,6 +115,7 @@ These are proved of every call that returns. That the program never crashes or h
 | **Doubt.** A rule is undecided only if it names a question that's `ambiguous`, `unrecognized` or `maybe_shown`, and not if all the readings of what it names agree. | It may stay undecided if it names a cell with no split or over 16. Each named response is read by itself, so a link between two of them through an earlier cell isn't used. |
 | **Records.** An answer has one record for each of its choices and one for its write-in. A flagged cell has one record, with the whole cell and no choice. | That `answers` prints them for each person, beside the right ids, is only tested. |
 | **Counts.** A quarter's base is the number of its people who were found to be shown the question. A choice's count is those of them whose one split has it, so a flagged cell adds nothing. Write-ins and statuses are numbers of people too. | Pairing exports with questionnaires, and naming quarters, are only tested. |
+| **Write-ins that look like a choice.** In `counts`, a choice has a warning exactly if someone `answered` without it, and with a write-in that was found to look like it. Its number is the number of those people. | Finding what a write-in looks like is only tested. So is printing each warning once and in order, and that `answers`, which shares the counting, counts each person once. |
 | **Columns.** A heading is a column's own cells and those merged over it. Each question gets the column that its header picks, and shares it with nothing. Mapping fails exactly if that can't be done. If an export is accepted, its first `header_rows` rows decide the columns, and each later row that's a person is one respondent, with each cell unchanged and under its own question. | Ignoring case and spacing, respondents' ids, and that good rows are accepted are only tested. |
 | **Quarters.** There's just one row for each thing that any quarter asked or offered. Under a quarter's name it has that quarter's count and percentage, or blanks if that quarter didn't ask or offer it. | The `label` column, the warnings and printing the table are only tested. |
 
@@ -111,6 +126,8 @@ The tests of the rest:
   from the right columns or refused. Changing each cell's case and spacing has to change nothing.
 - Generated surveys change their questions, choices, wording and rules between quarters, and `counts`
   has to print what their people did.
+- Generated exports have retyped labels, and both commands' warnings have to be those that a separate
+  model works out from the records.
 - test/large.py compares the built program's records and counts with what 100,000 simulated people
   really did.
 

@@ -45,6 +45,15 @@ spec fn are_counts(
   }
 }
 
+spec fn are_lookalikes(totals: Lookalikes, people: [Respondent], survey: Questionnaire) -> Bool {
+  every index: Int, choice: Text {
+    totals.people(index, choice) == people.count(person => {
+      responses_of(person, survey) is some(found)
+        and lookalikes.describes(survey, index, choice, found)
+    })
+  }
+}
+
 spec fn are_for(by_question: Map<Text, Counted>, questions: [Question]) -> Bool {
   (every question in questions { by_question.has(question.id) })
     and every id, counted in by_question {

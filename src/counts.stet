@@ -2,6 +2,7 @@
 part count_rules
 
 import ./exports { Respondent }
+import ./lookalikes { Lookalikes, Warning }
 import ./quarters { Quarter }
 import ./questionnaires { Question, Questionnaire }
 import ./responses { Response, Status }
@@ -10,7 +11,7 @@ import ./tallies { Tally }
 pub const first_columns: List<Text> = ["question", "measure", "choice", "label"]
 
 pub data Counted { question: Question, tally: Tally }
-pub data QuarterCounts { name: Text, by_question: Map<Text, Counted> }
+pub data QuarterCounts { name: Text, by_question: Map<Text, Counted>, warnings: List<Warning> }
 
 // What one row counts.
 type Measure = base | choice(id: Text, label: Text) | write_in | status(Status)
@@ -25,19 +26,28 @@ pub fn count(quarter: Quarter) -> QuarterCounts {
   // other counts is a number of people too.
   claim are_counts(result.by_question, quarter.respondents, quarter.questionnaire)
 
+  // A warning's number is exactly the number of people that it describes.
+  claim any totals: Lookalikes {
+    are_lookalikes(totals, quarter.respondents, quarter.questionnaire)
+      and totals.are_warned_of(result.warnings, quarter.questionnaire)
+  }
+
   survey = quarter.questionnaire
-  var by_question = Map<Text, Counted>()
+  var by_question = Map<Text, Counted>(), alike = Lookalikes.new()
   for question in survey.questions {
     by_question[question.id] = Counted { question, tally: Tally.new() }
   }
 
   for index, respondent in quarter.respondents {
     invariant are_counts(by_question, quarter.respondents[..index], survey)
+    invariant are_lookalikes(alike, quarter.respondents[..index], survey)
 
-    add_person(edit by_question, survey.interpret(respondent.cells))
+    found = survey.interpret(respondent.cells)
+    add_person(edit by_question, found)
+    alike.add(survey, found)
   }
 
-  QuarterCounts { name: quarter.name, by_question }
+  QuarterCounts { name: quarter.name, by_question, warnings: alike.warnings(survey) }
 }
 
 spec fn is_added(before: Counted?, after: Counted?, response: Response?) -> Bool {

@@ -9,6 +9,7 @@ import ./answers
 import ./columns
 import ./counts
 import ./exports
+import ./lookalikes { Lookalikes }
 import ./quarters { Quarter }
 import ./questionnaires { Invalid }
 import ./responses { Status }
@@ -35,9 +36,10 @@ type PrintRow = fn([Text]) fails io.Error
 fn print_answers(all: [Quarter], print_row: PrintRow) {
   print_row(answers.header)
   for quarter in all {
-    var totals = Map<Status, Int>()
+    var totals = Map<Status, Int>(), alike = Lookalikes.new()
     for respondent in quarter.respondents {
       found = quarter.questionnaire.interpret(respondent.cells)
+      alike.add(quarter.questionnaire, found)
       for index, question in quarter.questionnaire.questions {
         response = found.get(question.id) else panic("each question has a response")
         totals.increment(response.status())
@@ -48,6 +50,7 @@ fn print_answers(all: [Quarter], print_row: PrintRow) {
     }
 
     report_flags(quarter.name, status => totals.get(status) else 0)
+    for warning in alike.warnings(quarter.questionnaire) { report(warning.message(quarter.name)) }
   }
 }
 
@@ -56,6 +59,7 @@ fn print_counts(all: [Quarter], print_row: PrintRow) {
   for row in counts.compare(counted) { print_row(row) }
   for quarter in counted {
     report_flags(quarter.name, status => quarter.with_status(status))
+    for warning in quarter.warnings { report(warning.message(quarter.name)) }
   }
 
   for caveat in counts.caveats(counted) { report(caveat) }

@@ -6,6 +6,7 @@ import scan
 import ./branching {
   Given, Rule, agrees, are_possible, holds, names, names_a_doubt, could_go_either_way,
 }
+import ./likeness { Labels }
 import ./responses { Content, Response, Truth }
 import ./splitting { Separator, Split, Splitter }
 
@@ -41,6 +42,7 @@ pub type Questionnaire {
   pub readonly header_rows: Positive,
   pub readonly respondent: Header?,
   pub readonly questions: List<Question>,
+  pub readonly labels: List<Labels>,  // one for each question
   separator: Separator?,
   splitters: List<Splitter>,
 }
@@ -75,7 +77,11 @@ pub fn parse(text: Str) -> Questionnaire {
     Splitter.new(question.choices, question.allows_write_in(), separator)
   })
 
-  Questionnaire { header_rows, respondent, questions, separator, splitters }
+  labels = questions.map(question => {
+    Labels.new(question.choices, question.kind is :multiple, separator)
+  })
+
+  Questionnaire { header_rows, respondent, questions, labels, separator, splitters }
 }
 
 pub fn Question.allows_write_in(self) -> Bool { @write_in or @kind is :text }

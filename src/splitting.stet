@@ -114,6 +114,11 @@ pub fn Splitter.whole(self, cell: Str) -> Split? {
   if @allows_write_in { Split { write_in: cell } } else { none }
 }
 
+// Returns the byte at which each of a text's pieces ends.
+pub fn piece_ends(text: Str, separator: Separator?) -> List<Int> {
+  cut_pieces(text, separator).map(piece => piece.end)
+}
+
 fn cut_pieces(cell: Str, separator: Separator?) -> List<Span> {
   claim result == pieces_from(cell, separator, 0)
 
