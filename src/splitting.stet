@@ -102,6 +102,24 @@ fn Splitter.search(self, cell: Str, limit: Limit) -> Search {
   search
 }
 
+// Whether a cell that isn't blank has a valid split with no write-in. It has a search of its own,
+// since such a split may come after more of the others than `splits` could list.
+pub fn Splitter.may_be_only_choices(self, cell: Str) -> Bool {
+  pieces = cut_pieces(cell, @separator)
+  var search = Search.new(@find_matches(cell, pieces), 1)
+  search.add_choices(0)
+
+  // Blank pieces may be a write-in's box that was left empty, so only they are tried as one.
+  stuck = search.furthest()
+  blanks = pieces[stuck..].partition_point(piece => cell[pieces[stuck].start..piece.end].is_blank())
+  if @allows_write_in and blanks > 0 {
+    search.add_write_ins(stuck, cell, pieces[..stuck + blanks])
+    search.add_choices(stuck + 1)
+  }
+
+  search.furthest() == pieces.size
+}
+
 // Reads a cell that holds one choice or one write-in, so that its commas separate nothing.
 pub fn Splitter.whole(self, cell: Str) -> Split? {
   claim if result is some(split) and split.write_in is some(typed) { typed == cell }

@@ -95,6 +95,14 @@ test "a cell with 2^50 splits is no trouble" {
   expect splitter(labels).splits(pairs.join(", ") + ", a0, mine", 3).size == 3
 }
 
+test "a split with no write-in is found behind 2^50 that have one" {
+  pairs = List.filled_by(50, n => "a{n}, b{n}")
+  labels = pairs + List.filled_by(50, n => "a{n}") + List.filled_by(50, n => "b{n}")
+  cell = ", " + pairs.join(", ")
+  expect splitter(labels).splits(cell, 17).all(one => one.write_in is not none)
+  expect splitter(labels).may_be_only_choices(cell)
+}
+
 test "a write-in of 100,000 pieces is no trouble, even after 500,000 spaces" {
   cell = " ".repeat(500_000) + ",".repeat(100_000)
   expect splitter(["A"]).splits(cell, 9) == [split([], cell)]
@@ -179,6 +187,8 @@ type Cell = List<Word> where 1 <= it.size <= 8
 
 fn expect_model(labels: [Text], cell: Str, allows_write_in: Bool, separator: Separator? = none) {
   expected = model_splits(labels, cell, allows_write_in, separator)
+  expect splitter(labels, allows_write_in, separator).may_be_only_choices(cell)
+    == expected.any(one => one.choices.size > 0 and one.write_in is none)
   for limit in [2, 1000] {
     found = splitter(labels, allows_write_in, separator).splits(cell, limit)
     expect found.size == min(expected.size, limit)
