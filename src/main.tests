@@ -349,6 +349,35 @@ test "columns still shows the headings when it can't map them" with scenarios {
   })
 }
 
+const stacked_poll = poll.replace(`"header_rows": 1`, `"header_rows": 2`)
+
+test "an export is refused if its last header row is a respondent" with scenarios {
+  export = "ID,Use\nr1,Search\nr2,Reports\n"
+  stdout = "quarter,column,heading,question\nQ1,A,ID > r1,\nQ1,B,Use > Search,\n"
+  stderr = `untangle: Q1.csv: question "use": "Search" in the last header row reads as an answer,`
+    + " so header_rows (2) may be too large."
+    + " If it's a real header cell, list it in the question's \"header\"\n"
+  with_tool(() => {
+    expect run_on("answers", stacked_poll, export) == CommandResult { exit_code: 2, stderr }
+    expect run_on("counts", stacked_poll, export) == CommandResult { exit_code: 2, stderr }
+    expect run_on("columns", stacked_poll, export) == CommandResult { exit_code: 2, stdout, stderr }
+  })
+}
+
+test "a header cell may be a choice's label, if the question's header lists it" with scenarios {
+  listed = stacked_poll.replace(`["Use"]`, `["Use", "search"]`)
+  stdout = """
+    quarter,respondent,question,status,choice,label,write_in,cell,splits
+    Q1,r1,use,answered,search,Search,,,
+    Q1,r2,use,skipped,,,,,
+
+    """
+  with_tool(() => {
+    expect run_on("answers", listed, "ID,Use\n,Search\nr1,Search\nr2,\n")
+      == CommandResult { stdout }
+  })
+}
+
 // Changes one byte of a file, or cuts the file there.
 test "a damaged file is read or refused, and never crashes the program" (
   is_export: Bool,
