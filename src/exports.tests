@@ -201,3 +201,90 @@ test "in any layout, answers come from their own columns or the export is refuse
     }
   }
 }
+
+// A cell in the last header row, and whether it could be just choices in each kind of question.
+table LastCell | text: Str   | is_one_choice: Bool | is_choices: Bool {
+  empty        | ""          | false               | false
+  spaces       | " \u{a0}"   | false               | false
+  comma        | ","         | false               | false
+  title        | "Response"  | false               | false
+  label        | "Yes"       | true                | true
+  padded       | " Yes\n"    | true                | true
+  wide_label   | "Not  now"  | true                | true
+  narrowed     | "Not now"   | false               | false
+  shouted      | "YES"       | false               | false
+  no_break     | "Yes\u{a0}" | false               | false
+  two_labels   | "No, Yes"   | false               | true
+  ambiguous    | "Yes, No"   | true                | true
+  last_comma   | "Yes,"      | false               | true
+  empty_piece  | "No,, Yes"  | false               | true
+  write_in     | "Yes, mine" | false               | false
+}
+
+// With `lists`, the question's header has its last cell too, in other case and spacing.
+data Ending { kind: questionnaires.Kind, cell: LastCell, lists: Bool }
+type Endings = List<Ending> where 1 <= it.size <= 3
+
+fn Ending.is_answer(self) -> Bool {
+  not @lists and match @kind {
+    :single => @cell.is_one_choice
+    :multiple => @cell.is_choices
+    :text => false
+  }
+}
+
+// All but the first question are hidden from everyone, which mustn't matter.
+fn Ending.question(self, index: Int) -> Text {
+  listed = " {@cell.text.upper_ascii().replace("\n", "").replace(" ", "  ")}"
+  more = if @lists and not listed.is_blank() { ", '{listed}'" } else { "" }
+  var fields = "'id': 'q{index}', 'kind': '{@kind.name}', 'header': ['q{index}'{more}]"
+  if @kind is not :text {
+    fields.add(`, 'write_in': true`)
+    fields.add(`, 'choices': {'a': 'Yes', 'b': 'No', 'ab': 'Yes, No', 'c': 'Not  now'}`)
+  }
+
+  if index > 0 {
+    fields.add(`, 'shown_if': {'all': [{'answered': 'q0'}, {'not': {'answered': 'q0'}}]}`)
+  }
+
+  "\{{fields}}".replace("'", "\"")
+}
+
+fn expect_checked(endings: [Ending]) {
+  // The columns are in the opposite order to the questions, and the last is no question's.
+  var questions = List<Text>(), top = "other", last = "Yes"
+  for index, ending in endings {
+    questions.push(ending.question(index))
+    top = "q{index},{top}"
+    last = "\"{ending.cell.text}\",{last}"
+  }
+
+  questionnaire = `{"header_rows": 2, "questions": [` + questions.join(", ") + `]}`
+  found = outcome("{top}\n{last}\n{last}\n", questionnaire)
+  if endings.find_where(ending => ending.is_answer()) is some(first) {
+    cell = endings[first].cell.text
+    expect found.starts_with("question \"q{first}\": \"{cell}\" in the last header row")
+  } else {
+    expect found == "3={endings.map(ending => ending.cell.text).join("|")}"
+  }
+}
+
+test "each kind of question refuses just the last header cells that read as its choices" {
+  for kind in questionnaires.Kind.all {
+    for cell in LastCell.all {
+      for lists in [false, true] { expect_checked([Ending { kind, cell, lists }]) }
+    }
+  }
+}
+
+test "an answer anywhere in the last header row is refused, by its first question" (
+  endings: Endings,
+) {
+  expect_checked(endings)
+}
+
+test "a label in a higher header row, or merged from one, isn't taken for an answer" {
+  poll = `{"header_rows": 3, "questions": [`
+    + `{"id": "a", "kind": "single", "header": ["A"], "choices": {"yes": "Yes"}}]}`
+  expect outcome(each("B,A\n,Yes\nx\nb,a\n", "B,\nYes,\nYes,A\nb,a\n"), poll) == "4=a"
+}
