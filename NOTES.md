@@ -3,9 +3,6 @@
 ## Open questions
 SPEC.md leaves these open. Each says what the program does until the owner decides otherwise.
 
-- **Should `header_rows` be checked against the export?** It's trusted. If a quarter has one header
-  row fewer, its first respondent is lost, and one more may be counted as a person. Requiring each
-  `header` to end in its column's lowest cell would catch the first, but refuse some short headers.
 - **Should a warning about a changed rule pass on to the questions that depend on it?** It doesn't,
   though their bases change too.
 
@@ -54,6 +51,7 @@ SPEC.md leaves these open. Each says what the program does until the owner decid
   ignored, even if it has answers, and the merged cells above stop there.
 - An export is refused if a question has no column, several, or another's; if a row is wider or
   narrower than the header; if an id is blank or repeated; or if another export has its name.
+- The last header row is only checked for answers once every question has its column.
 - Spaces around an id are dropped, including no-break ones. Otherwise ids are compared exactly.
 - `header_rows` counts empty lines, as a spreadsheet does. After the header, a row of blank cells is
   ignored, unless there's no column of ids, and then it's someone who answered nothing. An empty line

@@ -93,6 +93,16 @@ A whole heading wins over part of another, and `occurrence` then counts only who
 passes over `Sales > Comments` if there's a plain `Comments`.
 `columns` prints each column's heading and question. Columns that no question names are ignored.
 
+If `header_rows` is too large, respondents are taken for headers. So an export is refused if, in its
+last header row, a `single` or `multiple` question's own cell has a valid split with a choice and no
+write-in. If that's a real header cell, list it in the question's `header`. `columns` still prints the
+headings of such an export, with `question` blank. **These wrong values are still missed:**
+- Too large, if the last row that's taken for a header has no such cell: that person skipped or never
+  saw each choice question, gave a write-in or unknown text, or gave what its `header` lists. So is any
+  such value if that row is empty, or if every question is `text`. Everyone in those rows is lost.
+- Too small. A header row that's left over is counted as a person, unless the export is refused for
+  something else, such as that row's blank id.
+
 A rule is one of these, and may only name earlier questions. For "skip to question 9", put a `not`
 rule on each question that's jumped over.
 
@@ -116,7 +126,7 @@ These are proved of every call that returns. That the program never crashes or h
 | **Records.** An answer has one record for each of its choices and one for its write-in. A flagged cell has one record, with the whole cell and no choice. | That `answers` prints them for each person, beside the right ids, is only tested. |
 | **Counts.** A quarter's base is the number of its people who were found to be shown the question. A choice's count is those of them whose one split has it, so a flagged cell adds nothing. Write-ins and statuses are numbers of people too. | Pairing exports with questionnaires, and naming quarters, are only tested. |
 | **Write-ins that look like a choice.** In `counts`, a choice has a warning exactly if someone `answered` without it, and with a write-in that was found to look like it. Its number is the number of those people. | Finding what a write-in looks like is only tested. So is printing each warning once and in order, and that `answers`, which shares the counting, counts each person once. |
-| **Columns.** A heading is a column's own cells and those merged over it. Each question gets the column that its header picks, and shares it with nothing. Mapping fails exactly if that can't be done. If an export is accepted, its first `header_rows` rows decide the columns, and each later row that's a person is one respondent, with each cell unchanged and under its own question. | Ignoring case and spacing, respondents' ids, and that good rows are accepted are only tested. |
+| **Columns.** A heading is a column's own cells and those merged over it. Each question gets the column that its header picks, and shares it with nothing. Mapping fails exactly if that can't be done, or if a question's own cell in the last header row is found to be an answer that its `header` doesn't list. If an export is accepted, its first `header_rows` rows decide the columns, and each later row that's a person is one respondent, with each cell unchanged and under its own question. | Finding that a cell is such an answer, ignoring case and spacing, respondents' ids, and that good rows are accepted are only tested. |
 | **Quarters.** There's just one row for each thing that any quarter asked or offered. Under a quarter's name it has that quarter's count and percentage, or blanks if that quarter didn't ask or offer it. | The `label` column, the warnings and printing the table are only tested. |
 
 The tests of the rest:
@@ -124,6 +134,8 @@ The tests of the rest:
   settings of `separator`, and longer cells with odd spacing, empty pieces and last commas.
 - Generated exports have three rows of merged, repeated and clashing headers, and each has to be read
   from the right columns or refused. Changing each cell's case and spacing has to change nothing.
+- Each kind of question is tried with each kind of cell in the last header row, and the model of splits
+  also checks which cells have a split with no write-in.
 - Generated surveys change their questions, choices, wording and rules between quarters, and `counts`
   has to print what their people did.
 - Generated exports have retyped labels, and both commands' warnings have to be those that a separate

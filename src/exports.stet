@@ -19,17 +19,18 @@ pub fn read_respondents(text: Str, questionnaire: Questionnaire) -> List<Respond
   spec rows = rows_of(csv.without_bom(text, true))
 
   // The first `header_rows` rows of the file decide the columns, and each later row that's a person
-  // is one respondent.
+  // is one respondent. The last of the header rows doesn't read as someone's choices.
   claim if succeeds {
     any top: List<List<Text>>, columns: Layout {
       are_first_rows(top, questionnaire.header_rows, rows)
         and columns.is_right(headings.unstack(top), questionnaire)
+        and not columns.ends_in_answer(headings.unstack(top), questionnaire)
         and columns.are_read_from(result, rows[top.size..])
     }
   }
 
   var reader = reader_for(text)
-  layout = map_columns(take_headings(edit reader, questionnaire.header_rows), questionnaire)
+  layout = find_layout(take_headings(edit reader, questionnaire.header_rows), questionnaire)
   take_respondents(edit reader, layout)
 }
 
@@ -189,8 +190,50 @@ spec fn Layout.is_right(self, found: [Heading], questionnaire: Questionnaire) ->
     }
 }
 
+// This is optional for the claims' sake too.
+fn has_answer(heading: Heading, questionnaire: Questionnaire, index: Int) -> Bool? {
+  is_unlisted_answer(heading.last_cell, questionnaire, index)
+}
+
+spec fn Layout.ends_in_answer(self, found: [Heading], questionnaire: Questionnaire) -> Bool {
+  any index, column in @questions {
+    found.get(column) is some(heading) and has_answer(heading, questionnaire, index) is some(true)
+  }
+}
+
+// Maps the columns, and fails if the last header row looks like a respondent.
+pub fn find_layout(found: [Heading], questionnaire: Questionnaire) -> Layout {
+  claim if succeeds {
+    result.is_right(found, questionnaire) and not result.ends_in_answer(found, questionnaire)
+  }
+
+  claim if fails {
+    every right: Layout {
+      if right.is_right(found, questionnaire) { right.ends_in_answer(found, questionnaire) }
+    }
+  }
+
+  layout = map_columns(found, questionnaire)
+  for index, column in layout.questions {
+    cell = found[column].last_cell
+    if not is_unlisted_answer(cell, questionnaire, index) { continue }
+    message = "question \"{questionnaire.questions[index].id}\":"
+      + " \"{cell}\" in the last header row reads as an answer,"
+      + " so header_rows ({questionnaire.header_rows}) may be too large."
+      + " If it's a real header cell, list it in the question's \"header\""
+    fail Invalid { message }
+  }
+
+  layout
+}
+
+fn is_unlisted_answer(cell: Str, questionnaire: Questionnaire, index: Int) -> Bool {
+  questionnaire.reads_as_choices(index, cell)
+    and not headings.lists(questionnaire.questions[index].header, cell)
+}
+
 // Gives each question a column of its own, or fails.
-pub fn map_columns(found: [Heading], questionnaire: Questionnaire) -> Layout {
+fn map_columns(found: [Heading], questionnaire: Questionnaire) -> Layout {
   claim if succeeds { result.is_right(found, questionnaire) }
   claim if fails {
     not any layout: Layout { layout.is_right(found, questionnaire) }

@@ -2,12 +2,18 @@
 import unicode
 
 // The header cells that apply to one column, from the top down. `parts` leaves out the blank ones.
-pub type Heading { cells: List<Text>, pub readonly parts: List<Text>, keys: List<Text> }
+pub type Heading {
+  cells: List<Text>,
+  pub readonly parts: List<Text>,
+  keys: List<Text>,
+  // the column's own cell in the last header row, as it's in the file
+  pub readonly last_cell: Text,
+}
   claim @parts == @cells.filter(cell => not cell.is_empty()) and @keys == keys_of(@parts)
 
-fn Heading.new(take cells: List<Text>) -> Heading {
+fn Heading.new(take cells: List<Text>, last_cell: Str) -> Heading {
   parts = cells.filter(cell => not cell.is_empty())
-  Heading { cells, keys: keys_of(parts), parts }
+  Heading { cells, keys: keys_of(parts), parts, last_cell }
 }
 
 // A merged cell is exported as its text and then blanks. So a blank continues the cell to its left,
@@ -37,12 +43,16 @@ pub fn unstack(rows: [List<Text>]) -> List<Heading> {
     }
   }
 
+  claim every column, heading in result {
+    rows.last() is some(row) and heading.last_cell == (row.get(column) else "")
+  }
+
   width = rows.map(row => row.size).max() else 0
   var found = List<Heading>()
   for column in 0..width {
     var cells = own_cells(rows, column)
     if found.last() is some(left) { unmerge(edit cells, left.cells) }
-    found.push(Heading.new(cells))
+    found.push(Heading.new(cells, rows[rows.size - 1].get(column) else ""))
   }
 
   found
@@ -124,6 +134,8 @@ fn has_in_order(keys: [Text], wanted: [Text]) -> Bool {
 
   matched == wanted.size
 }
+
+pub fn lists(header: [Text], cell: Str) -> Bool { keys_of(header).has(key_of(cell)) }
 
 // Leaves one space between words, and none of the zero-width ones, which `unicode.words` keeps.
 fn tidy(cell: Str) -> Text {

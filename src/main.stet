@@ -70,7 +70,7 @@ fn print_columns(files: [cli.File], print_row: PrintRow) {
   var rows: List<List<Text>> = [columns.header], problem: Invalid? = none
   quarters.for_each_export(files, (name, text, questionnaire) => {
     found = exports.read_headings(text, questionnaire)
-    layout = exports.map_columns(found, questionnaire) catch e {
+    layout = exports.find_layout(found, questionnaire) catch e {
       rows.append(columns.rows(name, found, none, questionnaire.questions))
       fail e
     }

@@ -182,6 +182,16 @@ pub fn Questionnaire.interpret(self, cells: [Text]) -> Map<Text, Response> {
   found
 }
 
+// Whether a cell would have a valid split with a choice and no write-in, under one of the
+// questions.
+pub fn Questionnaire.reads_as_choices(self, index: Int, cell: Str) -> Bool {
+  not cell.is_blank() and match @questions[index].kind {
+    :single => @splitters[index].whole(cell) is some(split) and split.write_in is none
+    :multiple => @splitters[index].may_be_only_choices(cell)
+    :text => false
+  }
+}
+
 fn read_cell(cell: Str, kind: Kind, splitter: Splitter) -> Content {
   claim (result is :blank) == cell.is_blank()
 
