@@ -321,6 +321,71 @@ test "a warning leaves out stray cells, and those who are counted for the choice
   })
 }
 
+fn survey_of(questions: [Text]) -> Text {
+  `{"header_rows": 1, "respondent": ["ID"], "questions": [` + questions.join(", ") + `]}`
+}
+
+test "counts warns of the questions that depend on a changed rule" with scenarios {
+  why = `{"id": "why", "header": ["Why"], "kind": "text", "shown_if": {"answered": "crm"}}`
+  rest: List<Text> = [yes_or_no("crm", "teams"), why]
+  stdout = """
+    question,measure,choice,label,Q1,Q1 %,Q2,Q2 %
+    paid,base,,,2,,2,
+    paid,choice,yes,Yes,1,50.0,1,50.0
+    paid,choice,no,No,1,50.0,1,50.0
+    paid,answered,,,2,100.0,2,100.0
+    paid,skipped,,,0,0.0,0,0.0
+    paid,ambiguous,,,0,0.0,0,0.0
+    paid,unrecognized,,,0,0.0,0,0.0
+    paid,not_shown,,,0,,0,
+    paid,stray,,,0,,0,
+    paid,maybe_shown,,,0,,0,
+    teams,base,,,2,,1,
+    teams,choice,yes,Yes,2,100.0,1,100.0
+    teams,choice,no,No,0,0.0,0,0.0
+    teams,answered,,,2,100.0,1,100.0
+    teams,skipped,,,0,0.0,0,0.0
+    teams,ambiguous,,,0,0.0,0,0.0
+    teams,unrecognized,,,0,0.0,0,0.0
+    teams,not_shown,,,0,,1,
+    teams,stray,,,0,,0,
+    teams,maybe_shown,,,0,,0,
+    crm,base,,,2,,1,
+    crm,choice,yes,Yes,1,50.0,1,100.0
+    crm,choice,no,No,1,50.0,0,0.0
+    crm,answered,,,2,100.0,1,100.0
+    crm,skipped,,,0,0.0,0,0.0
+    crm,ambiguous,,,0,0.0,0,0.0
+    crm,unrecognized,,,0,0.0,0,0.0
+    crm,not_shown,,,0,,1,
+    crm,stray,,,0,,0,
+    crm,maybe_shown,,,0,,0,
+    why,base,,,2,,1,
+    why,write_in,,,1,50.0,0,0.0
+    why,answered,,,1,50.0,0,0.0
+    why,skipped,,,1,50.0,1,100.0
+    why,ambiguous,,,0,0.0,0,0.0
+    why,unrecognized,,,0,0.0,0,0.0
+    why,not_shown,,,0,,1,
+    why,stray,,,0,,0,
+    why,maybe_shown,,,0,,0,
+
+    """
+  stderr = """
+    untangle: question "teams" isn't shown by the same rule in every quarter
+    untangle: question "crm" depends on a rule that isn't the same in every quarter
+    untangle: question "why" depends on a rule that isn't the same in every quarter
+
+    """
+  with_tool(() => {
+    write_file("old.json", survey_of([yes_or_no("paid"), yes_or_no("teams")] + rest))
+    write_file("new.json", survey_of([yes_or_no("paid"), yes_or_no("teams", "paid")] + rest))
+    write_file("Q1.csv", "ID,Paid,Teams,CRM,Why\nr1,No,Yes,No,Cost\nr2,Yes,Yes,Yes,\n")
+    write_file("Q2.csv", "ID,Paid,Teams,CRM,Why\nr1,No,,,\nr2,Yes,Yes,Yes,\n")
+    expect run_command("counts old.json Q1.csv new.json Q2.csv") == CommandResult { stdout, stderr }
+  })
+}
+
 test "columns shows what each column maps to" with scenarios {
   expected = """
     quarter,column,heading,question
