@@ -1,10 +1,7 @@
 # Notes
 
 ## Open questions
-SPEC.md leaves these open. Each says what the program does until the owner decides otherwise.
-
-- **Should a warning about a changed rule pass on to the questions that depend on it?** It doesn't,
-  though their bases change too.
+None.
 
 ## Rules that must always hold
 1. A question's base counts only people who were shown it.
@@ -58,6 +55,8 @@ SPEC.md leaves these open. Each says what the program does until the owner decid
   is such a row if the export has one column, even at the file's end, and is otherwise ignored.
 - Someone who gave up partway has skipped the later questions that the rules would have shown them,
   since only the rules say what was shown.
+- Quarters' rules are compared as they're written, so reordering a rule's list counts as a change.
+  Only a changed rule is passed on to the questions that depend on it, and not a changed kind or choice.
 - Quarters are in command-line order. A reworded choice has the label from the last quarter that
   offered it. Percentages round half up to one place, and are blank if the base is 0.
 - Someone with an ambiguous cell is in the base, so such cells can only lower a choice's share.

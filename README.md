@@ -46,7 +46,9 @@ A flagged record has the whole cell in `cell`, and adds to no choice's count.
 ## Counts
 Each question has rows for its base, its choices, its write-ins and each status. Percentages are of
 the base. What a quarter didn't ask or offer is blank. If a question's kind or rule differs between
-quarters, there's a warning.
+quarters, there's a warning. There's also one for each question whose own rule is the same, but depends
+on one that differs, directly or through other questions' rules. That compares only the quarters that
+ask the dependent question.
 
     question,measure,choice,label,2026-Q1,2026-Q1 %,2026-Q2,2026-Q2 %
     teams,base,,,3,,2,
@@ -127,7 +129,7 @@ These are proved of every call that returns. That the program never crashes or h
 | **Counts.** A quarter's base is the number of its people who were found to be shown the question. A choice's count is those of them whose one split has it, so a flagged cell adds nothing. Write-ins and statuses are numbers of people too. | Pairing exports with questionnaires, and naming quarters, are only tested. |
 | **Write-ins that look like a choice.** In `counts`, a choice has a warning exactly if someone `answered` without it, and with a write-in that was found to look like it. Its number is the number of those people. | Finding what a write-in looks like is only tested. So is printing each warning once and in order, and that `answers`, which shares the counting, counts each person once. |
 | **Columns.** A heading is a column's own cells and those merged over it. Each question gets the column that its header picks, and shares it with nothing. Mapping fails exactly if that can't be done, or if a question's own cell in the last header row is found to be an answer that its `header` doesn't list. If an export is accepted, its first `header_rows` rows decide the columns, and each later row that's a person is one respondent, with each cell unchanged and under its own question. | Finding that a cell is such an answer, ignoring case and spacing, respondents' ids, and that good rows are accepted are only tested. |
-| **Quarters.** There's just one row for each thing that any quarter asked or offered. Under a quarter's name it has that quarter's count and percentage, or blanks if that quarter didn't ask or offer it. | The `label` column, the warnings and printing the table are only tested. |
+| **Quarters.** There's just one row for each thing that any quarter asked or offered. Under a quarter's name it has that quarter's count and percentage, or blanks if that quarter didn't ask or offer it. | The `label` column, the warnings of changed kinds and rules, and printing the table are only tested. |
 
 The tests of the rest:
 - The model of splits sees every text of up to six characters from a small alphabet, with seven
@@ -138,6 +140,8 @@ The tests of the rest:
   also checks which cells have a split with no write-in.
 - Generated surveys change their questions, choices, wording and rules between quarters, and `counts`
   has to print what their people did.
+- Generated surveys change their rules while the same people take them. Each base that differs has to
+  get a warning, and the warnings have to be just those of a separate model.
 - Generated exports have retyped labels, and both commands' warnings have to be those that a separate
   model works out from the records.
 - test/large.py compares the built program's records and counts with what 100,000 simulated people

@@ -166,6 +166,22 @@ fn Rule.mentions(self, id: Str) -> Bool {
   }
 }
 
+// Returns the ids of the questions that the rule names.
+pub fn Rule.questions(self) -> Set<Text> {
+  claim every id: Text { result.has(id) == names(self, id) }
+
+  match self {
+    :chose(chose) => Set.of([chose.question])
+    :answered(question) | :wrote_in(question) => Set.of([question])
+    :all(rules) | :any(rules) => {
+      var found = Set<Text>()
+      for rule in rules { found.add_all(rule.questions()) }
+      found
+    }
+    :negated(rule) => rule.questions()
+  }
+}
+
 // Evaluates the rule for each reading of one response in turn, and sees whether they agree.
 fn Rule.try_readings(self, question: Text, earlier: Map<Text, Response>) -> Truth {
   proved require earlier.get(question) is some(response) and response.is_listed()
