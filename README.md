@@ -100,8 +100,8 @@ last header row, a `single` or `multiple` question's own cell has a valid split 
 write-in. If that's a real header cell, list it in the question's `header`. `columns` still prints the
 headings of such an export, with `question` blank. **These wrong values are still missed:**
 - Too large, if the last row that's taken for a header has no such cell: that person skipped or never
-  saw each choice question, gave a write-in or unknown text, or gave what its `header` lists. So is any
-  such value if that row is empty, or if every question is `text`. Everyone in those rows is lost.
+  saw each choice question, gave a write-in or unknown text, or gave what its `header` lists. The row
+  may also be empty, or every question `text`. Everyone in the extra header rows is then lost.
 - Too small. A header row that's left over is counted as a person, unless the export is refused for
   something else, such as that row's blank id.
 
@@ -127,8 +127,8 @@ These are proved of every call that returns. That the program never crashes or h
 | **Doubt.** A rule is undecided only if it names a question that's `ambiguous`, `unrecognized` or `maybe_shown`, and not if all the readings of what it names agree. | It may stay undecided if it names a cell with no split or over 16. Each named response is read by itself, so a link between two of them through an earlier cell isn't used. |
 | **Records.** An answer has one record for each of its choices and one for its write-in. A flagged cell has one record, with the whole cell and no choice. | That `answers` prints them for each person, beside the right ids, is only tested. |
 | **Counts.** A quarter's base is the number of its people who were found to be shown the question. A choice's count is those of them whose one split has it, so a flagged cell adds nothing. Write-ins and statuses are numbers of people too. | Pairing exports with questionnaires, and naming quarters, are only tested. |
-| **Write-ins that look like a choice.** In `counts`, a choice has a warning exactly if someone `answered` without it, and with a write-in that was found to look like it. Its number is the number of those people. | Finding what a write-in looks like is only tested. So is printing each warning once and in order, and that `answers`, which shares the counting, counts each person once. |
-| **Columns.** A heading is a column's own cells and those merged over it. Each question gets the column that its header picks, and shares it with nothing. Mapping fails exactly if that can't be done, or if a question's own cell in the last header row is found to be an answer that its `header` doesn't list. If an export is accepted, its first `header_rows` rows decide the columns, and each later row that's a person is one respondent, with each cell unchanged and under its own question. | Finding that a cell is such an answer, ignoring case and spacing, respondents' ids, and that good rows are accepted are only tested. |
+| **Write-ins that look like a choice.** In `counts`, a choice has a warning exactly if someone `answered` without it, and with a write-in that was found to look like it. Its number is the number of those people. | Finding what a write-in looks like is only tested. So are printing each warning once and in order, and that `answers` passes each person to the same counting code just once. |
+| **Columns.** A heading is a column's own cells and those merged over it. Each question gets the column that its header picks, and shares it with nothing. Mapping fails exactly if that can't be done, or if a question's own cell in the last header row is found to be an answer that its `header` doesn't list. If an export is accepted, its first `header_rows` rows decide the columns, and each later row that's a person is one respondent, with each cell unchanged and under its own question. | Finding that a cell is an unlisted answer, ignoring case and spacing, respondents' ids, and that good rows are accepted are only tested. |
 | **Quarters.** There's just one row for each thing that any quarter asked or offered. Under a quarter's name it has that quarter's count and percentage, or blanks if that quarter didn't ask or offer it. | The `label` column, the warnings of changed kinds and rules, and printing the table are only tested. |
 
 The tests of the rest:
