@@ -13,6 +13,11 @@ None.
 7. Quarters line up by question and choice, and what wasn't asked never looks like a count of zero.
 8. A warning's number is exactly the number of people that it describes.
 9. A warning changes no record or count.
+10. Someone who didn't finish is in a question's base only if their answers show that they reached its
+    page.
+11. Adding `finished` changes only the statuses of blank cells of people who didn't finish, so no
+    choice's or write-in's count moves.
+12. `--finished-only` gives the same counts as deleting the rows of those who didn't finish.
 
 ## Other rules
 - Known choices are read from the start of a cell as far as they go, and the write-in starts there.
@@ -48,13 +53,20 @@ None.
   ignored, even if it has answers, and the merged cells above stop there.
 - An export is refused if a question has no column, several, or another's; if a row is wider or
   narrower than the header; if an id is blank or repeated; or if another export has its name.
-- The last header row is only checked for answers once every question has its column.
+- The last header row is only checked once every column has been found, and for answers before a value
+  of `finished`.
+- `columns` reads no rows, so it doesn't refuse a value that's in neither list of `finished`.
 - Spaces around an id are dropped, including no-break ones. Otherwise ids are compared exactly.
 - `header_rows` counts empty lines, as a spreadsheet does. After the header, a row of blank cells is
   ignored, unless there's no column of ids, and then it's someone who answered nothing. An empty line
   is such a row if the export has one column, even at the file's end, and is otherwise ignored.
-- Someone who gave up partway has skipped the later questions that the rules would have shown them,
-  since only the rules say what was shown.
+- A row of blanks that counts as a person has a blank value for `finished`, like any other. One that's
+  ignored isn't checked, and isn't among those who didn't finish.
+- A value of only whitespace in a list of `finished` is the same as `""`. One list may repeat a value.
+- Rules are decided before how far someone got. So a blank that becomes `maybe_shown` because its page
+  is in doubt puts no later rule in doubt.
+- With `--finished-only`, `counts` still has its `not_reached` rows, which are 0.
+- `counts` doesn't warn if quarters differ in their pages, or in the values that they list as finished.
 - Quarters' rules are compared as they're written, so reordering a rule's list counts as a change.
   Only a changed rule is passed on to the questions that depend on it, and not a changed kind or choice.
 - Quarters are in command-line order. A reworded choice has the label from the last quarter that
