@@ -15,6 +15,7 @@ pub fn rows(
   var uses = List.filled(found.size, Text())
   if layout is some(mapped) {
     if mapped.respondent is some(column) { uses[column] = "(respondent)" }
+    if mapped.finished is some(column) { uses[column] = "(finished)" }
     for index, column in mapped.questions { uses[column] = questions[index].id }
   }
 

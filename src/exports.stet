@@ -1,14 +1,15 @@
 // Reads a CSV export, and picks out the columns that a questionnaire names.
 import csv
 import unicode
+import ./finishing { Finished }
 import ./headings { Heading }
 import ./questionnaires { Header, Invalid, Positive, Questionnaire }
 
 // `cells` has one cell for each question, in the questionnaire's order.
 pub data Respondent { id: Text, cells: List<Text> }
 
-// Where the respondent's id is, and where each question is.
-pub data Layout { respondent: Int?, questions: List<Int>, width: Int }
+// Where the respondent's id is, where it says whether they finished, and where each question is.
+pub data Layout { respondent: Int?, finished: Int?, questions: List<Int>, width: Int }
 
 pub fn read_headings(text: Str, questionnaire: Questionnaire) -> List<Heading> {
   var reader = reader_for(text)
@@ -173,7 +174,8 @@ spec fn pick(header: Header, occurrence: Positive?, found: [Heading]) -> Int? {
 // This is optional for the claims' sake: to them, it's none if the call doesn't return.
 fn columns_headed(header: Header, found: [Heading]) -> List<Int>? { headings.find(header, found) }
 
-// Each question has the column that its header picks, and so does the id. No column is shared.
+// Each question has the column that its header picks, and so do the id and `finished`. No column is
+// shared.
 spec fn Layout.is_right(self, found: [Heading], questionnaire: Questionnaire) -> Bool {
   @width == found.size
     and @questions.size == questionnaire.questions.size
@@ -188,6 +190,14 @@ spec fn Layout.is_right(self, found: [Heading], questionnaire: Questionnaire) ->
     } else {
       @respondent is none
     }
+    and if questionnaire.finished is some(finished) {
+      @finished is some(column)
+        and pick(finished.header, none, found) == column
+        and @respondent != column
+        and not @questions.has(column)
+    } else {
+      @finished is none
+    }
 }
 
 // This is optional for the claims' sake too.
@@ -195,10 +205,19 @@ fn has_answer(heading: Heading, questionnaire: Questionnaire, index: Int) -> Boo
   is_unlisted_answer(heading.last_cell, questionnaire, index)
 }
 
+// And so is this.
+fn has_value(heading: Heading, finished: Finished) -> Bool? {
+  finished.is_misplaced(heading.last_cell)
+}
+
 spec fn Layout.ends_in_answer(self, found: [Heading], questionnaire: Questionnaire) -> Bool {
-  any index, column in @questions {
+  (any index, column in @questions {
     found.get(column) is some(heading) and has_answer(heading, questionnaire, index) is some(true)
-  }
+  })
+    or (@finished is some(column)
+      and questionnaire.finished is some(finished)
+      and found.get(column) is some(heading)
+      and has_value(heading, finished) is some(true))
 }
 
 // Maps the columns, and fails if the last header row looks like a respondent.
@@ -217,14 +236,25 @@ pub fn find_layout(found: [Heading], questionnaire: Questionnaire) -> Layout {
   for index, column in layout.questions {
     cell = found[column].last_cell
     if not is_unlisted_answer(cell, questionnaire, index) { continue }
-    message = "question \"{questionnaire.questions[index].id}\":"
-      + " \"{cell}\" in the last header row reads as an answer,"
-      + " so header_rows ({questionnaire.header_rows}) may be too large."
-      + " If it's a real header cell, list it in the question's \"header\""
-    fail Invalid { message }
+    subject = "question \"{questionnaire.questions[index].id}\""
+    fail header_problem(subject, cell, questionnaire.header_rows, "the question's")
+  }
+
+  if layout.finished is some(column) and questionnaire.finished is some(finished) {
+    cell = found[column].last_cell
+    if finished.is_misplaced(cell) {
+      fail header_problem(`"finished"`, cell, questionnaire.header_rows, "its")
+    }
   }
 
   layout
+}
+
+fn header_problem(subject: Str, cell: Str, header_rows: Int, whose: Str) -> Invalid {
+  message = "{subject}: \"{cell}\" in the last header row reads as an answer,"
+    + " so header_rows ({header_rows}) may be too large."
+    + " If it's a real header cell, list it in {whose} \"header\""
+  Invalid { message }
 }
 
 fn is_unlisted_answer(cell: Str, questionnaire: Questionnaire, index: Int) -> Bool {
@@ -239,22 +269,32 @@ fn map_columns(found: [Heading], questionnaire: Questionnaire) -> Layout {
     not any layout: Layout { layout.is_right(found, questionnaire) }
   }
 
-  var respondent: Int? = none, questions = List<Int>()
+  var respondent: Int? = none, finished: Int? = none, questions = List<Int>()
   if questionnaire.respondent is some(header) {
     respondent = find_column("the respondent's id", header, none, found)
+  }
+
+  if questionnaire.finished is some(setting) {
+    column = find_column(`"finished"`, setting.header, none, found)
+    if respondent == column { fail column_in_use(`"finished"`, column) }
+    finished = column
   }
 
   for question in questionnaire.questions {
     subject = "question \"{question.id}\""
     column = find_column(subject, question.header, question.occurrence, found)
-    if respondent == column or questions.has(column) {
-      fail Invalid { message: "{subject}: column {headings.letter(column)} is already in use" }
+    if respondent == column or finished == column or questions.has(column) {
+      fail column_in_use(subject, column)
     }
 
     questions.push(column)
   }
 
-  Layout { respondent, questions, width: found.size }
+  Layout { respondent, finished, questions, width: found.size }
+}
+
+fn column_in_use(subject: Str, column: Int) -> Invalid {
+  Invalid { message: "{subject}: column {headings.letter(column)} is already in use" }
 }
 
 fn find_column(subject: Str, header: Header, occurrence: Positive?, found: [Heading]) -> Int {

@@ -288,3 +288,37 @@ test "a label in a higher header row, or merged from one, isn't taken for an ans
     + `{"id": "a", "kind": "single", "header": ["A"], "choices": {"yes": "Yes"}}]}`
   expect outcome(each("B,A\n,Yes\nx\nb,a\n", "B,\nYes,\nYes,A\nb,a\n"), poll) == "4=a"
 }
+
+const both_lists = `"yes": ["True", "All done"], "no": ["False", ""]`
+
+fn with_finished(lists: Str = both_lists, header: Str = `"Done"`) -> Text {
+  survey.replace(`"questions"`, "\"finished\": \{\"header\": [{header}], {lists}}, \"questions\"")
+}
+
+test "the column of who finished is found as the ids' is, and is shared with nothing" {
+  top = "ID,A,B,Status\n,Why,Why, DONE\n"
+  expect outcome("{top}r1,a,b,True", with_finished()) == "r1=a|b"
+  expect outcome("ID,A,B\n,Why,Why\n", with_finished()) == `"finished": no column is headed "Done"`
+  expect outcome("ID,Done,Done,A,B\n,,,Why,Why\n", with_finished())
+    == `"finished": several columns are headed "Done": B, C`
+  expect outcome(top, with_finished(header: `"ID"`)) == `"finished": column A is already in use`
+  expect outcome(top, with_finished(header: `"B"`)) == `question "b": column C is already in use`
+}
+
+test "a listed value of finished in the last header row is refused" {
+  cell = each("True", "False", " ALL\u{a0} done")
+  expect outcome("ID,Done,A,B\n,{cell},Why,Why\n", with_finished())
+    .starts_with("\"finished\": \"{cell}\" in the last header row reads as an answer")
+}
+
+test "the last header row may have a blank, a value that isn't listed, or one that the header lists" {
+  (cell, questionnaire) = each(
+    ("", with_finished()),
+    (" \u{200b}", with_finished()),
+    ("Response", with_finished()),
+    ("False", with_finished(`"yes": ["True"]`)),
+    ("True", with_finished(`"no": ["False"]`)),
+    ("True", with_finished(header: `"Done", "TRUE"`)),
+  )
+  expect outcome("ID,Done,A,B\n,{cell},Why,Why\nr1,True,a,b", questionnaire) == "r1=a|b"
+}

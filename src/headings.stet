@@ -148,7 +148,7 @@ fn tidy(cell: Str) -> Text {
 }
 
 // Header cells are only compared by their keys, so that case and spacing never matter.
-fn key_of(cell: Str) -> Text { unicode.name_key(tidy(cell)) }
+pub fn key_of(cell: Str) -> Text { unicode.name_key(tidy(cell)) }
 fn keys_of(parts: [Text]) -> List<Text> { parts.map(part => key_of(part)) }
 
 // Returns a column's name in a spreadsheet: A to Z, then AA.

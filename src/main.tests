@@ -443,6 +443,43 @@ test "a header cell may be a choice's label, if the question's header lists it" 
   })
 }
 
+const true_or_false = `{"header": ["Finished"], "yes": ["True"], "no": ["False"]}`
+
+fn with_finished(questionnaire: Str, setting: Str = true_or_false) -> Text {
+  questionnaire.replace(`"questions"`, "\"finished\": {setting}, \"questions\"")
+}
+
+const happy_poll = with_finished(survey_of([yes_or_no("happy")]))
+const stacked_happy_poll = happy_poll.replace(`"header_rows": 1`, `"header_rows": 2`)
+
+test "columns shows which column says who finished" with scenarios {
+  stdout = """
+    quarter,column,heading,question
+    Q1,A,ID,(respondent)
+    Q1,B,Finished,(finished)
+    Q1,C,Finally > Happy,happy
+
+    """
+  with_tool(() => {
+    expect run_on("columns", stacked_happy_poll, "ID,Finished,Finally\n,,Happy\nr1,True,Yes\n")
+      == CommandResult { stdout }
+  })
+}
+
+test "an export is refused if its last header row is someone who quit at once" with scenarios {
+  export = "ID,Finished,Happy\nr1,False,\nr2,True,Yes\n"
+  stdout = "quarter,column,heading,question\nQ1,A,ID > r1,\nQ1,B,Finished > False,\nQ1,C,Happy,\n"
+  stderr = `untangle: Q1.csv: "finished": "False" in the last header row reads as an answer,`
+    + " so header_rows (2) may be too large."
+    + " If it's a real header cell, list it in its \"header\"\n"
+  with_tool(() => {
+    expect run_on(each("answers", "counts"), stacked_happy_poll, export)
+      == CommandResult { exit_code: 2, stderr }
+    expect run_on("columns", stacked_happy_poll, export)
+      == CommandResult { exit_code: 2, stdout, stderr }
+  })
+}
+
 // Changes one byte of a file, or cuts the file there.
 test "a damaged file is read or refused, and never crashes the program" (
   is_export: Bool,

@@ -6,6 +6,7 @@ import scan
 import ./branching {
   Given, Rule, agrees, are_possible, holds, names, names_a_doubt, could_go_either_way,
 }
+import ./finishing { Finished }
 import ./likeness { Labels }
 import ./responses { Content, Response, Truth }
 import ./splitting { Separator, Split, Splitter }
@@ -34,6 +35,7 @@ pub data Question {
 data Document is Json {
   header_rows: Positive,
   respondent: Header? = none,
+  finished: finishing.Setting? = none,
   separator: Separator? = none,
   questions: List<Question>,
 }
@@ -41,6 +43,7 @@ data Document is Json {
 pub type Questionnaire {
   pub readonly header_rows: Positive,
   pub readonly respondent: Header?,
+  pub readonly finished: Finished?,
   pub readonly questions: List<Question>,
   pub readonly labels: List<Labels>,  // one for each question
   separator: Separator?,
@@ -66,7 +69,8 @@ pub fn parse(text: Str) -> Questionnaire {
     fail Invalid { message: "line {scan.position(text, offset).line}: {e}" }
   }
 
-  Document { header_rows, respondent, separator, questions } = take document
+  finished = document.finished.map(setting => Finished.new(setting))
+  Document { header_rows, respondent, separator, questions, .. } = take document
   for index, question in questions {
     check_question(question, questions[..index]) catch e {
       fail Invalid { message: "question \"{question.id}\": {e.message}" }
@@ -81,7 +85,7 @@ pub fn parse(text: Str) -> Questionnaire {
     Labels.new(question.choices, question.kind is :multiple, separator)
   })
 
-  Questionnaire { header_rows, respondent, questions, labels, separator, splitters }
+  Questionnaire { header_rows, respondent, finished, questions, labels, separator, splitters }
 }
 
 pub fn Question.allows_write_in(self) -> Bool { @write_in or @kind is :text }

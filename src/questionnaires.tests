@@ -78,3 +78,19 @@ test "a rule may only name what comes before it" {
   expect rule_refusal(each(`{"all": []}`, `{"chose": {"question": "crm", "any_of": []}}`))
     == "its rule has an empty list"
 }
+
+fn finished_refusal(lists: Str) -> Text {
+  refusal(`"questions"`, "\"finished\": \{\"header\": [\"Done\"]{lists}}, \"questions\"")
+}
+
+test "finished needs a list, and no value may be in both" {
+  expect finished_refusal(
+    each(`, "yes": ["1"]`, `, "no": [""]`, `, "yes": ["1", "1"], "no": ["0"]`)
+  ) == "accepted"
+  expect finished_refusal("") == `"finished" needs a "yes" list or a "no" list`
+  expect finished_refusal(`, "yes": [], "no": ["0"]`) == `line 4: "finished.yes": can't be empty`
+  expect finished_refusal(`, "no": []`) == `line 4: "finished.no": can't be empty`
+  expect finished_refusal(`, "yes": ["1", "All done"], "no": ["0", " ALL  done"]`)
+    == `"finished" has " ALL  done" in both of its lists`
+  expect finished_refusal(`, "yes": [" "], "no": [""]`) == `"finished" has "" in both of its lists`
+}
