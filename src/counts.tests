@@ -62,7 +62,7 @@ fn count_quarter(plans: Map<Text, Plan>) -> QuarterCounts {
     cells: bits.map(bit => "{["Yes", "mine"][person / bit % 2]}"),
   })
 
-  count(Quarter { name: "Q", questionnaire, respondents })
+  count(Quarter.new("Q", questionnaire, respondents))
 }
 
 fn model_has_changed(id: Text, quarters: [Map<Text, Plan>]) -> Bool {

@@ -5,8 +5,9 @@ import ./finishing { Finished }
 import ./headings { Heading }
 import ./questionnaires { Header, Invalid, Positive, Questionnaire }
 
-// `cells` has one cell for each question, in the questionnaire's order.
-pub data Respondent { id: Text, cells: List<Text> }
+// `cells` has one cell for each question, in the questionnaire's order. If that has no `finished`,
+// everyone is taken to have finished.
+pub data Respondent { id: Text, cells: List<Text>, has_finished: Bool = true }
 
 // Where the respondent's id is, where it says whether they finished, and where each question is.
 pub data Layout { respondent: Int?, finished: Int?, questions: List<Int>, width: Int }
@@ -26,13 +27,13 @@ pub fn read_respondents(text: Str, questionnaire: Questionnaire) -> List<Respond
       are_first_rows(top, questionnaire.header_rows, rows)
         and columns.is_right(headings.unstack(top), questionnaire)
         and not columns.ends_in_answer(headings.unstack(top), questionnaire)
-        and columns.are_read_from(result, rows[top.size..])
+        and columns.are_read_from(result, rows[top.size..], questionnaire.finished)
     }
   }
 
   var reader = reader_for(text)
   layout = find_layout(take_headings(edit reader, questionnaire.header_rows), questionnaire)
-  take_respondents(edit reader, layout)
+  take_respondents(edit reader, layout, questionnaire.finished)
 }
 
 // `csv.reader` would pass over an empty line, which may be a header row or a person.
@@ -73,30 +74,51 @@ spec fn Layout.is_person(self, row: [[u8]]) -> Bool {
   }
 }
 
-spec fn Layout.is_read_from(self, person: Respondent, row: [[u8]]) -> Bool {
+spec fn Layout.says_finished(self, has_finished: Bool, row: [[u8]], finished: Finished?) -> Bool {
+  column = @finished else return has_finished
+  values = finished else return has_finished
+  any cell: Text {
+    row.get(column) is some(own) and cell == own and values.read(cell) == has_finished
+  }
+}
+
+spec fn Layout.is_read_from(self, person: Respondent, row: [[u8]], finished: Finished?) -> Bool {
   row.size == @width
+    and @says_finished(person.has_finished, row, finished)
     and person.cells.size == @questions.size
     and every index, column in @questions {
       row.get(column) is some(cell) and person.cells[index] == cell
     }
 }
 
-spec fn Layout.are_read_from(self, people: [Respondent], rows: [[[u8]]]) -> Bool {
+spec fn Layout.are_read_from(
+  self,
+  people: [Respondent],
+  rows: [[[u8]]],
+  finished: Finished?,
+) -> Bool {
   kept = rows.filter(row => @is_person(row))
-  people.size == kept.size and every index, person in people { @is_read_from(person, kept[index]) }
+  people.size == kept.size
+    and every index, person in people { @is_read_from(person, kept[index], finished) }
 }
 
-fn take_respondents(edit reader: csv.Reader, layout: Layout) -> List<Respondent> {
+fn take_respondents(
+  edit reader: csv.Reader,
+  layout: Layout,
+  finished: Finished?,
+) -> List<Respondent> {
   proved require sees_every_row(reader)
 
   // Each row is one respondent, and each of their cells is the one in its question's column.
-  claim if succeeds { layout.are_read_from(result, rows_left(old reader)) }
+  claim if succeeds {
+    layout.are_read_from(result, rows_left(old reader), finished)
+  }
 
   var respondents = List<Respondent>(), row_by_id = Map<Text, Int>()
   spec var done = rows_left(reader)[..0]
   while next_row(edit reader) {
     invariant sees_every_row(reader) and done + rows_left(reader) == rows_left(old reader)
-    invariant layout.are_read_from(respondents, done)
+    invariant layout.are_read_from(respondents, done, finished)
 
     spec done = rows_left(old reader)[..done.size + 1]
     row = reader.row
@@ -115,8 +137,15 @@ fn take_respondents(edit reader: csv.Reader, layout: Layout) -> List<Respondent>
       fail row_problem(number, "respondent \"{id}\" is also in row {first}")
     }
 
+    var has_finished = true
+    if layout.finished is some(column) and finished is some(values) {
+      has_finished = values.read(row[column])
+        else fail row_problem(number, "\"{row[column]}\" is in neither list of \"finished\"")
+    }
+
     row_by_id[id] = number
-    respondents.push(Respondent { id, cells: layout.questions.map(column => copy row[column]) })
+    cells = layout.questions.map(column => copy row[column])
+    respondents.push(Respondent { id, cells, has_finished })
   }
 
   respondents

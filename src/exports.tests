@@ -322,3 +322,39 @@ test "the last header row may have a blank, a value that isn't listed, or one th
   )
   expect outcome("ID,Done,A,B\n,{cell},Why,Why\nr1,True,a,b", questionnaire) == "r1=a|b"
 }
+
+// Returns whether each person finished, given their cells, or why the export is refused.
+fn who_finished(cells: [Str], lists: Str) -> Text {
+  var text = "ID,A,B,Done\n,Why,Why,\n"
+  for index, cell in cells { text.add("r{index},a,b,{cell}\n") }
+  found = read_respondents(text, questionnaires.parse(with_finished(lists))) catch e {
+    return e.message
+  }
+
+  found.map(person => if person.has_finished { "yes" } else { "no" }).join(" ")
+}
+
+test "the values of finished are compared as headers are" {
+  expect who_finished(["True", " tRUE\u{a0}", "all\t DO\u{200b}NE"], both_lists) == "yes yes yes"
+  expect who_finished(["false ", "", " \u{200b}\u{a0}"], both_lists) == "no no no"
+  expect who_finished(["TERMINE\u{301}", "Termine"], `"yes": [" Terminé"]`) == "yes no"
+}
+
+test "a list that's left out stands for every other value" {
+  expect who_finished(["100", "99", "100.0", ""], `"yes": ["100"]`) == "yes no no no"
+  expect who_finished(["2026-01-12", "False", "", " "], `"no": [""]`) == "yes yes no no"
+}
+
+test "a value that's in neither list is refused" {
+  cell = each("Partial", "Alldone", "", " ")
+  expect who_finished(["1", cell], `"yes": ["1", "All done"], "no": ["0"]`)
+    == "row 4: \"{cell}\" is in neither list of \"finished\""
+}
+
+test "a row of blanks needs a value of finished only if it's a person" {
+  questionnaire = with_finished(`"yes": ["1"], "no": ["0"]`)
+  text = "ID,A,B,Done\n,Why,Why,\n\n,,,\nr1,a,b,1\n"
+  expect outcome(text, questionnaire) == "r1=a|b"
+  expect outcome(text, questionnaire.replace(`"respondent": ["ID"],`, ""))
+    == `row 4: "" is in neither list of "finished"`
+}

@@ -32,6 +32,11 @@ pub fn Finished.new(setting: Setting) -> Finished {
   Finished { header: setting.header, by_key, otherwise }
 }
 
+// Whether the person with this cell finished, or none if its value is in neither of two lists.
+pub fn Finished.read(self, cell: Str) -> Bool? {
+  @by_key.get(headings.key_of(cell)) else @otherwise
+}
+
 // Whether a cell in the last header row looks like a respondent's.
 pub fn Finished.is_misplaced(self, cell: Str) -> Bool {
   not cell.is_blank() and @by_key.has(headings.key_of(cell)) and not headings.lists(@header, cell)

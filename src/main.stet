@@ -10,7 +10,7 @@ import ./columns
 import ./counts
 import ./exports
 import ./lookalikes { Lookalikes }
-import ./quarters { Quarter }
+import ./quarters { Quarter, Turnout }
 import ./questionnaires { Invalid }
 import ./responses { Status }
 
@@ -49,6 +49,7 @@ fn print_answers(all: [Quarter], print_row: PrintRow) {
       }
     }
 
+    report_turnout(quarter)
     report_flags(quarter.name, status => totals.get(status) else 0)
     for warning in alike.warnings(quarter.questionnaire) { report(warning.message(quarter.name)) }
   }
@@ -57,7 +58,8 @@ fn print_answers(all: [Quarter], print_row: PrintRow) {
 fn print_counts(all: [Quarter], print_row: PrintRow) {
   counted = all.map(quarter => counts.count(quarter))
   for row in counts.compare(counted) { print_row(row) }
-  for quarter in counted {
+  for index, quarter in counted {
+    report_turnout(all[index])
     report_flags(quarter.name, status => quarter.with_status(status))
     for warning in quarter.warnings { report(warning.message(quarter.name)) }
   }
@@ -82,6 +84,13 @@ fn print_columns(files: [cli.File], print_row: PrintRow) {
 
   for row in rows { print_row(row) }
   if problem is some(e) { fail e }
+}
+
+fn report_turnout(quarter: Quarter) {
+  Turnout { people, unfinished } = quarter.turnout
+  if unfinished > 0 {
+    report("{quarter.name}: {unfinished} of {people} didn't finish")
+  }
 }
 
 fn report_flags(quarter: Str, total: fn(Status) -> Int) {

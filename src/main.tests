@@ -480,6 +480,33 @@ test "an export is refused if its last header row is someone who quit at once" w
   })
 }
 
+test "an export is refused if it doesn't say whether someone finished" with scenarios {
+  export = "ID,Finished,Happy\nr1,True,Yes\nr2,Partial,\n"
+  stderr = "untangle: Q1.csv: row 3: \"Partial\" is in neither list of \"finished\"\n"
+  with_tool(() => {
+    expect run_on(each("answers", "counts"), happy_poll, export)
+      == CommandResult { exit_code: 2, stderr }
+  })
+}
+
+test "a quarter's first line says how many didn't finish, if any didn't" with scenarios {
+  stderr = """
+    untangle: Q1: 2 of 3 didn't finish
+    untangle: Q1: flagged 1 unrecognized
+    untangle: Q2: flagged 1 unrecognized
+    untangle: Q3: 1 of 1 didn't finish
+
+    """
+  with_tool(() => {
+    write_file("survey.json", happy_poll)
+    write_file("Q1.csv", "ID,Finished,Happy\nr1,False,Perhaps\nr2,True,Yes\n,,\nr3,False,\n")
+    write_file("Q2.csv", "ID,Finished,Happy\nr1,True,Perhaps\n")
+    write_file("Q3.csv", "ID,Finished,Happy\nr1,False,No\n")
+    outcome = run_command("{each("answers", "counts")} survey.json Q1.csv Q2.csv Q3.csv")
+    expect outcome.exit_code == 0 and outcome.stderr == stderr
+  })
+}
+
 // Changes one byte of a file, or cuts the file there.
 test "a damaged file is read or refused, and never crashes the program" (
   is_export: Bool,

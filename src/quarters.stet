@@ -4,7 +4,25 @@ import io
 import ./exports { Respondent }
 import ./questionnaires { Invalid, Questionnaire }
 
-pub data Quarter { name: Text, questionnaire: Questionnaire, respondents: List<Respondent> }
+// How many people an export has, and how many of them didn't finish.
+pub data Turnout { people: Int, unfinished: Int }
+
+pub data Quarter {
+  name: Text,
+  questionnaire: Questionnaire,
+  respondents: List<Respondent>,
+  turnout: Turnout,
+}
+
+pub fn Quarter.new(
+  name: Str,
+  questionnaire: Questionnaire,
+  take respondents: List<Respondent>,
+) -> Quarter {
+  unfinished = respondents.count(person => not person.has_finished)
+  turnout = Turnout { people: respondents.size, unfinished }
+  Quarter { name, questionnaire, respondents, turnout }
+}
 
 pub fn load(files: [cli.File]) -> List<Quarter> {
   var quarters = List<Quarter>()
@@ -14,7 +32,7 @@ pub fn load(files: [cli.File]) -> List<Quarter> {
     }
 
     respondents = exports.read_respondents(text, questionnaire)
-    quarters.push(Quarter { name, questionnaire, respondents })
+    quarters.push(Quarter.new(name, questionnaire, respondents))
   })
 
   quarters
