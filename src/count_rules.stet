@@ -23,7 +23,7 @@ spec fn Measure.in_tally(self, tally: Tally) -> Int {
 
 // This is optional for the claims' sake: to them, it's none if the call doesn't return.
 fn responses_of(person: Respondent, survey: Questionnaire) -> Map<Text, Response>? {
-  survey.interpret(person.cells)
+  progress.responses_of(person, survey)
 }
 
 spec fn Measure.includes(self, person: Respondent, survey: Questionnaire, id: Text) -> Bool {
@@ -62,8 +62,9 @@ spec fn are_for(by_question: Map<Text, Counted>, questions: [Question]) -> Bool 
     }
 }
 
-spec fn Measure.is_offered_by(self, question: Question) -> Bool {
+spec fn Measure.is_offered_by(self, question: Question, says_who_finished: Bool) -> Bool {
   match self {
+    :status(:not_reached) => says_who_finished
     :base | :status(_) => true
     :choice(id, _) => question.choices.has(id)
     :write_in => question.write_in or question.kind is :text
@@ -105,9 +106,12 @@ spec fn QuarterCounts.is_shown_as(
 ) -> Bool {
   opaque
   counted = @by_question.get(id) else return number == "" and share == ""
-  if not measure.is_offered_by(counted.question) { return number == "" and share == "" }
+  if not measure.is_offered_by(counted.question, @says_who_finished) {
+    return number == "" and share == ""
+  }
+
   people = measure.in_tally(counted.tally)
-  is_in_base = measure is not :base | :status(:not_shown | :stray | :maybe_shown)
+  is_in_base = measure is not :base | :status(:not_shown | :stray | :maybe_shown | :not_reached)
   number == signed_decimal(people)
     and if is_in_base { is_percent(share, people, counted.tally.base) } else { share == "" }
 }
@@ -129,7 +133,8 @@ spec fn is_header(row: [Text], quarters: [QuarterCounts]) -> Bool {
 
 spec fn is_offered(id: Text, measure: Measure, quarters: [QuarterCounts]) -> Bool {
   any quarter in quarters {
-    quarter.by_question.get(id) is some(counted) and measure.is_offered_by(counted.question)
+    quarter.by_question.get(id) is some(counted)
+      and measure.is_offered_by(counted.question, quarter.says_who_finished)
   }
 }
 

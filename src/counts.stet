@@ -3,6 +3,7 @@ part count_rules
 
 import ./exports { Respondent }
 import ./lookalikes { Lookalikes, Warning }
+import ./progress
 import ./quarters { Quarter }
 import ./questionnaires { Question, Questionnaire }
 import ./responses { Response, Status }
@@ -11,7 +12,13 @@ import ./tallies { Tally }
 pub const first_columns: List<Text> = ["question", "measure", "choice", "label"]
 
 pub data Counted { question: Question, tally: Tally }
-pub data QuarterCounts { name: Text, by_question: Map<Text, Counted>, warnings: List<Warning> }
+
+pub data QuarterCounts {
+  name: Text,
+  says_who_finished: Bool,
+  by_question: Map<Text, Counted>,
+  warnings: List<Warning>,
+}
 
 // What one row counts.
 type Measure = base | choice(id: Text, label: Text) | write_in | status(Status)
@@ -21,6 +28,7 @@ data Line { question: Text, measure: Measure }
 pub fn count(quarter: Quarter) -> QuarterCounts {
   // There are counts for the questions that the quarter asked, and for no others.
   claim result.name == quarter.name and are_for(result.by_question, quarter.questionnaire.questions)
+  claim result.says_who_finished == (quarter.questionnaire.finished is not none)
 
   // A question's base is the number of the quarter's people who were shown it, and each of its
   // other counts is a number of people too.
@@ -42,12 +50,18 @@ pub fn count(quarter: Quarter) -> QuarterCounts {
     invariant are_counts(by_question, quarter.respondents[..index], survey)
     invariant are_lookalikes(alike, quarter.respondents[..index], survey)
 
-    found = survey.interpret(respondent.cells)
+    found = progress.responses_of(respondent, survey)
     add_person(edit by_question, found)
     alike.add(survey, found)
   }
 
-  QuarterCounts { name: quarter.name, by_question, warnings: alike.warnings(survey) }
+  says_who_finished = survey.finished is not none
+  QuarterCounts {
+    name: quarter.name,
+    says_who_finished,
+    by_question,
+    warnings: alike.warnings(survey),
+  }
 }
 
 spec fn is_added(before: Counted?, after: Counted?, response: Response?) -> Bool {
@@ -123,7 +137,9 @@ fn lines_for(quarters: [QuarterCounts]) -> List<Line> {
     }
 
     prove every version in versions { has_version(by_id, question, version) }
-    lines.append(measures(versions).map(measure => Line { question, measure }))
+    tells_quitters =
+      quarters.any(quarter => quarter.says_who_finished and quarter.by_question.has(question))
+    lines.append(measures(versions, tells_quitters).map(measure => Line { question, measure }))
   }
 
   lines
@@ -219,14 +235,14 @@ fn add_versions(edit versions: Map<Text, List<Question>>, quarter: QuarterCounts
   }
 }
 
-fn measures(versions: [Question]) -> List<Measure> {
+fn measures(versions: [Question], tells_quitters: Bool) -> List<Measure> {
   proved require versions.size > 0
   claim every measure in result {
-    any version in versions { measure.is_offered_by(version) }
+    any version in versions { measure.is_offered_by(version, tells_quitters) }
   }
 
   claim every measure: Measure {
-    if any version in versions { measure.is_offered_by(version) } {
+    if any version in versions { measure.is_offered_by(version, tells_quitters) } {
       any one in result { one.is_same(measure) }
     }
   }
@@ -238,7 +254,10 @@ fn measures(versions: [Question]) -> List<Measure> {
   var found: List<Measure> = [:base]
   for id, label in last_labels(versions) { found.push(:choice(id, label)) }
   if versions.any(version => version.allows_write_in()) { found.push(:write_in) }
-  for status in Status.all { found.push(:status(status)) }
+  for status in Status.all {
+    if tells_quitters or status is not :not_reached { found.push(:status(status)) }
+  }
+
   found
 }
 
@@ -275,6 +294,7 @@ fn QuarterCounts.cells(self, question_id: Str, measure: Measure) -> List<Text> {
     :choice(id, _) if question.choices.has(id) => with_share(tally.with_choice(id), tally.base)
     :write_in if question.allows_write_in() => with_share(tally.write_ins, tally.base)
     :choice(_, _) | :write_in => ["", ""]
+    :status(:not_reached) if not @says_who_finished => ["", ""]
     :status(status) if status.is_in_base => with_share(tally.with_status(status), tally.base)
     :status(status) => ["{tally.with_status(status)}", ""]
   }

@@ -10,6 +10,7 @@ import ./columns
 import ./counts
 import ./exports
 import ./lookalikes { Lookalikes }
+import ./progress
 import ./quarters { Quarter, Turnout }
 import ./questionnaires { Invalid }
 import ./responses { Status }
@@ -38,7 +39,7 @@ fn print_answers(all: [Quarter], print_row: PrintRow) {
   for quarter in all {
     var totals = Map<Status, Int>(), alike = Lookalikes.new()
     for respondent in quarter.respondents {
-      found = quarter.questionnaire.interpret(respondent.cells)
+      found = progress.responses_of(respondent, quarter.questionnaire)
       alike.add(quarter.questionnaire, found)
       for index, question in quarter.questionnaire.questions {
         response = found.get(question.id) else panic("each question has a response")

@@ -507,6 +507,109 @@ test "a quarter's first line says how many didn't finish, if any didn't" with sc
   })
 }
 
+test "someone who quit didn't reach the pages after their last answer" with scenarios {
+  seats =
+    yes_or_no("seats", "paid").replace(`"yes": "Yes", "no": "No"`, `"few": "Few", "many": "Many"`)
+  why = `{"id": "why", "header": ["Why"], "kind": "text", "same_page": true}`
+  questionnaire = with_finished(survey_of([yes_or_no("paid"), seats, yes_or_no("happy"), why]))
+  export = """
+    ID,Finished,Paid,Seats,Happy,Why
+    r1,True,Yes,,,
+    r2,False,Yes,,,
+    r3, FALSE ,Yes,,No,
+    r4,False,,,,
+    r5,False,No,,,
+    r6,False,No,,,Slow
+
+    """
+  stdout = """
+    quarter,respondent,question,status,choice,label,write_in,cell,splits
+    Q1,r1,paid,answered,yes,Yes,,,
+    Q1,r1,seats,skipped,,,,,
+    Q1,r1,happy,skipped,,,,,
+    Q1,r1,why,skipped,,,,,
+    Q1,r2,paid,answered,yes,Yes,,,
+    Q1,r2,seats,not_reached,,,,,
+    Q1,r2,happy,not_reached,,,,,
+    Q1,r2,why,not_reached,,,,,
+    Q1,r3,paid,answered,yes,Yes,,,
+    Q1,r3,seats,skipped,,,,,
+    Q1,r3,happy,answered,no,No,,,
+    Q1,r3,why,skipped,,,,,
+    Q1,r4,paid,not_reached,,,,,
+    Q1,r4,seats,not_reached,,,,,
+    Q1,r4,happy,not_reached,,,,,
+    Q1,r4,why,not_reached,,,,,
+    Q1,r5,paid,answered,no,No,,,
+    Q1,r5,seats,not_reached,,,,,
+    Q1,r5,happy,not_reached,,,,,
+    Q1,r5,why,not_reached,,,,,
+    Q1,r6,paid,answered,no,No,,,
+    Q1,r6,seats,not_shown,,,,,
+    Q1,r6,happy,skipped,,,,,
+    Q1,r6,why,answered,,,Slow,,
+
+    """
+  with_tool(() => {
+    expect run_on("answers", questionnaire, export)
+      == CommandResult { stdout, stderr: "untangle: Q1: 5 of 6 didn't finish\n" }
+  })
+}
+
+test "a stray cell doesn't show how far someone got, and one in doubt leaves it open"
+    with scenarios {
+  teams = `{"id": "teams", "header": ["Teams"], "kind": "multiple",`
+    + ` "choices": {"sales": "Sales", "marketing": "Marketing", "growth": "Sales, Marketing"}}`
+  crm = yes_or_no("crm", "teams").replace(`["yes"]`, `["sales"]`)
+  note = `{"id": "note", "header": ["Note"], "kind": "text"}`
+  questionnaire = with_finished(survey_of([teams, yes_or_no("happy"), crm, note]))
+  export = """
+    ID,Finished,Teams,Happy,CRM,Note
+    r1,False,Marketing,,Yes,
+    r2,False,"Sales, Marketing",,Yes,
+    r3,False,"Sales, Marketing",,,
+    r4,False,Sales,,Perhaps,
+
+    """
+  stdout = """
+    quarter,respondent,question,status,choice,label,write_in,cell,splits
+    Q1,r1,teams,answered,marketing,Marketing,,,
+    Q1,r1,happy,not_reached,,,,,
+    Q1,r1,crm,stray,,,,Yes,
+    Q1,r1,note,not_reached,,,,,
+    Q1,r2,teams,ambiguous,,,,"Sales, Marketing",growth | sales + marketing
+    Q1,r2,happy,maybe_shown,,,,,
+    Q1,r2,crm,maybe_shown,,,,Yes,
+    Q1,r2,note,not_reached,,,,,
+    Q1,r3,teams,ambiguous,,,,"Sales, Marketing",growth | sales + marketing
+    Q1,r3,happy,not_reached,,,,,
+    Q1,r3,crm,not_reached,,,,,
+    Q1,r3,note,not_reached,,,,,
+    Q1,r4,teams,answered,sales,Sales,,,
+    Q1,r4,happy,skipped,,,,,
+    Q1,r4,crm,unrecognized,,,,Perhaps,
+    Q1,r4,note,not_reached,,,,,
+
+    """
+  stderr = "untangle: Q1: 4 of 4 didn't finish\n"
+    + "untangle: Q1: flagged 2 ambiguous, 1 unrecognized, 1 stray, 2 maybe_shown\n"
+  with_tool(() => {
+    expect run_on("answers", questionnaire, export) == CommandResult { stdout, stderr }
+  })
+}
+
+test "a question has a not_reached row only if a quarter that asks it has finished" with scenarios {
+  with_tool(() => {
+    write_file("old.json", survey_of([yes_or_no("paid"), yes_or_no("happy")]))
+    write_file("new.json", with_finished(survey_of([yes_or_no("happy"), yes_or_no("more")])))
+    write_file("Q1.csv", "ID,Paid,Happy\nr1,Yes,\n")
+    write_file("Q2.csv", "ID,Finished,Happy,More\nr1,False,Yes,\n")
+    rows = run_command("counts old.json Q1.csv new.json Q2.csv").stdout.lines()
+    expect rows.filter(row => row.contains("not_reached"))
+      == ["happy,not_reached,,,,,0,", "more,not_reached,,,,,1,"]
+  })
+}
+
 // Changes one byte of a file, or cuts the file there.
 test "a damaged file is read or refused, and never crashes the program" (
   is_export: Bool,
@@ -611,7 +714,10 @@ fn Wave.save(self, quarter: Int) -> Map<Text, Int> {
   questions = @questions()
   var totals = Map<Text, Int>()
   for asked in questions {
-    var rows = Status.all.map(status => "{status.name},") + ["base,"]
+    var rows = Status.all
+        .filter(status => status is not :not_reached)
+        .map(status => "{status.name},")
+      + ["base,"]
     rows.append(asked.choices.map(choice => "choice,{choice.name}"))
     if asked.takes_write_in { rows.push("write_in,") }
     for row in rows { totals["{asked.topic.name},{row}"] = 0 }

@@ -30,6 +30,7 @@ pub data Question {
   choices: Map<Text, Text> = Map(),  // labels by id
   write_in: Bool = false,
   shown_if: Rule? = none,
+  same_page: Bool = false,  // whether it's on the page of the question before
 }
 
 data Document is Json {
@@ -97,6 +98,10 @@ fn check_question(question: Question, earlier: [Question]) {
     fail Invalid { message: "an earlier question has the same id" }
   }
 
+  if question.same_page and earlier.is_empty() {
+    fail Invalid { message: `the first question can't have "same_page"` }
+  }
+
   if question.kind is :text and not question.choices.is_empty() {
     fail Invalid { message: "a text question can't have choices" }
   }
@@ -151,7 +156,8 @@ fn find_earlier(id: Str, earlier: [Question]) -> read Question {
     else fail Invalid { message: "its rule names \"{id}\", which isn't an earlier question" }
 }
 
-// Takes one person's cell for each question, and returns their responses by question id.
+// Takes one person's cell for each question, and returns their responses by question id, supposing
+// that they finished.
 pub fn Questionnaire.interpret(self, cells: [Text]) -> Map<Text, Response> {
   require cells.size == @questions.size
 

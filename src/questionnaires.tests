@@ -57,6 +57,13 @@ test "a mistake in a question is named" {
   expect refusal(`"No"`, `""`) == `question "crm": a choice needs an id and a label`
 }
 
+test "the first question has no page to share" {
+  expect refusal(`"id": "plan"`, `"id": "plan", "same_page": true`)
+    == `question "plan": the first question can't have "same_page"`
+  expect refusal(`"id": "plan"`, `"id": "plan", "same_page": false`) == "accepted"
+  expect refusal(`"id": "teams"`, `"id": "teams", "same_page": true`) == "accepted"
+}
+
 test "a mistake in the JSON is given with its line" {
   expect refusal(`"header_rows": 2`, `"header_rows": 0`).starts_with("line 2: ")
   expect refusal(`"shown_if"`, `"show_if"`).starts_with("line 22: ")

@@ -26,7 +26,8 @@ pub type Several = List<Split> where it.size >= 2
 // What a cell holds.
 pub type Content = blank | clear(Split) | ambiguous(splits: Several, has_more: Bool) | unrecognized
 
-pub data Response { shown: Truth, content: Content }
+// `had_quit` tells why a blank question wasn't shown: the person quit before its page.
+pub data Response { shown: Truth, content: Content, had_quit: Bool = false }
 
 pub table Status | is_in_base: Bool | is_flagged: Bool {
   answered       | true             | false
@@ -36,27 +37,30 @@ pub table Status | is_in_base: Bool | is_flagged: Bool {
   not_shown      | false            | false
   stray          | false            | true
   maybe_shown    | false            | true
+  not_reached    | false            | false
 }
 
 // All but a clear answer or a sure blank is flagged, and so keeps its whole cell.
 claim every status: Status {
-  status.is_flagged == (status is not :answered | :skipped | :not_shown)
+  status.is_flagged == (status is not :answered | :skipped | :not_shown | :not_reached)
 }
 
-table status_of(shown: Truth, content: Content) -> Status {
-  :yes   | :clear(_)        => :answered
-  :yes   | :blank           => :skipped
-  :yes   | :ambiguous(_, _) => :ambiguous
-  :yes   | :unrecognized    => :unrecognized
-  :no    | :blank           => :not_shown
-  :no    | _                => :stray
-  :maybe | _                => :maybe_shown
+table status_of(shown: Truth, content: Content, had_quit: Bool) -> Status {
+  :yes   | :clear(_)        | _     => :answered
+  :yes   | :blank           | _     => :skipped
+  :yes   | :ambiguous(_, _) | _     => :ambiguous
+  :yes   | :unrecognized    | _     => :unrecognized
+  :no    | :blank           | false => :not_shown
+  :no    | :blank           | true  => :not_reached
+  :no    | _                | _     => :stray
+  :maybe | _                | _     => :maybe_shown
 }
 
 pub fn Response.status(self) -> Status {
   // A question that was skipped is never confused with one that wasn't seen.
   claim (result is :skipped) == (@shown is :yes and @content is :blank)
-  claim (result is :not_shown) == (@shown is :no and @content is :blank)
+  claim (result is :not_shown) == (@shown is :no and @content is :blank and not @had_quit)
+  claim (result is :not_reached) == (@shown is :no and @content is :blank and @had_quit)
 
   // An ambiguous cell is flagged, whether or not its question was shown.
   claim if @content is :ambiguous(_, _) { result.is_flagged }
@@ -64,7 +68,7 @@ pub fn Response.status(self) -> Status {
   // Nobody is put in doubt without cause.
   claim (result is :maybe_shown) == (@shown is :maybe)
 
-  status_of(@shown, @content)
+  status_of(@shown, @content, @had_quit)
 }
 
 // Returns the answer, if it's one that counts.
