@@ -155,7 +155,7 @@ fn Line.row(self, quarters: [QuarterCounts]) -> List<Text> {
 }
 
 // Returns a warning for each question whose own kind or rule isn't the same in every quarter, or
-// that depends on such a rule.
+// that depends on such a rule, and then one if only some quarters say who finished.
 pub fn caveats(quarters: [QuarterCounts]) -> List<Text> {
   var found = List<Text>()
   for id, versions in versions_by_id(quarters) {
@@ -168,6 +168,10 @@ pub fn caveats(quarters: [QuarterCounts]) -> List<Text> {
     } else if reaches_changed_rule(id, quarters) {
       found.push("question \"{id}\" depends on a rule that isn't the same in every quarter")
     }
+  }
+
+  if quarters.any(quarter => quarter.says_who_finished != quarters[0].says_who_finished) {
+    found.push("only some quarters say who finished, so their bases aren't comparable")
   }
 
   found

@@ -610,6 +610,63 @@ test "a question has a not_reached row only if a quarter that asks it has finish
   })
 }
 
+const mixed_warning =
+  "untangle: only some quarters say who finished, so their bases aren't comparable\n"
+
+test "counts warns if only some quarters say who finished" with scenarios {
+  plain = survey_of([yes_or_no("paid"), yes_or_no("happy")])
+  stdout = """
+    question,measure,choice,label,Q1,Q1 %,Q2,Q2 %
+    paid,base,,,2,,3,
+    paid,choice,yes,Yes,1,50.0,1,33.3
+    paid,choice,no,No,1,50.0,2,66.7
+    paid,answered,,,2,100.0,3,100.0
+    paid,skipped,,,0,0.0,0,0.0
+    paid,ambiguous,,,0,0.0,0,0.0
+    paid,unrecognized,,,0,0.0,0,0.0
+    paid,not_shown,,,0,,0,
+    paid,stray,,,0,,0,
+    paid,maybe_shown,,,0,,0,
+    paid,not_reached,,,,,1,
+    happy,base,,,2,,2,
+    happy,choice,yes,Yes,1,50.0,1,50.0
+    happy,choice,no,No,0,0.0,0,0.0
+    happy,answered,,,1,50.0,1,50.0
+    happy,skipped,,,1,50.0,1,50.0
+    happy,ambiguous,,,0,0.0,0,0.0
+    happy,unrecognized,,,0,0.0,0,0.0
+    happy,not_shown,,,0,,0,
+    happy,stray,,,0,,0,
+    happy,maybe_shown,,,0,,0,
+    happy,not_reached,,,,,2,
+
+    """
+  stderr = "untangle: Q2: 2 of 4 didn't finish\n" + mixed_warning
+  with_tool(() => {
+    write_file("old.json", plain)
+    write_file("new.json", with_finished(plain, `{"header": ["Progress"], "yes": ["100"]}`))
+    write_file("Q1.csv", "ID,Paid,Happy\nr1,Yes,Yes\nr2,No,\n")
+    write_file("Q2.csv", "ID,Progress,Paid,Happy\nr1,100,Yes,Yes\nr2,50,No,\nr3,100,No,\nr4,0,,\n")
+    expect run_command("counts old.json Q1.csv new.json Q2.csv") == CommandResult { stdout, stderr }
+  })
+}
+
+test "that warning comes once and last, even if everyone finished, and only from counts"
+    with scenarios {
+  files = "new.json Q1.csv old.json Q2.csv Q3.csv"
+  with_tool(() => {
+    write_file("new.json", happy_poll)
+    write_file("old.json", survey_of([yes_or_no("happy").replace("single", "multiple")]))
+    for name in ["Q1", "Q2", "Q3"] {
+      write_file("./{name}.csv", "ID,Finished,Happy\nr1,True,No\n")
+    }
+
+    expect run_command("counts {files}").stderr
+      == "untangle: question \"happy\" isn't of the same kind in every quarter\n" + mixed_warning
+    expect run_command("answers {files}").stderr == ""
+  })
+}
+
 // Changes one byte of a file, or cuts the file there.
 test "a damaged file is read or refused, and never crashes the program" (
   is_export: Bool,
