@@ -18,7 +18,8 @@ import ./responses { Status }
 // Turns survey exports into tidy CSV. Each FILE is a questionnaire (.json), or else a quarter's
 // export (CSV), which is read with the last questionnaire before it.
 data Options {
-  spreadsheet: Bool,  // write for Excel, with a ' before text that could run as a formula
+  spreadsheet: Bool,    // write for Excel, with a ' before text that could run as a formula
+  finished_only: Bool,  // leave those who didn't finish out of the answers and counts
   command: Command,
 }
 
@@ -131,7 +132,7 @@ fn run(options: Options) {
 
   var starts_sheet = options.spreadsheet
   io.with_stdout(add => {
-    print_table(options.command, row => {
+    print_table(options, row => {
       if replace(edit starts_sheet, false) {
         add(sheet_start(row))
       } else {
@@ -142,10 +143,10 @@ fn run(options: Options) {
   })
 }
 
-fn print_table(command: Command, print_row: PrintRow) {
-  match command {
-    :answers(files) => print_answers(quarters.load(files), print_row)
-    :counts(files) => print_counts(quarters.load(files), print_row)
+fn print_table(options: Options, print_row: PrintRow) {
+  match options.command {
+    :answers(files) => print_answers(quarters.load(files, options.finished_only), print_row)
+    :counts(files) => print_counts(quarters.load(files, options.finished_only), print_row)
     :columns(files) => print_columns(files, print_row)
   }
 }

@@ -667,6 +667,53 @@ test "that warning comes once and last, even if everyone finished, and only from
   })
 }
 
+test "with --finished-only, the others keep their ids" with scenarios {
+  plain = survey_of([yes_or_no("paid"), yes_or_no("happy")]).replace(`"respondent": ["ID"],`, "")
+  questionnaire = with_finished(plain, `{"header": ["Submitted"], "no": [""]}`)
+  export = "Submitted,Paid,Happy\n,Yes,Perhaps\n2026-01-12,No,\n ,No,\n2026-01-14,Yes,Yes\n"
+  stdout = """
+    quarter,respondent,question,status,choice,label,write_in,cell,splits
+    Q1,3,paid,answered,no,No,,,
+    Q1,3,happy,skipped,,,,,
+    Q1,5,paid,answered,yes,Yes,,,
+    Q1,5,happy,answered,yes,Yes,,,
+
+    """
+  with_tool(() => {
+    expect run_on("answers --finished-only", questionnaire, export)
+      == CommandResult { stdout, stderr: "untangle: Q1: 2 of 4 didn't finish\n" }
+  })
+}
+
+test "with --finished-only, the rows that are left out are still checked" with scenarios {
+  (row, reason) = each(
+    ("r1,False,", `respondent "r1" is also in row 2`),
+    (",False,", "the respondent's id is blank"),
+    ("r2,False", "the header has 3 cells, but this row has 2"),
+    ("r2,Partial,", `"Partial" is in neither list of "finished"`),
+  )
+  with_tool(() => {
+    expect run_on("counts --finished-only", happy_poll, "ID,Finished,Happy\nr1,False,\n{row}\n")
+      == CommandResult { exit_code: 2, stderr: "untangle: Q1.csv: row 3: {reason}\n" }
+  })
+}
+
+test "--finished-only needs every quarter to say who finished, except in columns" with scenarios {
+  files = "new.json Q1.csv old.json Q2.csv"
+  with_tool(() => {
+    write_file("new.json", happy_poll)
+    write_file("old.json", survey_of([yes_or_no("happy")]))
+    write_file("Q1.csv", "ID,Finished,Happy\nr1,True,Yes\n")
+    write_file("Q2.csv", "ID,Happy\nr1,No\n")
+    expect_refused(
+      "{each("answers", "counts")} --finished-only {files}",
+      `Q2.csv: --finished-only needs its questionnaire to have "finished"`,
+    )
+    listed = run_command("columns --finished-only {files}")
+    expect listed.exit_code == 0 and listed == run_command("columns {files}")
+  })
+}
+
 // Changes one byte of a file, or cuts the file there.
 test "a damaged file is read or refused, and never crashes the program" (
   is_export: Bool,

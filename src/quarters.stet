@@ -18,21 +18,27 @@ pub fn Quarter.new(
   name: Str,
   questionnaire: Questionnaire,
   take respondents: List<Respondent>,
+  finished_only: Bool = false,
 ) -> Quarter {
   unfinished = respondents.count(person => not person.has_finished)
   turnout = Turnout { people: respondents.size, unfinished }
+  if finished_only { respondents.retain(person => person.has_finished) }
   Quarter { name, questionnaire, respondents, turnout }
 }
 
-pub fn load(files: [cli.File]) -> List<Quarter> {
+pub fn load(files: [cli.File], finished_only: Bool) -> List<Quarter> {
   var quarters = List<Quarter>()
   for_each_export(files, (name, text, questionnaire) => {
     if quarters.any(quarter => quarter.name == name) {
       fail Invalid { message: "an earlier export is also named \"{name}\"" }
     }
 
+    if finished_only and questionnaire.finished is none {
+      fail Invalid { message: `--finished-only needs its questionnaire to have "finished"` }
+    }
+
     respondents = exports.read_respondents(text, questionnaire)
-    quarters.push(Quarter.new(name, questionnaire, respondents))
+    quarters.push(Quarter.new(name, questionnaire, respondents, finished_only))
   })
 
   quarters
