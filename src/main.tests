@@ -737,13 +737,14 @@ type Choice = red | green | blue
 
 // A question as one quarter asks it. With `needs`, it's only for those who chose that in the
 // question before, if that offers it.
-data Asked { topic: Topic, choices: Choices, takes_write_in: Bool, needs: Choice? }
+data Asked { topic: Topic, choices: Choices, takes_write_in: Bool, needs: Choice?, same_page: Bool }
 type Choices = List<Choice> where 1 <= it.size <= 3
 
-// What someone would tick and type, if they got the chance.
-data Person { likes: Set<(Topic, Choice)>, types_in: Set<Topic> }
+// What someone would tick and type, if they got the chance, and the question that they'd quit at.
+data Person { likes: Set<(Topic, Choice)>, types_in: Set<Topic>, quits_at: Place? }
+type Place = Int where 0 <= it <= 3
 
-data Wave { asked: List<Asked>, people: List<Person> }
+data Wave { asked: List<Asked>, people: List<Person>, says_who_finished: Bool }
   where 1 <= asked.size <= 4 and people.size <= 6
 
 type Waves = List<Wave> where 1 <= it.size <= 3
@@ -756,7 +757,8 @@ fn Wave.questions(self) -> List<Asked> {
     is_offered =
       asked.needs is some(choice) and found.last() is some(last) and last.choices.has(choice)
     needs = if is_offered { asked.needs } else { none }
-    found.push(Asked { ..asked, choices: Set.of(asked.choices).keys(), needs })
+    same_page = asked.same_page and not found.is_empty()
+    found.push(Asked { ..asked, choices: Set.of(asked.choices).keys(), needs, same_page })
   }
 
   found
@@ -765,12 +767,13 @@ fn Wave.questions(self) -> List<Asked> {
 // Every quarter rewords every choice.
 fn wording(choice: Choice, quarter: Int) -> Text { "{choice.name}, take {quarter}" }
 
-fn questionnaire_for(questions: [Asked], quarter: Int) -> Text {
+fn questionnaire_for(questions: [Asked], quarter: Int, says_who_finished: Bool) -> Text {
   var listed = List<Text>()
   for index, asked in questions {
     choices = asked.choices.map(choice => "'{choice.name}': '{wording(choice, quarter)}'")
     var fields = "'id': '{asked.topic.name}', 'header': ['{asked.topic.name}'], 'kind': 'multiple'"
     fields.add(", 'write_in': {asked.takes_write_in}, 'choices': \{{choices.join(", ")}}")
+    fields.add(", 'same_page': {asked.same_page}")
     if asked.needs is some(choice) {
       chose = "'question': '{questions[index - 1].topic.name}', 'any_of': ['{choice.name}']"
       fields.add(", 'shown_if': \{'chose': \{{chose}}}")
@@ -779,7 +782,8 @@ fn questionnaire_for(questions: [Asked], quarter: Int) -> Text {
     listed.push("\{{fields}}")
   }
 
-  "\{'header_rows': 1, 'questions': [{listed.join(", ")}]}".replace("'", "\"")
+  plain = "\{'header_rows': 1, 'questions': [{listed.join(", ")}]}".replace("'", "\"")
+  if says_who_finished { with_finished(plain) } else { plain }
 }
 
 // Returns the cells that someone leaves, and adds them to the count of each row that they belong
@@ -788,16 +792,22 @@ fn Person.respond(
   self,
   questions: [Asked],
   quarter: Int,
+  says_who_finished: Bool,
   edit totals: Map<Text, Int>,
 ) -> List<Text> {
   var cells = List<Text>(), ticked = List<Choice>()
-  for asked in questions {
+
+  // The rows of the pages since their last answer, which they may not have reached.
+  var held = List<(Topic, List<Text>)>(), answered_on_page = false
+  for place, asked in questions {
     topic = asked.topic
+    has_quit = @quits_at is some(first) and place >= first
     is_shown = if asked.needs is some(choice) { ticked.has(choice) } else { true }
-    ticked = asked.choices.filter(choice => is_shown and @likes.has((topic, choice)))
+    ticked =
+      asked.choices.filter(choice => is_shown and not has_quit and @likes.has((topic, choice)))
     var parts = ticked.map(choice => wording(choice, quarter))
     var rows = ticked.map(choice => "choice,{choice.name}")
-    if is_shown and asked.takes_write_in and @types_in.has(topic) {
+    if is_shown and not has_quit and asked.takes_write_in and @types_in.has(topic) {
       parts.push("mine")
       rows.push("write_in,")
     }
@@ -806,11 +816,18 @@ fn Person.respond(
     rows.push(
       if not is_shown { "not_shown," } else if parts.is_empty() { "skipped," } else { "answered," }
     )
-    for row in rows { totals.increment("{topic.name},{row}") }
     cells.push(parts.join(", "))
+    held.push((topic, rows))
+    answered_on_page = not parts.is_empty() or (asked.same_page and answered_on_page)
+    if answered_on_page or @quits_at is none or not says_who_finished {
+      for (reached, names) in replace(edit held, []) {
+        for name in names { totals.increment("{reached.name},{name}") }
+      }
+    }
   }
 
-  cells
+  for (topic, _) in held { totals.increment("{topic.name},not_reached,") }
+  cells + [if @quits_at is none { "True" } else { "False" }]
 }
 
 // Saves a quarter's files, and returns its true count for each row that it asked or offered.
@@ -819,7 +836,7 @@ fn Wave.save(self, quarter: Int) -> Map<Text, Int> {
   var totals = Map<Text, Int>()
   for asked in questions {
     var rows = Status.all
-        .filter(status => status is not :not_reached)
+        .filter(status => @says_who_finished or status is not :not_reached)
         .map(status => "{status.name},")
       + ["base,"]
     rows.append(asked.choices.map(choice => "choice,{choice.name}"))
@@ -827,12 +844,14 @@ fn Wave.save(self, quarter: Int) -> Map<Text, Int> {
     for row in rows { totals["{asked.topic.name},{row}"] = 0 }
   }
 
-  var lines: List<List<Text>> = [questions.map(asked => "{asked.topic.name}")]
-  for person in @people { lines.push(person.respond(questions, quarter, edit totals)) }
+  var lines: List<List<Text>> = [questions.map(asked => "{asked.topic.name}") + ["Finished"]]
+  for person in @people {
+    lines.push(person.respond(questions, quarter, @says_who_finished, edit totals))
+  }
 
   // The columns are in the opposite order to the questions.
   write_file("W{quarter}.csv", lines.map(line => "\"{line.reversed().join("\",\"")}\"\n").join(""))
-  write_file("W{quarter}.json", questionnaire_for(questions, quarter))
+  write_file("W{quarter}.json", questionnaire_for(questions, quarter, @says_who_finished))
   totals
 }
 
@@ -861,6 +880,70 @@ test "the counts are what people did, however the survey changes" (waves: Waves)
         expect rows[0][4 + 2 * quarter] == "W{quarter}"
         expect row[4 + 2 * quarter] == (by_row.get(name).map(people => "{people}") else "")
       }
+    }
+  })
+}
+
+// Under the example's questions, these give every status, and write-ins that look like a choice.
+table Entry | text: Str {
+  blank     | ""
+  spaces    | " \u{a0}"
+  team      | "Team, billed yearly"
+  free      | "Free"
+  sales     | "Sales"
+  both      | "Sales, Marketing"
+  lookalike | "SALES"
+  yes       | "Yes"
+}
+
+data Row { has_finished: Bool, entries: [Entry; 4] }
+type Rows = List<Row> where it.size <= 8
+
+fn export_of(rows: [Row]) -> Text {
+  var text = "Respondent ID,Finished,,,Sales tools,\n"
+    + ",,Which plan are you on?,Which teams use it?,Do you sync a CRM?,Comments\n"
+  for index, row in rows {
+    cells = row.entries.map(entry => "\"{entry.text}\"").join(",")
+    text.add("r{index},{row.has_finished},{cells}\n")
+  }
+
+  text
+}
+
+test "adding finished changes only the statuses of the blanks of those who didn't" (rows: Rows)
+    with scenarios {
+  with_tool(() => {
+    [before, after] = [survey, with_finished(survey)].map(questionnaire => {
+      csv.rows(run_on("answers", questionnaire, export_of(rows)).stdout, ',')
+    }) else panic("there are two")
+
+    expect before.size == after.size > 4 * rows.size
+    for index, record in after {
+      if record == before[index] { continue }
+      row = rows[record[1][1..].to_int() else panic("ids are numbered")]
+      place = ["plan", "teams", "crm", "crm_comments"].find(record[2]) else panic("it's a question")
+      expect not row.has_finished and row.entries[place].text.is_blank()
+      expect record[..3] == before[index][..3] and record[4..7] == ["", "", ""]
+      expect record[3] is "not_reached" | "maybe_shown"
+    }
+  })
+}
+
+test "--finished-only is like deleting the rows of those who didn't" (rows: Rows) with scenarios {
+  export = export_of(rows)
+  shorter = export.lines().filter(line => not line.contains(",false,")).join("\n")
+  unfinished = rows.count(row => not row.has_finished)
+  first_line = if unfinished > 0 {
+    "untangle: Q1: {unfinished} of {rows.size} didn't finish\n"
+  } else {
+    ""
+  }
+
+  with_tool(() => {
+    for command in ["answers", "counts"] {
+      deleted = run_on(command, with_finished(survey), shorter)
+      expect run_on("{command} --finished-only", with_finished(survey), export)
+        == CommandResult { stdout: deleted.stdout, stderr: first_line + deleted.stderr }
     }
   })
 }
