@@ -258,6 +258,18 @@ fn measures(versions: [Question], tells_quitters: Bool) -> List<Measure> {
   var found: List<Measure> = [:base]
   for id, label in last_labels(versions) { found.push(:choice(id, label)) }
   if versions.any(version => version.allows_write_in()) { found.push(:write_in) }
+  found + status_measures(tells_quitters)
+}
+
+fn status_measures(tells_quitters: Bool) -> List<Measure> {
+  claim every measure: Measure {
+    result.has(measure)
+      == (measure is :status(status) and (tells_quitters or status is not :not_reached))
+  }
+
+  claim result.all_distinct(measure => measure)
+
+  var found = List<Measure>()
   for status in Status.all {
     if tells_quitters or status is not :not_reached { found.push(:status(status)) }
   }

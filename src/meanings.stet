@@ -85,6 +85,7 @@ spec fn Questionnaire.has_response(
   question = @questions.get(index) else return false
   response = found.get(question.id) else return false
   index < cells.size
+    and not response.had_quit
     and is_content_of(response.content, cells[index], question.kind, @splitters[index])
     and any earlier: Map<Text, Response> {
       @is_start_of(earlier, found, index) and question.is_judged(response.shown, earlier)

@@ -20,6 +20,19 @@ pub fn Quarter.new(
   take respondents: List<Respondent>,
   finished_only: Bool = false,
 ) -> Quarter {
+  // Everyone is in the turnout, even if they're left out.
+  claim result.turnout.people == (old respondents).size
+  claim result.turnout.unfinished == (old respondents).count(person => not person.has_finished)
+
+  // Leaving them out is the same as deleting their rows.
+  claim result.name == name and identical(result.questionnaire, questionnaire)
+  claim result.respondents
+    == if finished_only {
+      (old respondents).filter(person => person.has_finished)
+    } else {
+      old respondents
+    }
+
   unfinished = respondents.count(person => not person.has_finished)
   turnout = Turnout { people: respondents.size, unfinished }
   if finished_only { respondents.retain(person => person.has_finished) }

@@ -18,6 +18,7 @@ proof fn one_more_response(
   }
 
   require found.get(question.id) is some(response)
+    and not response.had_quit
     and is_content_of(response.content, cells[index], question.kind, survey.splitters[index])
     and question.is_judged(response.shown, earlier)
 
