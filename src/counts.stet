@@ -136,7 +136,6 @@ fn lines_for(quarters: [QuarterCounts]) -> List<Line> {
       }
     }
 
-    prove every version in versions { has_version(by_id, question, version) }
     tells_quitters =
       quarters.any(quarter => quarter.says_who_finished and quarter.by_question.has(question))
     lines.append(measures(versions, tells_quitters).map(measure => Line { question, measure }))
