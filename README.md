@@ -2,7 +2,7 @@
 
 `untangle` turns survey exports with stacked headers and comma-joined choices into tidy answers, and
 into counts that can be compared across quarters. It tells a skipped question from one that was never
-shown. It only reads files, and prints CSV.
+shown, or that someone quit before. It only reads files, and prints CSV.
 
     stet release -o out/untangle
     out/untangle answers example/survey.json example/2026-Q1.csv
@@ -39,7 +39,8 @@ There's a record for each choice and each write-in, or else one that says why th
 | `unrecognized` | Shown, and the cell has unknown text where no write-in is allowed | yes | yes |
 | `not_shown` | Hidden by its rule | | |
 | `stray` | Hidden by its rule, and yet the cell has text | | yes |
-| `maybe_shown` | Its rule hinges on an ambiguous or unrecognized cell | | yes |
+| `maybe_shown` | Its rule hinges on an ambiguous or unrecognized cell, or it's in doubt whether the person reached its page | | yes |
+| `not_reached` | Blank, and the person quit with no sign of reaching its page | | |
 
 A flagged record has the whole cell in `cell`, and adds to no choice's count.
 
@@ -55,6 +56,39 @@ ask the dependent question.
     teams,choice,sales,Sales,1,33.3,1,50.0
     teams,choice,marketing,Marketing,0,0.0,2,100.0
     teams,ambiguous,,,1,33.3,0,0.0
+
+## People who quit
+Unless the questionnaire names the column that says who finished, someone who quit partway counts as
+skipping every later question that the rules would have shown them. To name it:
+
+    "finished": {"header": ["Finished"], "yes": ["True", "1"], "no": ["False", "0"]}
+
+Case and spacing don't matter in the values, and `""` lists a blank cell. One list may be left out, and
+then stands for every other value. If both are given, an export is refused if someone's value is in
+neither. No list may be empty, and no value may be in both. `columns` shows the column as `(finished)`.
+
+Each question starts a new page, unless it has `"same_page": true`. For someone who didn't finish, a
+page is the first of these that fits:
+
+| The page | If it or a later one has | What changes there |
+|-|-|-|
+| Reached | An `answered`, `ambiguous` or `unrecognized` cell | Nothing |
+| In doubt | A `maybe_shown` cell that isn't blank | `skipped` becomes `maybe_shown` |
+| Not reached | Neither. A `stray` is no evidence | Every blank is `not_reached`, whatever its rule says |
+
+**An export can't say whether someone looked at a page before quitting.** If they saw their last pages
+and answered nothing there, those are `not_reached` too, so a base may leave out some who did see it.
+
+In `counts`, a question has a `not_reached` row if any quarter that asks it has `finished`, and the row
+is blank under the others. If only some quarters have `finished`, the last warning says that their bases
+aren't comparable. If anyone didn't finish, `answers` and `counts` start the quarter's lines on standard
+error with:
+
+    untangle: Q1: 2 of 5 didn't finish
+
+With `--finished-only`, they leave those people out of the records, counts, totals of flags and warnings
+of write-ins. Their rows are still checked, that line is still printed, and the others keep their ids.
+Every quarter then needs `finished`. `columns` ignores the option.
 
 ## Write-ins that look like a choice
 A label has to match exactly, so if yours is `Don't know`, an export's `Don’t know` is a write-in. It
@@ -77,6 +111,7 @@ Start from [example/survey.json](example/survey.json).
 |-|-|
 | `header_rows` | How many rows come before the first respondent, counting empty ones |
 | `respondent` | Optional. The header of the column of ids. Without it, the id is the row's number |
+| `finished` | Optional. The column that says who finished, and its values. See [People who quit](#people-who-quit) |
 | `separator` | Optional. The exact text between choices, such as `","`. Without it, a comma with or without a space. Giving it can settle some ambiguous cells |
 | `questions` | The questions, in the order that they're asked |
 
@@ -89,6 +124,7 @@ Start from [example/survey.json](example/survey.json).
 | `choices` | Labels by id. The ids line choices up across quarters |
 | `write_in` | Optional. `true` if people could type an answer of their own |
 | `shown_if` | Optional. The rule for who is shown it |
+| `same_page` | Optional, and not for the first question. `true` if it's on the page of the one before |
 
 A merged header cell covers the headers under it, and case and spacing in headers don't matter.
 A whole heading wins over part of another, and `occurrence` then counts only whole ones. So `Comments`
@@ -97,11 +133,13 @@ passes over `Sales > Comments` if there's a plain `Comments`.
 
 If `header_rows` is too large, respondents are taken for headers. So an export is refused if, in its
 last header row, a `single` or `multiple` question's own cell has a valid split with a choice and no
-write-in. If that's a real header cell, list it in the question's `header`. `columns` still prints the
-headings of such an export, with `question` blank. **These wrong values are still missed:**
+write-in, or if the cell of `finished` has a listed value that isn't blank. If that's a real header cell,
+list it in that column's `header`. `columns` still prints the headings of such an export, with
+`question` blank. **These wrong values are still missed:**
 - Too large, if the last row that's taken for a header has no such cell: that person skipped or never
-  saw each choice question, gave a write-in or unknown text, or gave what its `header` lists. The row
-  may also be empty, or every question `text`. Everyone in the extra header rows is then lost.
+  saw each choice question, gave a write-in or unknown text, or gave what its `header` lists, and any
+  value of `finished` is blank or unlisted. The row may also be empty, or every question `text`.
+  Everyone in the extra header rows is then lost.
 - Too small. A header row that's left over is counted as a person, unless the export is refused for
   something else, such as that row's blank id.
 
@@ -123,13 +161,14 @@ These are proved of every call that returns. That the program never crashes or h
 |-|-|
 | **Splits.** A cell with two valid splits is flagged, and one with just one is read as that. A split accounts for the whole cell, with whole labels and no choice twice. If there are at most 16, all are found. | [src/split_rules.stet](src/split_rules.stet) defines "valid". That it means what NOTES.md says is tested, against a separate brute-force model. |
 | **Write-ins.** A write-in is all the text between the separators on either side of it, or the cell's ends. It's never blank, and an answer's reaches its record unchanged. | Writing records as CSV is only tested. |
-| **Who was shown what.** A response comes from its question's own cell and rule. Whichever valid splits a person meant, it never says that they saw a question that the rules hid, or the reverse. A blank cell is `skipped` exactly if its question was found to be shown, and `not_shown` exactly if it was found to be hidden. | It starts from the questionnaire once that's been read. Reading its JSON is only tested. |
+| **Who was shown what, if they finished.** A response comes from its question's own cell and rule. Whichever valid splits a person meant, it never says that they saw a question that the rules hid, or the reverse. A blank cell is `skipped` exactly if its question was found to be shown, and `not_shown` exactly if it was found to be hidden. | It starts from the questionnaire once that's been read. For someone who didn't finish, it holds of the statuses before their pages are considered. Reading its JSON is only tested. |
 | **Doubt.** A rule is undecided only if it names a question that's `ambiguous`, `unrecognized` or `maybe_shown`, and not if all the readings of what it names agree. | It may stay undecided if it names a cell with no split or over 16. Each named response is read by itself, so a link between two of them through an earlier cell isn't used. |
+| **People who quit.** Someone who didn't finish is in a question's base only if they have an `answered`, `ambiguous` or `unrecognized` cell on its page or a later one. Their statuses are just those that the table of pages gives. Only their blank cells change, and nothing changes for anyone who finished. A quarter's number who didn't finish is exact, and `--finished-only` keeps just the others, unchanged and in order. | What a value of `finished` means is only tested. So are passing on and refusing the option, and printing the line. |
 | **Records.** An answer has one record for each of its choices and one for its write-in. A flagged cell has one record, with the whole cell and no choice. | That `answers` prints them for each person, beside the right ids, is only tested. |
 | **Counts.** A quarter's base is the number of its people who were found to be shown the question. A choice's count is those of them whose one split has it, so a flagged cell adds nothing. Write-ins and statuses are numbers of people too. | Pairing exports with questionnaires, and naming quarters, are only tested. |
 | **Write-ins that look like a choice.** In `counts`, a choice has a warning exactly if someone `answered` without it, and with a write-in that was found to look like it. Its number is the number of those people. | Finding what a write-in looks like is only tested. So are printing each warning once and in order, and that `answers` passes each person to the same counting code just once. |
-| **Columns.** A heading is a column's own cells and those merged over it. Each question gets the column that its header picks, and shares it with nothing. Mapping fails exactly if that can't be done, or if a question's own cell in the last header row is found to be an answer that its `header` doesn't list. If an export is accepted, its first `header_rows` rows decide the columns, and each later row that's a person is one respondent, with each cell unchanged and under its own question. | Finding that a cell is an unlisted answer, ignoring case and spacing, respondents' ids, and that good rows are accepted are only tested. |
-| **Quarters.** There's just one row for each thing that any quarter asked or offered. Under a quarter's name it has that quarter's count and percentage, or blanks if that quarter didn't ask or offer it. | The `label` column, the warnings of changed kinds and rules, and printing the table are only tested. |
+| **Columns.** A heading is a column's own cells and those merged over it. Each question gets the column that its header picks, and shares it with nothing. So does `finished`. Mapping fails exactly if that can't be done, or if a question's own cell in the last header row is found to be an answer that its `header` doesn't list, or that of `finished` to be such a value. If an export is accepted, its first `header_rows` rows decide the columns, and each later row that's a person is one respondent, with each cell unchanged and under its own question. Whether they finished is read from their own row, in that column. | Finding that a cell is an unlisted answer or value, ignoring case and spacing, respondents' ids, and that good rows are accepted are only tested. |
+| **Quarters.** There's just one row for each thing that any quarter asked or offered. Under a quarter's name it has that quarter's count and percentage, or blanks if that quarter didn't ask or offer it. Only a quarter with `finished` offers `not_reached`. | The `label` column, the warnings of changed kinds and rules and of who has `finished`, and printing the table are only tested. |
 
 The tests of the rest:
 - The model of splits sees every text of up to six characters from a small alphabet, with seven
@@ -138,14 +177,17 @@ The tests of the rest:
   from the right columns or refused. Changing each cell's case and spacing has to change nothing.
 - Each kind of question is tried with each kind of cell in the last header row, and the model of splits
   also checks which cells have a split with no write-in.
-- Generated surveys change their questions, choices, wording and rules between quarters, and `counts`
-  has to print what their people did.
+- Generated surveys change their questions, choices, wording, rules, pages and `finished` between
+  quarters, and `counts` has to print what their people did.
+- Every three statuses, on pages of every size, and longer generated surveys have to get what a separate
+  model of quitting gives. On generated exports, adding `finished` may change only quitters' blanks, and
+  `--finished-only` has to print what deleting their rows does.
 - Generated surveys change their rules while the same people take them. Each base that differs has to
   get a warning, and the warnings have to be just those of a separate model.
 - Generated exports have retyped labels, and both commands' warnings have to be those that a separate
   model works out from the records.
 - test/large.py compares the built program's records and counts with what 100,000 simulated people
-  really did.
+  really did. One in four of them quit.
 
 Exports are held in memory. A million respondents to nine questions take about 6 seconds and 560 MB.
 A contrived questionnaire can take exponential time and memory, if dozens of its labels overlap and
