@@ -18,6 +18,8 @@ None.
 11. Adding `finished` changes only the statuses of blank cells of people who didn't finish, so no
     choice's or write-in's count moves.
 12. `--finished-only` gives the same counts as deleting the rows of those who didn't finish.
+13. Someone who picked a choice is counted for it, whichever of its labels their cell has.
+14. A questionnaire with no lists of labels gives the same output as it did before there were lists.
 
 ## Other rules
 - Known choices are read from the start of a cell as far as they go, and the write-in starts there.
@@ -35,10 +37,13 @@ None.
 - A cell of only whitespace is blank, and that includes no-break and zero-width spaces. Such
   whitespace after the last choice's separator isn't a write-in.
 - A choice's label between two pieces of unknown text is part of the write-in. A second copy of a
-  label that's already been read starts a write-in.
+  label that's already been read starts a write-in. Another label of the same choice doesn't: if
+  `iOS` and `Android` are one choice, `iOS, Android` is that choice, once, with no write-in.
+- `iOS, my own, Android` is flagged even if both labels are one choice's, since its write-in is in doubt.
 - When a write-in is compared with labels, the curly marks are U+2018 to U+201F, which include `‚` and
   `„`. Single and double quotes still differ. A write-in that looks like several choices counts for each.
-- Two splits that differ only in the order of their choices are the same split.
+- Two splits that differ only in the order of their choices, or in which of a choice's labels they
+  read, are the same split.
 - At most 16 of a cell's splits are listed, and then `...`. If there are more, a `chose` or
   `wrote_in` rule about that cell is undecided.
 - The branching rules decide who was shown a question, and an answer doesn't, since survey tools keep
@@ -69,8 +74,8 @@ None.
 - `counts` doesn't warn if quarters differ in their pages, or in the values that they list as finished.
 - Quarters' rules are compared as they're written, so reordering a rule's list counts as a change.
   Only a changed rule is passed on to the questions that depend on it, and not a changed kind or choice.
-- Quarters are in command-line order. A reworded choice has the label from the last quarter that
-  offered it. Percentages round half up to one place, and are blank if the base is 0.
+- Quarters are in command-line order. A reworded choice has the first label from the last quarter
+  that offered it. Percentages round half up to one place, and are blank if the base is 0.
 - Someone with an ambiguous cell is in the base, so such cells can only lower a choice's share.
 - `--spreadsheet` doesn't mark every text with a digit, since Excel would show the `'` on names like
   `2026-Q1`.
