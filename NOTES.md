@@ -71,7 +71,6 @@ None.
 - Rules are decided before how far someone got. So a blank that becomes `maybe_shown` because its page
   is in doubt puts no later rule in doubt.
 - With `--finished-only`, `counts` still has its `not_reached` rows, which are 0.
-- `counts` doesn't warn if quarters differ in their pages, or in the values that they list as finished.
 - Quarters' rules are compared as they're written, so reordering a rule's list counts as a change.
   Only a changed rule is passed on to the questions that depend on it, and not a changed kind or choice.
 - Quarters are in command-line order. A reworded choice has the first label from the last quarter

@@ -90,6 +90,11 @@ With `--finished-only`, they leave those people out of the records, counts, tota
 of write-ins. Their rows are still checked, that line is still printed, and the others keep their ids.
 Every quarter then needs `finished`. `columns` ignores the option.
 
+**Two things can move a base with no warning:**
+- `counts` doesn't warn if quarters differ in their pages, or in the values that `finished` lists.
+- A mistyped value in a lone list isn't caught, since the list that's left out takes every other value.
+  With only `"no": ["Flase"]`, everyone counts as finished.
+
 ## Write-ins that look like a choice
 A label has to match exactly, so if yours is `Don't know`, an export's `Don’t know` is a write-in. It
 stays one in the records and counts, but `answers` and `counts` warn on standard error, and exit with 0:
