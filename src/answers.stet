@@ -41,7 +41,7 @@ pub fn records(question: Question, response: Response, cell: Str) -> List<Record
     picked = question.choices.entry_list().filter(entry => split.choices.has(entry.key))
     result.size == picked.size + Int(split.write_in is not none) and every index, entry in picked {
       result[index].choice == entry.key
-        and result[index].label == entry.value
+        and entry.value.labels.first() == result[index].label
         and result[index].write_in == ""
     }
   }
@@ -61,8 +61,10 @@ pub fn records(question: Question, response: Response, cell: Str) -> List<Record
   answer = response.answer() else return [Record { status }]
 
   var found = List<Record>()
-  for choice, label in question.choices {
-    if answer.choices.has(choice) { found.push(Record { status, choice, label }) }
+  for id, choice in question.choices {
+    if answer.choices.has(id) {
+      found.push(Record { status, choice: id, label: choice.first_label() })
+    }
   }
 
   if answer.write_in is some(write_in) { found.push(Record { status, write_in }) }

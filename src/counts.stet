@@ -276,7 +276,7 @@ fn status_measures(tells_quitters: Bool) -> List<Measure> {
   found
 }
 
-// A choice that was reworded gets its last label.
+// Each choice gets its first label in the last version that offers it.
 fn last_labels(versions: [Question]) -> Map<Text, Text> {
   claim every id: Text {
     result.has(id) == any version in versions { version.choices.has(id) }
@@ -284,7 +284,7 @@ fn last_labels(versions: [Question]) -> Map<Text, Text> {
 
   var labels = Map<Text, Text>()
   for version in versions {
-    for id, label in version.choices { labels[id] = label }
+    for id, choice in version.choices { labels[id] = choice.first_label() }
   }
 
   labels

@@ -1,5 +1,6 @@
 // Finds the choices that a write-in looks like.
 import unicode
+import ./choices { Choice }
 import ./splitting { Separator }
 
 // One question's labels, ready to be compared with its write-ins.
@@ -11,15 +12,17 @@ pub type Labels {
 }
 
 pub fn Labels.new(
-  label_by_id: Map<Text, Text>,
+  choice_by_id: Map<Text, Choice>,
   is_multiple: Bool,
   separator: Separator?,
 ) -> Labels {
   var ids_by_key = Map<Text, List<Text>>()
-  for id, label in label_by_id {
-    var simplified = ""
-    for char in label.chars { simplified.push_char(simplify(char) else continue) }
-    ids_by_key.get_or_insert(key_of(simplified), []).push(id)
+  for id, choice in choice_by_id {
+    for label in choice.labels {
+      var simplified = ""
+      for char in label.chars { simplified.push_char(simplify(char) else continue) }
+      ids_by_key.get_or_insert(key_of(simplified), []).push(id)
+    }
   }
 
   most_chars = ids_by_key.map((key, _) => key.char_count()).max() else 0

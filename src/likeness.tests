@@ -1,5 +1,7 @@
 fn looks_like(write_in: Str, label: Str, separator: Separator? = none) -> Bool {
-  Labels.new(Map.of_pairs([("id", label)]), true, separator).resembled_by(write_in).has("id")
+  Labels.new(Map.of_pairs([("id", Choice { labels: [label] })]), true, separator)
+    .resembled_by(write_in)
+    .has("id")
 }
 
 test "case, accents and quotes are compared in any language" {

@@ -714,6 +714,154 @@ test "--finished-only needs every quarter to say who finished, except in columns
   })
 }
 
+// Returns a questionnaire with one question, "use".
+fn use_poll(kind: Str, choices: Str, write_in: Bool = false) -> Text {
+  fields = "\"kind\": \"{kind}\", \"choices\": {choices}, \"write_in\": {write_in}"
+  survey_of([`{"id": "use", "header": ["Use"], ` + fields + `}`])
+}
+
+const web_or_mobile = `{"web": "Website", "mobile": ["Mobile app", "Phone app"]}`
+
+test "any of a choice's labels is read as it, and the first is printed" with scenarios {
+  choices = `{"web": ["Website"], "mobile": ["Mobile app", "Phone app"],`
+    + ` "dk": ["Don't know", "Don’t know"]}`
+  export = "ID,Use\nr1,Mobile app\nr2, Phone app \nr3,Don’t know\nr4,Website\nr5,Tablet\nr6,\n"
+  stdout = """
+    quarter,respondent,question,status,choice,label,write_in,cell,splits
+    Q1,r1,use,answered,mobile,Mobile app,,,
+    Q1,r2,use,answered,mobile,Mobile app,,,
+    Q1,r3,use,answered,dk,Don't know,,,
+    Q1,r4,use,answered,web,Website,,,
+    Q1,r5,use,answered,,,Tablet,,
+    Q1,r6,use,skipped,,,,,
+
+    """
+  with_tool(() => {
+    expect run_on("answers", use_poll("single", choices, write_in: true), export)
+      == CommandResult { stdout }
+  })
+}
+
+test "any label in a list may have commas" with scenarios {
+  teams = `{"id": "teams", "header": ["Teams"], "kind": "multiple", "write_in": true, "choices":`
+    + ` {"sales": "Sales", "legal": ["Legal, risk, and compliance", "Legal, and risk"],`
+    + ` "support": ["Support", "Help desk"]}}`
+  export = """
+    ID,Teams
+    r1,"Sales, Legal, and risk"
+    r2,"Help desk,Legal, risk, and compliance"
+    r3,"Legal, and risk, Help desk, Finance, mostly"
+
+    """
+  stdout = """
+    quarter,respondent,question,status,choice,label,write_in,cell,splits
+    Q1,r1,teams,answered,sales,Sales,,,
+    Q1,r1,teams,answered,legal,"Legal, risk, and compliance",,,
+    Q1,r2,teams,answered,legal,"Legal, risk, and compliance",,,
+    Q1,r2,teams,answered,support,Support,,,
+    Q1,r3,teams,answered,legal,"Legal, risk, and compliance",,,
+    Q1,r3,teams,answered,support,Support,,,
+    Q1,r3,teams,answered,,,"Finance, mostly",,
+
+    """
+  with_tool(() => {
+    expect run_on("answers", survey_of([teams]), export) == CommandResult { stdout }
+  })
+}
+
+test "quarters may have different lists, with no warning" with scenarios {
+  stdout = """
+    question,measure,choice,label,Q1,Q1 %,Q2,Q2 %
+    use,base,,,4,,3,
+    use,choice,web,Website,2,50.0,2,66.7
+    use,choice,mobile,Mobile app,3,75.0,2,66.7
+    use,answered,,,4,100.0,3,100.0
+    use,skipped,,,0,0.0,0,0.0
+    use,ambiguous,,,0,0.0,0,0.0
+    use,unrecognized,,,0,0.0,0,0.0
+    use,not_shown,,,0,,0,
+    use,stray,,,0,,0,
+    use,maybe_shown,,,0,,0,
+
+    """
+  with_tool(() => {
+    write_file("old.json", use_poll("multiple", `{"web": "Website", "mobile": ["iOS", "Android"]}`))
+    write_file("new.json", use_poll("multiple", web_or_mobile))
+    write_file("Q1.csv", "ID,Use\nr1,iOS\nr2,\"Website, Android\"\nr3,Android\nr4,Website\n")
+    write_file("Q2.csv", "ID,Use\nr1,Phone app\nr2,\"Mobile app, Website\"\nr3,Website\n")
+    expect run_command("counts old.json Q1.csv new.json Q2.csv") == CommandResult { stdout }
+  })
+}
+
+test "a rule sees the choice, whichever label the cell has" with scenarios {
+  questions = `{"id": "plan", "header": ["Plan"], "kind": "single",`
+    + ` "choices": {"free": "Free", "team": ["Team", "Business"]}},`
+    + `{"id": "seats", "header": ["Seats"], "kind": "single",`
+    + ` "choices": {"few": "Few", "many": "Many"},`
+    + ` "shown_if": {"chose": {"question": "plan", "any_of": ["team"]}}}`
+  export = "ID,Plan,Seats\nr1,Business,Many\nr2,Business,\nr3,Team,Few\nr4,Free,\n"
+  stdout = """
+    quarter,respondent,question,status,choice,label,write_in,cell,splits
+    Q1,r1,plan,answered,team,Team,,,
+    Q1,r1,seats,answered,many,Many,,,
+    Q1,r2,plan,answered,team,Team,,,
+    Q1,r2,seats,skipped,,,,,
+    Q1,r3,plan,answered,team,Team,,,
+    Q1,r3,seats,answered,few,Few,,,
+    Q1,r4,plan,answered,free,Free,,,
+    Q1,r4,seats,not_shown,,,,,
+
+    """
+  with_tool(() => {
+    expect run_on("answers", survey_of([questions]), export) == CommandResult { stdout }
+  })
+}
+
+test "a write-in may look like any of a choice's labels" with scenarios {
+  export = "ID,Use\nr1,phone app\nr2,Phone app\nr3,MOBILE APP\n"
+  stdout = """
+    quarter,respondent,question,status,choice,label,write_in,cell,splits
+    Q1,r1,use,answered,,,phone app,,
+    Q1,r2,use,answered,mobile,Mobile app,,,
+    Q1,r3,use,answered,,,MOBILE APP,,
+
+    """
+  with_tool(() => {
+    expect run_on("answers", use_poll("single", web_or_mobile, write_in: true), export)
+      == CommandResult { stdout, stderr: lookalike_warning("Q1", "use", "mobile", 2) }
+  })
+}
+
+test "a repeated label or an empty list is refused by name" with scenarios {
+  (choices, reason) = each(
+    (
+      `{"web": ["Website", "Browser"], "mobile": ["Mobile app", "Browser"]}`,
+      `two choices are labeled "Browser"`,
+    ),
+    (`{"web": "Website", "mobile": []}`, `choice "mobile" has no labels`),
+  )
+  with_tool(() => {
+    expect run_on(each("answers", "counts"), use_poll("single", choices), "ID,Use\nr1,Website\n")
+      == CommandResult {
+        exit_code: 2,
+        stderr: "untangle: survey.json: question \"use\": {reason}\n",
+      }
+  })
+}
+
+test "any of a choice's labels gives away a respondent in the last header row" with scenarios {
+  stacked = use_poll(each("single", "multiple"), web_or_mobile)
+    .replace(`"header_rows": 1`, `"header_rows": 2`)
+  stderr =
+    `untangle: Q1.csv: question "use": "Phone app" in the last header row reads as an answer,`
+      + " so header_rows (2) may be too large."
+      + " If it's a real header cell, list it in the question's \"header\"\n"
+  with_tool(() => {
+    expect run_on("counts", stacked, "ID,Use\nr1,Phone app\nr2,Website\n")
+      == CommandResult { exit_code: 2, stderr }
+  })
+}
+
 // Changes one byte of a file, or cuts the file there.
 test "a damaged file is read or refused, and never crashes the program" (
   is_export: Bool,

@@ -6,6 +6,7 @@ import scan
 import ./branching {
   Given, Rule, agrees, are_possible, holds, names, names_a_doubt, could_go_either_way,
 }
+import ./choices { Choice }
 import ./finishing { Finished }
 import ./likeness { Labels }
 import ./responses { Content, Response, Truth }
@@ -27,7 +28,7 @@ pub data Question {
   header: Header,
   occurrence: Positive? = none,  // which column it is, from the left, if several have that header
   kind: Kind,
-  choices: Map<Text, Text> = Map(),  // labels by id
+  choices: Map<Text, Choice> = Map(),  // by id
   write_in: Bool = false,
   shown_if: Rule? = none,
   same_page: Bool = false,  // whether it's on the page of the question before
@@ -110,22 +111,34 @@ fn check_question(question: Question, earlier: [Question]) {
     fail Invalid { message: "it needs choices" }
   }
 
-  var labels = Set<Text>()
-  for id, label in question.choices {
-    if id.is_blank() or label.is_blank() {
-      fail Invalid { message: "a choice needs an id and a label" }
-    }
+  check_choices(question.choices)
+  if question.shown_if is some(rule) { check_rule(rule, earlier) }
+}
 
-    if label != label.trim() {
-      fail Invalid { message: "remove the spaces around \"{label}\"" }
-    }
+fn check_choices(choice_by_id: Map<Text, Choice>) {
+  var id_by_label = Map<Text, Text>()
+  for id, choice in choice_by_id {
+    if choice.labels.is_empty() { fail Invalid { message: "choice \"{id}\" has no labels" } }
+    for label in choice.labels {
+      if id.is_blank() or label.is_blank() {
+        fail Invalid { message: "a choice needs an id and a label" }
+      }
 
-    if not labels.add(label) {
-      fail Invalid { message: "two choices are labeled \"{label}\"" }
+      if label != label.trim() {
+        fail Invalid { message: "remove the spaces around \"{label}\"" }
+      }
+
+      if id_by_label.get(label) is some(other) {
+        if other == id {
+          fail Invalid { message: "choice \"{id}\" lists \"{label}\" twice" }
+        }
+
+        fail Invalid { message: "two choices are labeled \"{label}\"" }
+      }
+
+      id_by_label[label] = id
     }
   }
-
-  if question.shown_if is some(rule) { check_rule(rule, earlier) }
 }
 
 fn check_rule(rule: Rule, earlier: [Question]) {

@@ -34,7 +34,7 @@ test "a question is shown if every split of an ambiguous cell meets its rule" {
 test "a cell says whether it has more splits than are listed" {
   pairs = each(4, 5)
   labels = List.filled_by(pairs, n => ["a{n}", "b{n}", "a{n}, b{n}"]).flat_map(three => three)
-  splitter = Splitter.new(Map.of(labels, label => (label, label)), false, none)
+  splitter = Splitter.new(Map.of(labels, label => (label, Choice { labels: [label] })), false, none)
   cell = List.filled_by(pairs, n => "a{n}, b{n}").join(", ")
   expect read_cell(cell, :multiple, splitter) is :ambiguous(splits, has_more)
     and splits.size == 16
@@ -55,6 +55,23 @@ test "a mistake in a question is named" {
   expect refusal(`"No"`, `"Yes"`) == `question "crm": two choices are labeled "Yes"`
   expect refusal(`"No"`, `"No "`) == `question "crm": remove the spaces around "No "`
   expect refusal(`"No"`, `""`) == `question "crm": a choice needs an id and a label`
+}
+
+test "each label in a list is checked" {
+  expect refusal(`"No"`, `["No", "no", "Never"]`) == "accepted"
+  expect refusal(`"No"`, `["No", "Free"]`) == "accepted"
+  expect refusal(`"No"`, `[]`) == `question "crm": choice "no" has no labels`
+  expect refusal(`"No"`, `["No", "Never", "No"]`) == `question "crm": choice "no" lists "No" twice`
+  expect refusal(`"No"`, `["No", "Yes"]`) == `question "crm": two choices are labeled "Yes"`
+  expect refusal(`"Yes"`, `["Yes", "No"]`) == `question "crm": two choices are labeled "No"`
+  expect refusal(`"No"`, `["No", "Never "]`) == `question "crm": remove the spaces around "Never "`
+  expect refusal(`"No"`, each(`["No", ""]`, `["No", "\u00a0"]`))
+    == `question "crm": a choice needs an id and a label`
+  expect refusal(`"No"`, each(`0`, `null`, `["No", 0]`, `[["No"]]`)).starts_with("line 28: ")
+}
+
+test "a list of one label is that label alone" {
+  expect parse(survey.replace(`"No"`, `["No"]`)).questions == parse(survey).questions
 }
 
 test "the first question has no page to share" {

@@ -3,12 +3,16 @@ part of splitting
 
 pub spec fn Splitter.is_for(
   self,
-  label_by_id: Map<Text, Text>,
+  choice_by_id: Map<Text, Choice>,
   allows_write_in: Bool,
   separator: Separator?,
 ) -> Bool {
-  (every label, id in @id_by_label { label_by_id.get(id) == label })
-    and (every _, label in label_by_id { @id_by_label.has(label) })
+  (every label, id in @id_by_label {
+    choice_by_id.get(id) is some(choice) and choice.labels.has(label)
+  })
+    and (every _, choice in choice_by_id {
+      every label in choice.labels { @id_by_label.has(label) }
+    })
     and @allows_write_in == allows_write_in
     and @separator == separator
 }

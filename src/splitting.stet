@@ -5,6 +5,8 @@
 // text is a write-in only if the choices can't account for it.
 part endings, search, split_rules, proofs/endings, proofs/labels, proofs/search, proofs/splits
 
+import ./choices { Choice }
+
 // One way to read a cell. `choices` holds their ids.
 pub data Split { choices: Set<Text> = Set(), write_in: Text? = none }
 
@@ -31,18 +33,19 @@ data Match { choice: Text, end: Int }
 data Draft { choices: Set<Text> = Set(), write_in: Span? = none }
 
 pub fn Splitter.new(
-  label_by_id: Map<Text, Text>,
+  choice_by_id: Map<Text, Choice>,
   allows_write_in: Bool,
   separator: Separator?,
 ) -> Splitter {
-  claim result.is_for(label_by_id, allows_write_in, separator)
+  claim result.is_for(choice_by_id, allows_write_in, separator)
 
-  Splitter {
-    id_by_label: Map.of_pairs(label_by_id.map((id, label) => (label, id))),
-    allows_write_in,
-    separator,
-    most_pieces: label_by_id.map((_, label) => piece_limit(label, separator)).max() else 0,
+  var id_by_label = Map<Text, Text>()
+  for id, choice in choice_by_id {
+    for label in choice.labels { id_by_label[label] = id }
   }
+
+  most_pieces = id_by_label.map((label, _) => piece_limit(label, separator)).max() else 0
+  Splitter { id_by_label, allows_write_in, separator, most_pieces }
 }
 
 // A label can't have more separators than it has copies of a separator's first byte.

@@ -4,7 +4,11 @@ fn splitter(
   allows_write_in: Bool = true,
   separator: Separator? = none,
 ) -> Splitter {
-  Splitter.new(Map.of(labels, label => (label, label)), allows_write_in, separator)
+  Splitter.new(
+    Map.of(labels, label => (label, Choice { labels: [label] })),
+    allows_write_in,
+    separator,
+  )
 }
 
 fn split(choices: [Text], write_in: Text? = none) -> Split {
