@@ -793,6 +793,24 @@ test "quarters may have different lists, with no warning" with scenarios {
   })
 }
 
+test "someone with two labels of one choice is counted for it once" with scenarios {
+  devices =
+    use_poll("multiple", `{"web": "Website", "mobile": ["iOS", "Android"]}`, each(false, true))
+  export = "ID,Use\nr1,\"iOS, Android\"\nr2,\"Android, Website, iOS\"\n"
+  stdout = """
+    quarter,respondent,question,status,choice,label,write_in,cell,splits
+    Q1,r1,use,answered,mobile,iOS,,,
+    Q1,r2,use,answered,web,Website,,,
+    Q1,r2,use,answered,mobile,iOS,,,
+
+    """
+  with_tool(() => {
+    expect run_on("answers", devices, export) == CommandResult { stdout }
+    expect lines_starting(run_on("counts", devices, export).stdout, "use,choice")
+      == "use,choice,web,Website,1,50.0\nuse,choice,mobile,iOS,2,100.0"
+  })
+}
+
 test "a rule sees the choice, whichever label the cell has" with scenarios {
   questions = `{"id": "plan", "header": ["Plan"], "kind": "single",`
     + ` "choices": {"free": "Free", "team": ["Team", "Business"]}},`

@@ -2,12 +2,13 @@
 part of splitting
 
 // Extends drafts from left to right. A cell can have exponentially many, so they're grouped by the
-// choices that they've used and that appear again later. The drafts in a group can all be finished
-// in the same ways, so it's enough to keep `limit` of them.
+// labels that they've used and whose choices appear again later. The drafts in a group can all be
+// finished in the same ways, and those that differ in their choices still will then. So it's enough
+// to keep `limit` that differ.
 type Search {
   matches: List<List<Match>>,
-  last_start: Map<Text, Int>,                  // the last piece at which each choice starts
-  groups: List<Map<List<Text>, List<Draft>>>,  // by the number of pieces that the drafts cover
+  last_start: Map<Text, Int>,                   // the last piece at which each choice starts
+  groups: List<Map<List<Label>, List<Draft>>>,  // by the number of pieces that the drafts cover
   limit: Limit,
 }
   claim @groups.size == @matches.size + 1 and go_forward(@matches)
@@ -22,12 +23,12 @@ fn Search.new(take matches: List<List<Match>>, limit: Limit) -> Search {
   claim result.stands_for([], none, 0)
   claim every end: Int, draft: Draft {
     if result.holds(draft, end) {
-      end == 0 and draft.choices.size == 0 and draft.write_in is none
+      end == 0 and draft.labels.size == 0 and draft.write_in is none
     }
   }
 
   last_start = last_starts(matches)
-  groups = List.filled(matches.size + 1, Map<List<Text>, List<Draft>>())
+  groups = List.filled(matches.size + 1, Map<List<Label>, List<Draft>>())
   var search = Search { matches, last_start, groups, limit }
   search.keep(Draft {}, 0)
   search
@@ -38,21 +39,23 @@ fn last_starts(matches: [List<Match>]) -> Map<Text, Int> {
 
   var last_start = Map<Text, Int>()
   for start, starting_here in matches {
-    for found in starting_here { last_start[found.choice] = start }
+    for found in starting_here { last_start[found.label.choice] = start }
   }
 
   last_start
 }
 
-fn Search.key(self, draft: Draft, end: Int) -> List<Text> {
+fn Search.key(self, draft: Draft, end: Int) -> List<Label> {
   claim is_key(result, draft, @last_start, end)
 
-  draft.choices.keys().filter(id => @last_start.get(id) is some(at) and at >= end).sorted()
+  draft.labels.keys()
+    .filter(label => @last_start.get(label.choice) is some(at) and at >= end)
+    .sorted()
 }
 
 fn Search.keep(edit self, take draft: Draft, end: Int) {
   claim @grew_from(old self, end)
-  claim @stands_for((old draft).choices.keys(), (old draft).write_in, end)
+  claim @stands_for((old draft).labels.keys(), (old draft).write_in, end)
   claim every at: Int, held: Draft {
     if @holds(held, at) {
       (old self).holds(held, at) or (at == end and identical(held, old draft))
@@ -68,15 +71,15 @@ fn Search.keep(edit self, take draft: Draft, end: Int) {
 }
 
 fn add_to_group(
-  edit by_key: Map<List<Text>, List<Draft>>,
-  key: List<Text>,
+  edit by_key: Map<List<Label>, List<Draft>>,
+  key: List<Label>,
   take draft: Draft,
   limit: Limit,
 ) {
   claim was_offered(old by_key, by_key, key, old draft, limit)
 
   edit group = by_key.get_or_insert(key, [])
-  if group.size < limit { group.push_unique(draft) }
+  if group.size < limit and not group.any(kept => kept.is_same(draft)) { group.push(draft) }
 }
 
 fn Search.drafts_at(self, end: Int) -> List<Draft> {
@@ -144,7 +147,7 @@ fn Search.add_choice(edit self, start: Size, found: Match) {
   for index, origin in take drafts {
     spec before = self
     var draft = origin
-    if draft.choices.add(found.choice) {
+    if draft.labels.add(found.label) {
       proof one_choice_continues(old self, origins[index], start, found, draft)
       @keep(draft, found.end)
       prove every done in 0..index { @has_extended(origins[done], found) } by {

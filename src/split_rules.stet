@@ -7,11 +7,11 @@ pub spec fn Splitter.is_for(
   allows_write_in: Bool,
   separator: Separator?,
 ) -> Bool {
-  (every label, id in @id_by_label {
-    choice_by_id.get(id) is some(choice) and choice.labels.has(label)
+  (every text, label in @label_by_text {
+    choice_by_id.get(label.choice) is some(choice) and choice.labels.get(label.place) == text
   })
     and (every _, choice in choice_by_id {
-      every label in choice.labels { @id_by_label.has(label) }
+      every text in choice.labels { @label_by_text.has(text) }
     })
     and @allows_write_in == allows_write_in
     and @separator == separator
@@ -71,7 +71,7 @@ spec fn Splitter.spells(self, cell: Str, first: Int, last: Int, found: Match) ->
   if not 0 <= first <= last < pieces.size { return false }
   text = @as_label(cell, pieces[first], pieces[last])
   has_more = last + 1 < pieces.size and not is_whitespace(cell.bytes[pieces[last + 1].start..])
-  (any label, id in @id_by_label { label == text and id == found.choice })
+  (any known, label in @label_by_text { known == text and label == found.label })
     and found.end == if has_more { last + 1 } else { pieces.size }
 }
 
@@ -79,15 +79,15 @@ spec fn Splitter.is_match(self, cell: Str, first: Int, found: Match) -> Bool {
   any last in first..@pieces(cell).size { @spells(cell, first, last, found) }
 }
 
-// Whether the pieces from `first` up to `end` are just these choices' labels, in order.
-spec fn Splitter.lists(self, cell: Str, ids: [Text], first: Int, end: Int) -> Bool {
-  decreases ids.size
+// Whether the pieces from `first` up to `end` are just these labels, in order.
+spec fn Splitter.lists(self, cell: Str, labels: [Label], first: Int, end: Int) -> Bool {
+  decreases labels.size
 
-  choice = ids.last() else return first == end
+  label = labels.last() else return first == end
   0 <= end <= @pieces(cell).size and any start in 0..end {
     (any found: Match {
-      found.choice == choice and found.end == end and @is_match(cell, start, found)
-    }) and @lists(cell, ids[..ids.size - 1], first, start)
+      found.label == label and found.end == end and @is_match(cell, start, found)
+    }) and @lists(cell, labels[..labels.size - 1], first, start)
   }
 }
 
@@ -101,12 +101,17 @@ spec fn write_in_at(cell: [u8], pieces: [Span], first: Int, end: Int) -> Span? {
   }
 }
 
-// The choices `before` run up to the piece `first`, a write-in from there up to the piece `end`,
-// and the choices `after` from there on.
-spec data Parse { before: List<Text>, first: Int, end: Int, after: List<Text> }
+// The labels `before` run up to the piece `first`, a write-in from there up to the piece `end`,
+// and the labels `after` from there on.
+spec data Parse { before: List<Label>, first: Int, end: Int, after: List<Label> }
 
-spec fn Parse.ids(self) -> [Text] { @before + @after }
-spec fn are_distinct(ids: [Text]) -> Bool { ids.all_distinct(id => id) }
+spec fn Parse.labels(self) -> [Label] { @before + @after }
+spec fn are_distinct(labels: [Label]) -> Bool { labels.all_distinct(label => label) }
+
+// Whether any of these labels is this choice's.
+spec fn picks(labels: [Label], id: Text) -> Bool {
+  any label in labels { label.choice == id }
+}
 
 spec fn Splitter.choices_stop_by(self, cell: Str, first: Int) -> Bool {
   every other: Parse {
@@ -116,10 +121,10 @@ spec fn Splitter.choices_stop_by(self, cell: Str, first: Int) -> Bool {
   }
 }
 
-// Every piece is accounted for, no choice is there twice, and the write-in couldn't start later.
+// Every piece is accounted for, no label is there twice, and the write-in couldn't start later.
 spec fn Splitter.is_parse(self, cell: Str, parse: Parse) -> Bool {
   size = @pieces(cell).size
-  are_distinct(parse.ids())
+  are_distinct(parse.labels())
     and @lists(cell, parse.before, 0, parse.first)
     and @choices_stop_by(cell, parse.first)
     and (parse.first == parse.end == size or (@allows_write_in and parse.first < parse.end <= size))
@@ -135,7 +140,7 @@ spec fn is_text_of(typed: Text?, cell: [u8], write_in: Span?) -> Bool {
 
 spec fn Splitter.gives(self, cell: Str, parse: Parse, split: Split) -> Bool {
   @is_parse(cell, parse)
-    and (every id: Text { split.choices.has(id) == parse.ids().has(id) })
+    and (every id: Text { split.choices.has(id) == picks(parse.labels(), id) })
     and is_text_of(split.write_in, cell, write_in_at(cell, @pieces(cell), parse.first, parse.end))
 }
 
@@ -146,8 +151,8 @@ pub spec fn Splitter.is_valid(self, cell: Str, split: Split) -> Bool {
 
 // A cell that holds one answer is the choice that has its text for a label, or else all write-in.
 pub spec fn Splitter.is_valid_whole(self, cell: Str, split: Split) -> Bool {
-  if @id_by_label.get(cell.trim()) is some(choice) {
-    split.write_in is none and every id: Text { split.choices.has(id) == (id == choice) }
+  if @label_by_text.get(cell.trim()) is some(label) {
+    split.write_in is none and every id: Text { split.choices.has(id) == (id == label.choice) }
   } else {
     @allows_write_in and split.choices.size == 0 and split.write_in is some(typed) and typed == cell
   }

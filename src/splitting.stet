@@ -1,8 +1,9 @@
 // Splits a cell of comma-joined choices, whose labels may have commas of their own.
 //
-// A cell is cut into pieces at every separator. A split covers those pieces with choices, none of
+// A cell is cut into pieces at every separator. A split covers those pieces with labels, none of
 // them twice, and at most one write-in. The valid splits are those whose write-in starts latest, so
-// text is a write-in only if the choices can't account for it.
+// text is a write-in only if the choices can't account for it. A split keeps only the labels'
+// choices, so a choice is there once, however many of its labels the cell has.
 part endings, search, split_rules, proofs/endings, proofs/labels, proofs/search, proofs/splits
 
 import ./choices { Choice }
@@ -16,21 +17,26 @@ pub type Limit = Int where it >= 1
 
 // What one question's cells can be made of.
 pub type Splitter {
-  id_by_label: Map<Text, Text>,
+  label_by_text: Map<Text, Label>,
   allows_write_in: Bool,
   separator: Separator?,  // With none, it's a comma, with or without a space after it.
   most_pieces: Int,       // No label has more pieces than this.
 }
-  claim every label, _ in @id_by_label { marks_in(label, @separator) < @most_pieces }
+  claim every text, _ in @label_by_text { marks_in(text, @separator) < @most_pieces }
 
 // A range of bytes in a cell.
 data Span { start: Int, end: Int }
 
-// A choice whose label runs from some piece up to the piece `end`, which isn't part of it.
-data Match { choice: Text, end: Int }
+// A label, as its choice's id and its place in that choice's list.
+data Label { choice: Text, place: Int }
+
+Label is Ordered
+
+// A label that runs from some piece up to the piece `end`, which isn't part of it.
+data Match { label: Label, end: Int }
 
 // A split of a cell's first pieces.
-data Draft { choices: Set<Text> = Set(), write_in: Span? = none }
+data Draft { labels: Set<Label> = Set(), write_in: Span? = none }
 
 pub fn Splitter.new(
   choice_by_id: Map<Text, Choice>,
@@ -39,13 +45,13 @@ pub fn Splitter.new(
 ) -> Splitter {
   claim result.is_for(choice_by_id, allows_write_in, separator)
 
-  var id_by_label = Map<Text, Text>()
+  var label_by_text = Map<Text, Label>()
   for id, choice in choice_by_id {
-    for label in choice.labels { id_by_label[label] = id }
+    for place, text in choice.labels { label_by_text[text] = Label { choice: id, place } }
   }
 
-  most_pieces = id_by_label.map((label, _) => piece_limit(label, separator)).max() else 0
-  Splitter { id_by_label, allows_write_in, separator, most_pieces }
+  most_pieces = label_by_text.map((text, _) => piece_limit(text, separator)).max() else 0
+  Splitter { label_by_text, allows_write_in, separator, most_pieces }
 }
 
 // A label can't have more separators than it has copies of a separator's first byte.
@@ -131,7 +137,10 @@ pub fn Splitter.whole(self, cell: Str) -> Split? {
     if @is_valid_whole(cell, split) { result == split }
   }
 
-  if @id_by_label.get(cell.trim()) is some(id) { return Split { choices: Set.of([id]) } }
+  if @label_by_text.get(cell.trim()) is some(label) {
+    return Split { choices: Set.of([label.choice]) }
+  }
+
   if @allows_write_in { Split { write_in: cell } } else { none }
 }
 
@@ -157,7 +166,7 @@ fn cut_pieces(cell: Str, separator: Separator?) -> List<Span> {
   pieces
 }
 
-// Returns the choices that start at each piece.
+// Returns the labels that start at each piece.
 fn Splitter.find_matches(self, cell: Str, pieces: [Span]) -> List<List<Match>> {
   proved require pieces == @pieces(cell)
   claim @are_matches(cell, result)
@@ -187,11 +196,11 @@ fn Splitter.match_of(self, cell: Str, pieces: [Span], first: Int, last: Int) -> 
   claim every found: Match { (result == found) == @spells(cell, first, last, found) }
 
   proof pieces_are_in_order(self, cell, first, last)
-  choice = try @id_by_label.get(@label_text(cell, pieces[first], pieces[last]))
+  label = try @label_by_text.get(@label_text(cell, pieces[first], pieces[last]))
 
   // A choice takes a last separator with it, if there's only whitespace after that.
   is_at_end = last + 1 == pieces.size or cell[pieces[last + 1].start..].is_blank()
-  Match { choice, end: if is_at_end { pieces.size } else { last + 1 } }
+  Match { label, end: if is_at_end { pieces.size } else { last + 1 } }
 }
 
 // Returns the text of some pieces, without the spaces that may be around a label.
@@ -209,6 +218,24 @@ fn Splitter.label_text(self, cell: Str, first: Span, last: Span) -> Str {
 fn Draft.to_split(self, cell: Str) -> Split {
   claim is_made_from(result, self, cell)
 
-  span = @write_in else return Split { choices: @choices }
-  Split { choices: @choices, write_in: cell[span.start..span.end] }
+  var choices = Set<Text>()
+  for label in @labels { choices.add(label.choice) }
+
+  span = @write_in else return Split { choices }
+  Split { choices, write_in: cell[span.start..span.end] }
+}
+
+// Whether two drafts make the same split, though perhaps from different labels.
+fn Draft.is_same(self, other: Draft) -> Bool {
+  claim result == are_same(self, other)
+
+  @write_in == other.write_in and @has_choices_of(other) and other.has_choices_of(self)
+}
+
+fn Draft.has_choices_of(self, other: Draft) -> Bool {
+  claim result == every id: Text {
+    if other.picks(id) { @picks(id) }
+  }
+
+  other.labels.all(label => @labels.has(label) or @labels.any(own => own.choice == label.choice))
 }

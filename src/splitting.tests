@@ -1,4 +1,4 @@
-// In these tests, a choice's id is its label.
+// Each label here is a choice, and its id too.
 fn splitter(
   labels: [Text],
   allows_write_in: Bool = true,
@@ -43,6 +43,48 @@ test "no choice is picked twice, and their order makes no second split" {
   overlapping = splitter(["A", "B", "A, B"])
   expect overlapping.splits("A, A, B", 9) == [split(["A", "A, B"])]
   expect overlapping.splits("A, B, A, B", 9) == [split(["A", "B", "A, B"])]
+}
+
+// Each list here is a choice, whose id is its first label.
+fn grouped(
+  lists: [List<Text>],
+  allows_write_in: Bool = true,
+  separator: Separator? = none,
+) -> Splitter {
+  Splitter.new(Map.of(lists, labels => (labels[0], Choice { labels })), allows_write_in, separator)
+}
+
+test "two labels of one choice are that choice, once" {
+  devices = grouped([["Web"], ["iOS", "Android"]], allows_write_in: each(false, true))
+  expect devices.splits("Android, iOS", 9) == [split(["iOS"])]
+  expect devices.splits("iOS, Web, Android", 9) == [split(["iOS", "Web"])]
+  expect devices.may_be_only_choices("iOS, Android")
+}
+
+test "a second copy of a label in a list starts a write-in" {
+  devices = grouped([["iOS", "Android"]])
+  expect devices.splits("Android, Android", 9) == [split(["iOS"], "Android")]
+  expect devices.splits("Android, iOS, Android", 9) == [split(["iOS"], "Android")]
+}
+
+test "a write-in between two labels of one choice is in doubt" {
+  expect grouped([["iOS", "Android"]]).splits("iOS, mine, Android", 9)
+    == [split(["iOS"], "mine, Android"), split(["iOS"], "mine")]
+}
+
+test "overlapping labels make a second split only if its choices differ" {
+  expect grouped([["A", "B", "A, B"]]).splits("A, B", 9) == [split(["A"])]
+  expect grouped([["A", "A, B"], ["B"]]).splits("A, B", 9) == [split(["A"]), split(["A", "B"])]
+  expect grouped([["A", "A, B"], ["B", "C"]]).splits("A, B, C", 9) == [split(["A", "B"])]
+}
+
+test "2^50 ways to read the same choices are one split, and hide no other" {
+  lists: List<List<Text>> = List.filled_by(50, n => ["a{n}", "b{n}", "a{n}, b{n}"])
+  cell = lists.map(labels => copy labels[2]).join(", ")
+  expect grouped(lists).splits(cell, 2) == [split(lists.map(labels => copy labels[0]))]
+  expect grouped(lists + [["X"], ["Y"], ["X, Y"]])
+      .splits(each("X, Y, {cell}", "{cell}, X, Y"), 3).size
+    == 2
 }
 
 test "without write-ins, unknown text has no split, but a last comma does no harm" {
@@ -186,7 +228,7 @@ fn model_splits(
 }
 
 type Word = a | b | c
-type Label = List<Word> where 1 <= it.size <= 3
+type Phrase = List<Word> where 1 <= it.size <= 3
 type Cell = List<Word> where 1 <= it.size <= 8
 
 fn expect_model(labels: [Text], cell: Str, allows_write_in: Bool, separator: Separator? = none) {
@@ -200,7 +242,7 @@ fn expect_model(labels: [Text], cell: Str, allows_write_in: Bool, separator: Sep
   }
 }
 
-test "the splits are the model's" (labels: List<Label>, cell: Cell, allows_write_in: Bool) {
+test "the splits are the model's" (labels: List<Phrase>, cell: Cell, allows_write_in: Bool) {
   texts = labels.map(label => label.map(word => word.name).join(", "))
   expect_model(texts, cell.map(word => word.name).join(", "), allows_write_in)
 }

@@ -1,36 +1,36 @@
 // Why working back from a cell's end rules out no write-in that a valid split has.
 part of splitting
 
-// Whether `needed` leaves room to go on with this choice, and then with what's needed after it.
-spec fn allows(needed: Set<Text>?, choice: Text, after: Set<Text>?) -> Bool {
+// Whether `needed` leaves room to go on with this label, and then with what's needed after it.
+spec fn allows(needed: Set<Label>?, next: Label, after: Set<Label>?) -> Bool {
   later = after else return true
-  later.has(choice)
-    or (needed is some(ids) and every id: Text {
-      if ids.has(id) { id == choice or later.has(id) }
+  later.has(next)
+    or (needed is some(labels) and every label: Label {
+      if labels.has(label) { label == next or later.has(label) }
     })
 }
 
-spec fn meets(ids: [Text], needs: [Set<Text>?], start: Int) -> Bool {
-  0 <= start < needs.size and needs[start] is some(needed) and every id: Text {
-    if needed.has(id) { ids.has(id) }
+spec fn meets(labels: [Label], needs: [Set<Label>?], start: Int) -> Bool {
+  0 <= start < needs.size and needs[start] is some(needed) and every label: Label {
+    if needed.has(label) { labels.has(label) }
   }
 }
 
-spec fn are_needs_from(needs: [Set<Text>?], matches: [List<Match>], first: Int) -> Bool {
+spec fn are_needs_from(needs: [Set<Label>?], matches: [List<Match>], first: Int) -> Bool {
   0 <= first
     and needs.size == matches.size + 1
     and go_forward(matches)
     and meets([], needs, matches.size)
     and every start in first..matches.size {
-      every found in matches[start] { allows(needs[start], found.choice, needs[found.end]) }
+      every found in matches[start] { allows(needs[start], found.label, needs[found.end]) }
     }
 }
 
 proof fn chain_meets_needs(
-  needs: [Set<Text>?],
+  needs: [Set<Label>?],
   matches: [List<Match>],
-  head: [Text],
-  tail: [Text],
+  head: [Label],
+  tail: [Label],
   first: Int,
   middle: Int,
 ) {
@@ -39,21 +39,21 @@ proof fn chain_meets_needs(
   decreases head.size
   claim meets(head + tail, needs, first)
 
-  if head.last() is some(id) {
+  if head.last() is some(label) {
     rest = head[..head.size - 1]
     prove every start in 0..matches.size {
       every found in matches[start] {
-        if found.choice == id and found.end == middle and is_chain(matches, rest, first, start) {
+        if found.label == label and found.end == middle and is_chain(matches, rest, first, start) {
           meets(head + tail, needs, first)
         }
       }
     } by {
-      chain_meets_needs(needs, matches, rest, [id] + tail, first, start)
+      chain_meets_needs(needs, matches, rest, [label] + tail, first, start)
     }
   }
 }
 
-proof fn no_ending_is_missed(needs: [Set<Text>?], matches: [List<Match>]) {
+proof fn no_ending_is_missed(needs: [Set<Label>?], matches: [List<Match>]) {
   require are_needs_from(needs, matches, 0)
   claim every first in 0..needs.size {
     if can_finish(matches, first) { needs[first] is not none }

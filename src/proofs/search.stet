@@ -7,19 +7,22 @@ spec fn go_forward(matches: [List<Match>]) -> Bool {
   }
 }
 
-spec fn recurs(last_start: Map<Text, Int>, id: Text, end: Int) -> Bool {
-  last_start.get(id) is some(at) and at >= end
+// Whether any label of this one's choice starts at the piece `end` or later.
+spec fn recurs(last_start: Map<Text, Int>, label: Label, end: Int) -> Bool {
+  last_start.get(label.choice) is some(at) and at >= end
 }
 
 spec fn are_last_starts(last_start: Map<Text, Int>, matches: [List<Match>]) -> Bool {
-  (every id: Text { not recurs(last_start, id, matches.size) })
+  (every label: Label { not recurs(last_start, label, matches.size) })
     and every start, starting_here in matches {
-      every found in starting_here { recurs(last_start, found.choice, start) }
+      every found in starting_here { recurs(last_start, found.label, start) }
     }
 }
 
+spec fn Draft.picks(self, id: Text) -> Bool { picks(@labels.keys(), id) }
+
 spec fn are_same(a: Draft, b: Draft) -> Bool {
-  a.write_in == b.write_in and every id: Text { a.choices.has(id) == b.choices.has(id) }
+  a.write_in == b.write_in and every id: Text { a.picks(id) == b.picks(id) }
 }
 
 spec fn are_different(drafts: [Draft]) -> Bool {
@@ -32,13 +35,13 @@ spec fn includes(drafts: [Draft], draft: Draft) -> Bool {
   any one in drafts { identical(one, draft) }
 }
 
-spec fn is_key(key: [Text], draft: Draft, last_start: Map<Text, Int>, end: Int) -> Bool {
-  every id: Text {
-    key.has(id) == (draft.choices.has(id) and recurs(last_start, id, end))
+spec fn is_key(key: [Label], draft: Draft, last_start: Map<Text, Int>, end: Int) -> Bool {
+  every label: Label {
+    key.has(label) == (draft.labels.has(label) and recurs(last_start, label, end))
   }
 }
 
-spec fn is_group(group: [Draft], key: [Text], last_start: Map<Text, Int>, end: Int) -> Bool {
+spec fn is_group(group: [Draft], key: [Label], last_start: Map<Text, Int>, end: Int) -> Bool {
   group.size > 0
     and are_different(group)
     and every draft in group { is_key(key, draft, last_start, end) }
@@ -49,14 +52,14 @@ spec fn is_needless(group: [Draft], draft: Draft, limit: Int) -> Bool {
 }
 
 spec fn was_offered(
-  before: Map<List<Text>, List<Draft>>,
-  after: Map<List<Text>, List<Draft>>,
-  key: List<Text>,
+  before: Map<List<Label>, List<Draft>>,
+  after: Map<List<Label>, List<Draft>>,
+  key: List<Label>,
   draft: Draft,
   limit: Int,
 ) -> Bool {
   had: [Draft] = if before.get(key) is some(drafts) { drafts } else { [] }
-  (every other: List<Text> {
+  (every other: List<Label> {
     other == key or identical(after.get(other), before.get(other))
   })
     and after.get(key) is some(group)
@@ -84,38 +87,39 @@ spec fn Search.grew_from(self, before: Search, first_end: Int) -> Bool {
     }
 }
 
-// Whether this draft can be finished in the same ways as one that has the choices `ids`.
-spec fn is_alike(draft: Draft, ids: [Text], last_start: Map<Text, Int>, end: Int) -> Bool {
-  every id: Text {
-    if recurs(last_start, id, end) { draft.choices.has(id) == ids.has(id) }
+// Whether this draft can be finished in the same ways as one that has `labels`.
+spec fn is_alike(draft: Draft, labels: [Label], last_start: Map<Text, Int>, end: Int) -> Bool {
+  every label: Label {
+    if recurs(last_start, label, end) { draft.labels.has(label) == labels.has(label) }
   }
 }
 
-spec fn Search.is_crowd(self, crowd: [Draft], ids: [Text], end: Int) -> Bool {
+spec fn Search.is_crowd(self, crowd: [Draft], labels: [Label], end: Int) -> Bool {
   crowd.size >= @limit and are_different(crowd) and every draft in crowd {
-    @holds(draft, end) and is_alike(draft, ids, @last_start, end)
+    @holds(draft, end) and is_alike(draft, labels, @last_start, end)
   }
 }
 
-spec fn Search.is_crowded(self, ids: [Text], end: Int) -> Bool {
-  any crowd: List<Draft> { @is_crowd(crowd, ids, end) }
+spec fn Search.is_crowded(self, labels: [Label], end: Int) -> Bool {
+  any crowd: List<Draft> { @is_crowd(crowd, labels, end) }
 }
 
-spec fn Search.is_kept(self, draft: Draft, ids: [Text], write_in: Span?, end: Int) -> Bool {
+spec fn Search.is_kept(self, draft: Draft, labels: [Label], write_in: Span?, end: Int) -> Bool {
   @holds(draft, end)
     and draft.write_in == write_in
-    and every id: Text { draft.choices.has(id) == ids.has(id) }
+    and is_alike(draft, labels, @last_start, end)
+    and every id: Text { draft.picks(id) == picks(labels, id) }
 }
 
-// The search has this draft, or else `limit` others that will do as well.
-spec fn Search.stands_for(self, ids: [Text], write_in: Span?, end: Int) -> Bool {
+// The search has a draft that's as good as this one, or else `limit` others that will do as well.
+spec fn Search.stands_for(self, labels: [Label], write_in: Span?, end: Int) -> Bool {
   opaque
-  @is_crowded(ids, end) or any draft: Draft { @is_kept(draft, ids, write_in, end) }
+  @is_crowded(labels, end) or any draft: Draft { @is_kept(draft, labels, write_in, end) }
 }
 
 spec fn Search.has_extended(self, draft: Draft, found: Match) -> Bool {
-  draft.choices.has(found.choice)
-    or @stands_for(draft.choices.keys() + [found.choice], draft.write_in, found.end)
+  draft.labels.has(found.label)
+    or @stands_for(draft.labels.keys() + [found.label], draft.write_in, found.end)
 }
 
 spec fn Search.has_tried(self, start: Int, found: Match) -> Bool {
@@ -132,16 +136,16 @@ spec fn Search.has_tried_from(self, first: Int) -> Bool {
   every start in first..@matches.size { @has_tried_all(start) }
 }
 
-// Matches of these choices lead from the piece `first` to the piece `end`.
-spec fn is_chain(matches: [List<Match>], ids: [Text], first: Int, end: Int) -> Bool {
-  decreases ids.size
+// Matches of these labels lead from the piece `first` to the piece `end`.
+spec fn is_chain(matches: [List<Match>], labels: [Label], first: Int, end: Int) -> Bool {
+  decreases labels.size
   claim if result { first <= end }
 
-  id = ids.last() else return first == end
+  label = labels.last() else return first == end
   any start in 0..matches.size {
     start < end
-      and (any found in matches[start] { found.choice == id and found.end == end })
-      and is_chain(matches, ids[..ids.size - 1], first, start)
+      and (any found in matches[start] { found.label == label and found.end == end })
+      and is_chain(matches, labels[..labels.size - 1], first, start)
   }
 }
 
@@ -152,12 +156,12 @@ spec fn leads_to(
   draft: Draft,
   end: Int,
 ) -> Bool {
-  had = origin.choices.keys()
-  ids = draft.choices.keys()
+  had = origin.labels.keys()
+  labels = draft.labels.keys()
   draft.write_in == origin.write_in
-    and had.size <= ids.size
-    and ids[..had.size] == had
-    and is_chain(matches, ids[had.size..], first, end)
+    and had.size <= labels.size
+    and labels[..had.size] == had
+    and is_chain(matches, labels[had.size..], first, end)
 }
 
 spec fn Search.has_origin(self, draft: Draft, end: Int) -> Bool {
@@ -179,7 +183,7 @@ spec fn Search.continues(self, before: Search) -> Bool {
   }
 }
 
-proof fn keeping_grows(before: Search, after: Search, draft: Draft, key: List<Text>, end: Int) {
+proof fn keeping_grows(before: Search, after: Search, draft: Draft, key: List<Label>, end: Int) {
   require 0 <= end < before.groups.size and after.groups.size == before.groups.size
   require every at in 0..before.groups.size {
     at == end or identical(after.groups[at], before.groups[at])
@@ -197,22 +201,22 @@ proof fn keeping_grows(before: Search, after: Search, draft: Draft, key: List<Te
   }
 }
 
-proof fn group_stands_for(search: Search, draft: Draft, key: List<Text>, end: Int) {
+proof fn group_stands_for(search: Search, draft: Draft, key: List<Label>, end: Int) {
   require 0 <= end < search.groups.size and is_key(key, draft, search.last_start, end)
   require search.groups[end].get(key) is some(drafts) and is_needless(drafts, draft, search.limit)
-  claim search.stands_for(draft.choices.keys(), draft.write_in, end)
+  claim search.stands_for(draft.labels.keys(), draft.write_in, end)
 }
 
 proof fn still_stands_for(
   before: Search,
   after: Search,
   first_end: Int,
-  ids: [Text],
+  labels: [Label],
   write_in: Span?,
   end: Int,
 ) {
   require after.grew_from(before, first_end)
-  claim if before.stands_for(ids, write_in, end) { after.stands_for(ids, write_in, end) }
+  claim if before.stands_for(labels, write_in, end) { after.stands_for(labels, write_in, end) }
 }
 
 proof fn stays_extended(before: Search, after: Search, first_end: Int, draft: Draft, found: Match) {
@@ -251,14 +255,14 @@ proof fn one_choice_continues(
     and start < search.matches.size
     and search.matches[start].has(found)
   require draft.write_in == origin.write_in
-    and draft.choices.keys() == origin.choices.keys() + [found.choice]
+    and draft.labels.keys() == origin.labels.keys() + [found.label]
   claim search.has_origin(draft, found.end)
 }
 
 proof fn chains_join(
   matches: [List<Match>],
-  head: [Text],
-  tail: [Text],
+  head: [Label],
+  tail: [Label],
   first: Int,
   middle: Int,
   end: Int,
@@ -287,9 +291,9 @@ proof fn origins_join(search: Search, between: Draft, middle: Int, draft: Draft,
       leads_to(search.matches, origin, first, draft, end)
     }
   } by {
-    ids = draft.choices.keys()
-    head = between.choices.keys()[origin.choices.keys().size..]
-    tail = ids[between.choices.keys().size..]
+    labels = draft.labels.keys()
+    head = between.labels.keys()[origin.labels.keys().size..]
+    tail = labels[between.labels.keys().size..]
     chains_join(search.matches, head, tail, first, middle, end)
   }
 }
@@ -320,7 +324,7 @@ spec fn Search.has_typed_after(
 ) -> Bool {
   every end in first + 1..most + 1 {
     not can_finish(@matches, end)
-      or @stands_for(draft.choices.keys(), write_in_at(cell, pieces, first, end), end)
+      or @stands_for(draft.labels.keys(), write_in_at(cell, pieces, first, end), end)
   }
 }
 
@@ -334,7 +338,7 @@ spec fn Search.adds_write_ins_to(
   every end: Int, draft: Draft {
     if @holds(draft, end) and not before.holds(draft, end) {
       draft.write_in == write_in_at(cell, pieces, first, end) and any origin: Draft {
-        before.holds(origin, first) and identical(origin.choices, draft.choices)
+        before.holds(origin, first) and identical(origin.labels, draft.labels)
       }
     }
   }
@@ -367,32 +371,31 @@ proof fn one_group_at_the_end(search: Search) {
 }
 
 // A way to go on from the drafts that end at `start`: with more choices, or with a write-in.
-spec data Step { start: Int, end: Int, added: List<Text>, write_in: Span? }
+spec data Step { start: Int, end: Int, added: List<Label>, write_in: Span? }
 
-spec fn Step.is_taken(self, search: Search, ids: [Text], write_in: Span?) -> Bool {
-  search.stands_for(ids + @added, write_in else @write_in, @end)
+spec fn Step.is_taken(self, search: Search, labels: [Label], write_in: Span?) -> Bool {
+  search.stands_for(labels + @added, write_in else @write_in, @end)
 }
 
 spec fn Step.fits(self, draft: Draft) -> Bool {
-  every id in @added { not draft.choices.has(id) }
+  every label in @added { not draft.labels.has(label) }
 }
 
-spec fn Step.turns(self, draft: Draft, next: Draft) -> Bool {
+spec fn Step.turns(self, search: Search, draft: Draft, next: Draft) -> Bool {
   @fits(draft)
     and (draft.write_in is none or @write_in is none)
     and next.write_in == (draft.write_in else @write_in)
-    and every id: Text {
-      next.choices.has(id) == (draft.choices.has(id) or @added.has(id))
-    }
+    and every id: Text { next.picks(id) == (draft.picks(id) or picks(@added, id)) }
+    and is_alike(next, draft.labels.keys() + @added, search.last_start, @end)
 }
 
 spec fn Step.was_tried(self, search: Search) -> Bool {
   0 <= @start < @end < search.groups.size
-    and (every id in @added { recurs(search.last_start, id, @start) })
+    and (every label in @added { recurs(search.last_start, label, @start) })
     and every draft: Draft {
       if search.holds(draft, @start) {
         (draft.write_in is none or @write_in is none)
-          and (not @fits(draft) or @is_taken(search, draft.choices.keys(), draft.write_in))
+          and (not @fits(draft) or @is_taken(search, draft.labels.keys(), draft.write_in))
       }
     }
 }
@@ -400,126 +403,144 @@ spec fn Step.was_tried(self, search: Search) -> Bool {
 spec fn Step.successor(self, search: Search, draft: Draft) -> Draft {
   opaque
 
-  claim if any next: Draft { search.holds(next, @end) and @turns(draft, next) } {
-    search.holds(result, @end) and @turns(draft, result)
+  claim if any next: Draft { search.holds(next, @end) and @turns(search, draft, next) } {
+    search.holds(result, @end) and @turns(search, draft, result)
   }
 
   by_key = search.groups.get(@end) else return draft
-  entry = by_key.entry_list().first_where(entry => entry.value.any(next => @turns(draft, next)))
+  entry = by_key.entry_list()
+      .first_where(entry => entry.value.any(next => @turns(search, draft, next)))
     else return draft
-  entry.value.first_where(next => @turns(draft, next)) else draft
+  entry.value.first_where(next => @turns(search, draft, next)) else draft
 }
 
-proof fn stay_different(step: Step, a: Draft, b: Draft, next_a: Draft, next_b: Draft) {
-  require step.turns(a, next_a) and step.turns(b, next_b) and not are_same(a, b)
+proof fn stay_different(
+  search: Search,
+  step: Step,
+  labels: [Label],
+  a: Draft,
+  b: Draft,
+  next_a: Draft,
+  next_b: Draft,
+) {
+  require step.turns(search, a, next_a) and step.turns(search, b, next_b) and not are_same(a, b)
+  require every label in step.added { recurs(search.last_start, label, step.start) }
+  require is_alike(a, labels, search.last_start, step.start)
+  require is_alike(b, labels, search.last_start, step.start)
   claim not are_same(next_a, next_b)
 }
 
-proof fn alike_moves_on(search: Search, step: Step, draft: Draft, ids: [Text]) {
-  require step.was_tried(search) and every id in step.added { not ids.has(id) }
-  require search.holds(draft, step.start) and is_alike(draft, ids, search.last_start, step.start)
-  require not search.is_crowded(ids + step.added, step.end)
+proof fn alike_moves_on(search: Search, step: Step, draft: Draft, labels: [Label]) {
+  require step.was_tried(search) and every label in step.added { not labels.has(label) }
+  require search.holds(draft, step.start) and is_alike(draft, labels, search.last_start, step.start)
+  require not search.is_crowded(labels + step.added, step.end)
 
   spec next = step.successor(search, draft)
-  claim search.holds(next, step.end) and step.turns(draft, next)
-  claim is_alike(next, ids + step.added, search.last_start, step.end)
+  claim search.holds(next, step.end) and step.turns(search, draft, next)
+  claim is_alike(next, labels + step.added, search.last_start, step.end)
 
-  own = draft.choices.keys() + step.added
+  own = draft.labels.keys() + step.added
   prove step.fits(draft)
-  prove every id: Text { own.has(id) == (draft.choices.has(id) or step.added.has(id)) }
+  prove every label: Label {
+    own.has(label) == (draft.labels.has(label) or step.added.has(label))
+  }
 
   prove every crowd: List<Draft> {
-    if search.is_crowd(crowd, own, step.end) { search.is_crowd(crowd, ids + step.added, step.end) }
+    if search.is_crowd(crowd, own, step.end) {
+      search.is_crowd(crowd, labels + step.added, step.end)
+    }
   }
 }
 
 // This is why a full group loses nothing: its drafts all take the step, and stay different.
-proof fn crowd_moves_on(search: Search, step: Step, crowd: List<Draft>, ids: [Text]) {
-  require step.was_tried(search) and every id in step.added { not ids.has(id) }
-  require search.is_crowd(crowd, ids, step.start) and crowd.size <= 1 << 48
-  claim search.is_crowded(ids + step.added, step.end)
+proof fn crowd_moves_on(search: Search, step: Step, crowd: List<Draft>, labels: [Label]) {
+  require step.was_tried(search) and every label in step.added { not labels.has(label) }
+  require search.is_crowd(crowd, labels, step.start) and crowd.size <= 1 << 48
+  claim search.is_crowded(labels + step.added, step.end)
 
-  if not search.is_crowded(ids + step.added, step.end) {
+  if not search.is_crowded(labels + step.added, step.end) {
     moved = crowd.map(draft => step.successor(search, draft))
     prove every i in 0..crowd.size {
       search.holds(moved[i], step.end)
-        and step.turns(crowd[i], moved[i])
-        and is_alike(moved[i], ids + step.added, search.last_start, step.end)
+        and step.turns(search, crowd[i], moved[i])
+        and is_alike(moved[i], labels + step.added, search.last_start, step.end)
     } by {
-      alike_moves_on(search, step, crowd[i], ids)
+      alike_moves_on(search, step, crowd[i], labels)
     }
 
     prove every i in 0..moved.size {
       every j in 0..i { not are_same(moved[j], moved[i]) }
     } by {
-      stay_different(step, crowd[j], crowd[i], moved[j], moved[i])
+      stay_different(search, step, labels, crowd[j], crowd[i], moved[j], moved[i])
     }
   }
 }
 
-proof fn takes_step(search: Search, step: Step, ids: [Text], write_in: Span?) {
-  require step.was_tried(search) and every id in step.added { not ids.has(id) }
-  require search.stands_for(ids, write_in, step.start)
-  claim step.is_taken(search, ids, write_in)
+proof fn takes_step(search: Search, step: Step, labels: [Label], write_in: Span?) {
+  require step.was_tried(search) and every label in step.added { not labels.has(label) }
+  require search.stands_for(labels, write_in, step.start)
+  claim step.is_taken(search, labels, write_in)
 
-  if not search.is_crowded(ids + step.added, step.end) {
+  if not search.is_crowded(labels + step.added, step.end) {
     prove every crowd: List<Draft> {
-      if search.is_crowd(crowd, ids, step.start) { search.is_crowded(ids + step.added, step.end) }
+      if search.is_crowd(crowd, labels, step.start) {
+        search.is_crowded(labels + step.added, step.end)
+      }
     } by {
-      crowd_moves_on(search, step, crowd, ids)
+      crowd_moves_on(search, step, crowd, labels)
     }
 
     prove every draft: Draft {
-      if search.is_kept(draft, ids, write_in, step.start) {
+      if search.is_kept(draft, labels, write_in, step.start) {
         search.is_kept(
           step.successor(search, draft),
-          ids + step.added,
+          labels + step.added,
           write_in else step.write_in,
           step.end,
         )
       }
     } by {
-      alike_moves_on(search, step, draft, ids)
+      alike_moves_on(search, step, draft, labels)
     }
   }
 }
 
-proof fn follows_match(search: Search, ids: [Text], write_in: Span?, start: Int, found: Match) {
+proof fn follows_match(search: Search, labels: [Label], write_in: Span?, start: Int, found: Match) {
   require search.has_tried_all(start)
     and search.matches[start].has(found)
-    and not ids.has(found.choice)
-  require search.stands_for(ids, write_in, start)
-  claim search.stands_for(ids + [found.choice], write_in, found.end)
+    and not labels.has(found.label)
+  require search.stands_for(labels, write_in, start)
+  claim search.stands_for(labels + [found.label], write_in, found.end)
 
   takes_step(
     search,
-    Step { start, end: found.end, added: [found.choice], write_in: none },
-    ids,
+    Step { start, end: found.end, added: [found.label], write_in: none },
+    labels,
     write_in,
   )
 }
 
 proof fn follows_chain(
   search: Search,
-  had: [Text],
+  had: [Label],
   write_in: Span?,
-  ids: [Text],
+  labels: [Label],
   first: Int,
   end: Int,
 ) {
   require search.has_tried_from(first) and search.stands_for(had, write_in, first)
-  require is_chain(search.matches, ids, first, end) and are_distinct(had + ids)
-  decreases ids.size
-  claim search.stands_for(had + ids, write_in, end)
+  require is_chain(search.matches, labels, first, end) and are_distinct(had + labels)
+  decreases labels.size
+  claim search.stands_for(had + labels, write_in, end)
 
-  if ids.last() is some(id) {
-    rest = ids[..ids.size - 1]
+  if labels.last() is some(label) {
+    rest = labels[..labels.size - 1]
     prove every start in 0..search.matches.size {
       every found in search.matches[start] {
-        if found.choice == id
+        if found.label == label
             and found.end == end
             and is_chain(search.matches, rest, first, start) {
-          search.stands_for(had + ids, write_in, end)
+          search.stands_for(had + labels, write_in, end)
         }
       }
     } by {
@@ -529,7 +550,7 @@ proof fn follows_chain(
   }
 }
 
-proof fn starts_distinct(head: [Text], tail: [Text]) {
+proof fn starts_distinct(head: [Label], tail: [Label]) {
   require are_distinct(head + tail)
   claim are_distinct(head) and (tail.size == 0 or not head.has(tail[0]))
 }

@@ -5,16 +5,16 @@ proof fn chains_list_labels(
   splitter: Splitter,
   cell: Str,
   matches: [List<Match>],
-  ids: [Text],
+  labels: [Label],
   first: Int,
   end: Int,
 ) {
   require splitter.are_matches(cell, matches) and go_forward(matches)
-  decreases ids.size
-  claim is_chain(matches, ids, first, end) == splitter.lists(cell, ids, first, end)
+  decreases labels.size
+  claim is_chain(matches, labels, first, end) == splitter.lists(cell, labels, first, end)
 
-  if ids.size > 0 {
-    rest = ids[..ids.size - 1]
+  if labels.size > 0 {
+    rest = labels[..labels.size - 1]
     prove every start in 0..matches.size {
       is_chain(matches, rest, first, start) == splitter.lists(cell, rest, first, start)
     } by {
@@ -33,7 +33,7 @@ spec fn Splitter.write_in_of(self, cell: Str, parse: Parse) -> Span? {
 
 spec fn Splitter.explains(self, cell: Str, parse: Parse, draft: Draft) -> Bool {
   @is_parse(cell, parse)
-    and parse.ids() == draft.choices.keys()
+    and parse.labels() == draft.labels.keys()
     and draft.write_in == @write_in_of(cell, parse)
 }
 
@@ -42,7 +42,7 @@ spec fn Splitter.is_explained(self, cell: Str, draft: Draft) -> Bool {
 }
 
 spec fn Splitter.is_found(self, cell: Str, parse: Parse, search: Search) -> Bool {
-  search.stands_for(parse.ids(), @write_in_of(cell, parse), search.matches.size)
+  search.stands_for(parse.labels(), @write_in_of(cell, parse), search.matches.size)
 }
 
 spec fn Splitter.is_solved_by(self, cell: Str, search: Search) -> Bool {
@@ -62,7 +62,7 @@ spec fn Splitter.is_stuck_at(self, cell: Str, search: Search, stuck: Int) -> Boo
     and @choices_stop_by(cell, stuck)
     and (every end: Int, draft: Draft {
       if search.holds(draft, end) {
-        end <= stuck and draft.write_in is none and @lists(cell, draft.choices.keys(), 0, end)
+        end <= stuck and draft.write_in is none and @lists(cell, draft.labels.keys(), 0, end)
       }
     })
     and every parse: Parse {
@@ -72,8 +72,8 @@ spec fn Splitter.is_stuck_at(self, cell: Str, search: Search, stuck: Int) -> Boo
     }
 }
 
-proof fn holds_some(search: Search, ids: [Text], write_in: Span?, end: Int) {
-  require search.stands_for(ids, write_in, end)
+proof fn holds_some(search: Search, labels: [Label], write_in: Span?, end: Int) {
+  require search.stands_for(labels, write_in, end)
   claim any draft: Draft { search.holds(draft, end) }
 }
 
@@ -87,7 +87,7 @@ proof fn choices_get_stuck(
   require splitter.are_matches(cell, fresh.matches) and fresh.stands_for([], none, 0)
   require every end: Int, draft: Draft {
     if fresh.holds(draft, end) {
-      end == 0 and draft.choices.size == 0 and draft.write_in is none
+      end == 0 and draft.labels.size == 0 and draft.write_in is none
     }
   }
 
@@ -102,12 +102,12 @@ proof fn choices_get_stuck(
   still_stands_for(fresh, search, 1, [], none, 0)
   prove every end: Int, draft: Draft {
     if search.holds(draft, end) {
-      draft.write_in is none and splitter.lists(cell, draft.choices.keys(), 0, end)
+      draft.write_in is none and splitter.lists(cell, draft.labels.keys(), 0, end)
     }
   } by {
     prove fresh.has_origin(draft, end)
-    prove draft.write_in is none and is_chain(search.matches, draft.choices.keys(), 0, end)
-    chains_list_labels(splitter, cell, search.matches, draft.choices.keys(), 0, end)
+    prove draft.write_in is none and is_chain(search.matches, draft.labels.keys(), 0, end)
+    chains_list_labels(splitter, cell, search.matches, draft.labels.keys(), 0, end)
   }
 
   prove every parse: Parse {
@@ -126,7 +126,7 @@ proof fn choices_get_stuck(
     }
   } by {
     starts_distinct(parse.before, parse.after)
-    other = Parse { before: draft.choices.keys(), first: stuck, end: stuck, after: [] }
+    other = Parse { before: draft.labels.keys(), first: stuck, end: stuck, after: [] }
     goes_no_further(splitter, cell, other, parse.first)
   }
 }
@@ -148,7 +148,7 @@ proof fn solved_by_choices(splitter: Splitter, cell: Str, search: Search, stuck:
   } by {
     prove splitter.explains(
       cell,
-      Parse { before: draft.choices.keys(), first: size, end: size, after: [] },
+      Parse { before: draft.labels.keys(), first: size, end: size, after: [] },
       draft,
     )
   }
@@ -158,7 +158,7 @@ proof fn solved_by_choices(splitter: Splitter, cell: Str, search: Search, stuck:
   } by {
     chains_list_labels(splitter, cell, search.matches, parse.after, size, size)
     prove parse.after.size == 0
-    prove parse.ids() == parse.before
+    prove parse.labels() == parse.before
   }
 }
 
@@ -204,9 +204,9 @@ proof fn is_not_made_up(
   claim splitter.is_explained(cell, draft)
 
   size = typed.matches.size
-  before = origin.choices.keys()
-  after = draft.choices.keys()[before.size..]
-  prove before + after == draft.choices.keys()
+  before = origin.labels.keys()
+  after = draft.labels.keys()[before.size..]
+  prove before + after == draft.labels.keys()
   chains_list_labels(splitter, cell, typed.matches, after, end, size)
   if plain.holds(origin, end) {
     // Then choices alone would have reached the end.
@@ -275,7 +275,8 @@ proof fn solved_with_write_in(
 }
 
 spec fn is_made_from(split: Split, draft: Draft, cell: Str) -> Bool {
-  identical(split.choices, draft.choices) and is_text_of(split.write_in, cell, draft.write_in)
+  (every id: Text { split.choices.has(id) == draft.picks(id) })
+    and is_text_of(split.write_in, cell, draft.write_in)
 }
 
 // Write-ins all start at one place, so two with the same text have the same span.
@@ -296,8 +297,8 @@ proof fn splits_differ(
   }
 }
 
-proof fn crowd_is_finished(search: Search, drafts: [Draft], crowd: [Draft], ids: [Text]) {
-  require search.are_finished(drafts) and search.is_crowd(crowd, ids, search.matches.size)
+proof fn crowd_is_finished(search: Search, drafts: [Draft], crowd: [Draft], labels: [Label]) {
+  require search.are_finished(drafts) and search.is_crowd(crowd, labels, search.matches.size)
   claim drafts.size >= search.limit
 
   places = crowd.map(draft => drafts.find_where(other => identical(other, draft)) else -1)
@@ -350,14 +351,14 @@ proof fn drafts_become_splits(
       write_in = splitter.write_in_of(cell, parse)
       prove splitter.is_found(cell, parse, search)
       prove every crowd: List<Draft> {
-        if search.is_crowd(crowd, parse.ids(), size) { drafts.size >= search.limit }
+        if search.is_crowd(crowd, parse.labels(), size) { drafts.size >= search.limit }
       } by {
-        crowd_is_finished(search, drafts, crowd, parse.ids())
+        crowd_is_finished(search, drafts, crowd, parse.labels())
       }
 
-      prove any i in 0..found.size { search.is_kept(drafts[i], parse.ids(), write_in, size) }
+      prove any i in 0..found.size { search.is_kept(drafts[i], parse.labels(), write_in, size) }
       prove every i in 0..found.size {
-        if search.is_kept(drafts[i], parse.ids(), write_in, size) { found[i] == split }
+        if search.is_kept(drafts[i], parse.labels(), write_in, size) { found[i] == split }
       }
     }
   }
