@@ -850,6 +850,17 @@ test "a write-in may look like any of a choice's labels" with scenarios {
   })
 }
 
+test "a warning counts nobody twice, nor anyone who has another of the choice's labels"
+    with scenarios {
+  choices = `{"dk": ["Don't know", "Don’t know", "Unsure"]}`
+  export = "ID,Use\nr1,DON'T KNOW\nr2,\"Unsure, don't know\"\n"
+  with_tool(() => {
+    outcome =
+      run_on(each("answers", "counts"), use_poll("multiple", choices, write_in: true), export)
+    expect outcome.exit_code == 0 and outcome.stderr == lookalike_warning("Q1", "use", "dk", 1)
+  })
+}
+
 test "a repeated label or an empty list is refused by name" with scenarios {
   (choices, reason) = each(
     (
@@ -903,11 +914,22 @@ type Choice = red | green | blue
 
 // A question as one quarter asks it. With `needs`, it's only for those who chose that in the
 // question before, if that offers it.
-data Asked { topic: Topic, choices: Choices, takes_write_in: Bool, needs: Choice?, same_page: Bool }
+data Asked {
+  topic: Topic,
+  choices: Choices,
+  takes_write_in: Bool,
+  needs: Choice?,
+  same_page: Bool,
+  has_lists: Bool,
+}
+
 type Choices = List<Choice> where 1 <= it.size <= 3
 
 // What someone would tick and type, if they got the chance, and the question that they'd quit at.
-data Person { likes: Set<(Topic, Choice)>, types_in: Set<Topic>, quits_at: Place? }
+data Person { likes: Set<(Topic, Choice)>, types_in: Set<Topic>, quits_at: Place?, ticks: Ticks }
+
+// Which labels someone's cells have, for a choice that has two.
+type Ticks = first | second | both
 type Place = Int where 0 <= it <= 3
 
 data Wave { asked: List<Asked>, people: List<Person>, says_who_finished: Bool }
@@ -933,10 +955,25 @@ fn Wave.questions(self) -> List<Asked> {
 // Every quarter rewords every choice.
 fn wording(choice: Choice, quarter: Int) -> Text { "{choice.name}, take {quarter}" }
 
+fn Asked.labels(self, choice: Choice, quarter: Int, ticks: Ticks = :both) -> List<Text> {
+  first = wording(choice, quarter)
+  second = "{choice.name}, retake {quarter}"
+  if not @has_lists { return [first] }
+  match ticks {
+    :first => [first]
+    :second => [second]
+    :both => [first, second]
+  }
+}
+
 fn questionnaire_for(questions: [Asked], quarter: Int, says_who_finished: Bool) -> Text {
   var listed = List<Text>()
   for index, asked in questions {
-    choices = asked.choices.map(choice => "'{choice.name}': '{wording(choice, quarter)}'")
+    choices = asked.choices.map(choice => {
+      labels = "'{asked.labels(choice, quarter).join("', '")}'"
+      if asked.has_lists { "'{choice.name}': [{labels}]" } else { "'{choice.name}': {labels}" }
+    })
+
     var fields = "'id': '{asked.topic.name}', 'header': ['{asked.topic.name}'], 'kind': 'multiple'"
     fields.add(", 'write_in': {asked.takes_write_in}, 'choices': \{{choices.join(", ")}}")
     fields.add(", 'same_page': {asked.same_page}")
@@ -971,7 +1008,7 @@ fn Person.respond(
     is_shown = if asked.needs is some(choice) { ticked.has(choice) } else { true }
     ticked =
       asked.choices.filter(choice => is_shown and not has_quit and @likes.has((topic, choice)))
-    var parts = ticked.map(choice => wording(choice, quarter))
+    var parts = ticked.flat_map(choice => asked.labels(choice, quarter, @ticks))
     var rows = ticked.map(choice => "choice,{choice.name}")
     if is_shown and not has_quit and asked.takes_write_in and @types_in.has(topic) {
       parts.push("mine")

@@ -233,10 +233,14 @@ type Cell = List<Word> where 1 <= it.size <= 8
 
 fn expect_model(labels: [Text], cell: Str, allows_write_in: Bool, separator: Separator? = none) {
   expected = model_splits(labels, cell, allows_write_in, separator)
-  expect splitter(labels, allows_write_in, separator).may_be_only_choices(cell)
+  expect_splits(splitter(labels, allows_write_in, separator), cell, expected)
+}
+
+fn expect_splits(tested: Splitter, cell: Str, expected: [Split]) {
+  expect tested.may_be_only_choices(cell)
     == expected.any(one => one.choices.size > 0 and one.write_in is none)
   for limit in [2, 1000] {
-    found = splitter(labels, allows_write_in, separator).splits(cell, limit)
+    found = tested.splits(cell, limit)
     expect found.size == min(expected.size, limit)
     expect found.all(one => expected.has(one) and found.count(other => other == one) == 1)
   }
@@ -312,4 +316,53 @@ test "an untidy cell has the model's splits" (
   for label in more_labels { labels.push(spell(label).trim()) }
   cell = "{opening?.text else ""}{spell(words)}"
   for separator in separators { expect_model(labels, cell, allows_write_in, separator) }
+}
+
+// The model splits a cell as if each label were a choice, and only then looks at whose they are.
+fn expect_grouped_model(
+  owners: Map<Text, Word>,
+  cell: Str,
+  allows_write_in: Bool,
+  separator: Separator? = none,
+) {
+  var expected = List<Split>()
+  for one in model_splits(owners.keys(), cell, allows_write_in, separator) {
+    ids = owners.filter((label, _) => one.choices.has(label)).map((_, owner) => "{owner.name}")
+    expected.push_unique(split(ids, one.write_in))
+  }
+
+  var choice_by_id = Map<Text, Choice>()
+  for label, owner in owners {
+    choice_by_id.get_or_insert(owner.name, Choice { labels: [] }).labels.push(label)
+  }
+
+  expect_splits(Splitter.new(choice_by_id, allows_write_in, separator), cell, expected)
+}
+
+test "every short cell has the model's splits, however overlapping labels are shared out" {
+  labels: List<Text> = ["a", "b", "a, a", "a, b", "b, a"]
+  sharing = each(0..3.pow(labels.size - 1))
+  owners =
+    Map.of_pairs(List.filled_by(labels.size, at => (labels[at], Word.all[sharing / 3.pow(at) % 3])))
+  for size in 1..=5 {
+    for bits in 0..2.pow(size) {
+      words = List.filled_by(size, at => "{Word.all[bits / 2.pow(at) % 2].name}")
+      for allows_write_in in [false, true] {
+        expect_grouped_model(owners, words.join(", "), allows_write_in)
+      }
+    }
+  }
+}
+
+test "with lists of labels, an untidy cell has the model's splits" (
+  second_owner: Word,
+  more_labels: List<(UntidyLabel, Word)>,
+  words: UntidyCell,
+  allows_write_in: Bool,
+) {
+  var owners: Map<Text, Word> = Map.of_pairs([("a", Word.a), ("b", second_owner)])
+  for (label, owner) in more_labels { owners[spell(label).trim()] = owner }
+  for separator in separators {
+    expect_grouped_model(owners, spell(words), allows_write_in, separator)
+  }
 }

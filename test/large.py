@@ -12,7 +12,8 @@ import subprocess
 PEOPLE = 100_000
 SECTIONS = 3
 PAGES = [page for n in range(SECTIONS) for page in ([3 * n], [3 * n + 1, 3 * n + 2])]
-TOOLS = {"mail": "Mail", "io": "Import, export", "a": "Sales", "b": "Ads", "ab": "Sales, Ads"}
+USES = {"yes": ["Yes, often", "Daily"], "no": "No"}
+TOOLS = {"mail": "Mail", "io": ["Import, export", "Sync"], "a": "Sales", "b": "Ads", "ab": "Sales, Ads"}
 TYPED = ["mine", " a,  b ", 'say "hi",\r\nbye\n', "=1+1", "é, 日本", "x, Mail, y"]
 rng = random.Random(1)
 
@@ -25,10 +26,14 @@ def questions(n):
         return {"chose": {"question": f"{name}{n}", "any_of": [choice]}}
 
     return [
-        question("uses", "single", choices={"yes": "Yes, often", "no": "No"}),
+        question("uses", "single", choices=USES),
         question("tools", "multiple", choices=TOOLS, write_in=True, shown_if=chose("uses", "yes")),
         question("why", "text", shown_if={"not": chose("tools", "a")}, same_page=True),
     ]
+
+
+def some_labels(labels, most):
+    return labels if isinstance(labels, str) else ", ".join(rng.sample(labels, rng.randint(1, most)))
 
 
 def take_section(patience):
@@ -36,7 +41,7 @@ def take_section(patience):
     quits after `patience` of them, but the statuses are only those that the rules give."""
     uses = rng.choice(["yes", "yes", "no", None]) if patience > 0 else None
     if uses:
-        yield "Yes, often" if uses == "yes" else "No", "answered", [uses], ""
+        yield some_labels(USES[uses], 1), "answered", [uses], ""
     else:
         yield "", "skipped", [], ""
 
@@ -46,7 +51,7 @@ def take_section(patience):
         ticked = [tool for tool in ["mail", "io"] if rng.random() < 0.5]
         ticked += rng.choice([[], ["a"], ["b"], ["a", "b"], ["ab"], ["a", "ab"]])
         typed = rng.choice(TYPED) if rng.random() < 0.3 else ""
-    cell = ", ".join([TOOLS[tool] for tool in ticked] + ([typed] if typed else []))
+    cell = ", ".join([some_labels(TOOLS[tool], 2) for tool in ticked] + ([typed] if typed else []))
     in_doubt = uses == "yes" and set(ticked) - {"mail", "io"} in ({"a", "b"}, {"ab"})
     if uses != "yes":
         yield cell, "stray" if cell else "not_shown", [], ""
