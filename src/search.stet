@@ -48,8 +48,9 @@ fn last_starts(matches: [List<Match>]) -> Map<Text, Int> {
 fn Search.key(self, draft: Draft, end: Int) -> List<Label> {
   claim is_key(result, draft, @last_start, end)
 
-  draft.labels.keys()
+  draft.labels
     .filter(label => @last_start.get(label.choice) is some(at) and at >= end)
+    .into_list()
     .sorted()
 }
 
