@@ -47,11 +47,26 @@ pub fn Splitter.new(
 
   var label_by_text = Map<Text, Label>()
   for id, choice in choice_by_id {
-    for place, text in choice.labels { label_by_text[text] = Label { choice: id, place } }
+    invariant every done, earlier in choice_by_id {
+      _rest.has(done) or every text in earlier.labels { label_by_text.has(text) }
+    }
+
+    add_labels(edit label_by_text, id, choice)
   }
 
   most_pieces = label_by_text.map((text, _) => piece_limit(text, separator)).max() else 0
   Splitter { label_by_text, allows_write_in, separator, most_pieces }
+}
+
+fn add_labels(edit label_by_text: Map<Text, Label>, id: Text, choice: Choice) {
+  claim every text in choice.labels { label_by_text.has(text) }
+  claim every text, _ in old label_by_text { label_by_text.has(text) }
+  claim every text, label in label_by_text {
+    (old label_by_text).get(text) == label
+      or (label.choice == id and choice.labels.get(label.place) == text)
+  }
+
+  for place, text in choice.labels { label_by_text[text] = Label { choice: id, place } }
 }
 
 // A label can't have more separators than it has copies of a separator's first byte.
@@ -233,9 +248,7 @@ fn Draft.is_same(self, other: Draft) -> Bool {
 }
 
 fn Draft.has_choices_of(self, other: Draft) -> Bool {
-  claim result == every id: Text {
-    if other.picks(id) { @picks(id) }
-  }
+  claim result == every label in other.labels.keys() { @picks(label.choice) }
 
   other.labels.all(label => @labels.has(label) or @labels.any(own => own.choice == label.choice))
 }
