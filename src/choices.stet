@@ -7,6 +7,14 @@ pub fn Choice.first_label(self) -> Str {
   @labels.first() else panic("a questionnaire with an empty list is refused")
 }
 
+pub spec fn share_no_label(choice_by_id: Map<Text, Choice>) -> Bool {
+  every id, choice in choice_by_id {
+    every other_id, other in choice_by_id {
+      id == other_id or every label in choice.labels { not other.labels.has(label) }
+    }
+  }
+}
+
 // A questionnaire gives a choice one label, or a list of them.
 pub type Written = one(Text) | several(List<Text>)
 

@@ -6,7 +6,7 @@ import scan
 import ./branching {
   Given, Rule, agrees, are_possible, holds, names, names_a_doubt, could_go_either_way,
 }
-import ./choices { Choice }
+import ./choices { Choice, share_no_label }
 import ./finishing { Finished }
 import ./likeness { Labels }
 import ./responses { Content, Response, Truth }
@@ -63,6 +63,11 @@ pub type Questionnaire {
     )
   }
 
+  // Whichever of a choice's labels a cell has, it stands for that choice and no other.
+  claim every index, question in @questions {
+    @splitters[index].knows_every_label(question.choices)
+  }
+
 pub data Invalid { message: Text }
 
 pub fn parse(text: Str) -> Questionnaire {
@@ -93,7 +98,9 @@ pub fn parse(text: Str) -> Questionnaire {
 pub fn Question.allows_write_in(self) -> Bool { @write_in or @kind is :text }
 
 fn check_question(question: Question, earlier: [Question]) {
-  claim if succeeds { can_follow(question, earlier) }
+  claim if succeeds {
+    can_follow(question, earlier) and share_no_label(question.choices)
+  }
 
   if earlier.any(other => other.id == question.id) {
     fail Invalid { message: "an earlier question has the same id" }
@@ -116,28 +123,45 @@ fn check_question(question: Question, earlier: [Question]) {
 }
 
 fn check_choices(choice_by_id: Map<Text, Choice>) {
+  claim if succeeds { share_no_label(choice_by_id) }
+
   var id_by_label = Map<Text, Text>()
   for id, choice in choice_by_id {
-    if choice.labels.is_empty() { fail Invalid { message: "choice \"{id}\" has no labels" } }
-    for label in choice.labels {
-      if id.is_blank() or label.is_blank() {
-        fail Invalid { message: "a choice needs an id and a label" }
-      }
-
-      if label != label.trim() {
-        fail Invalid { message: "remove the spaces around \"{label}\"" }
-      }
-
-      if id_by_label.get(label) is some(other) {
-        if other == id {
-          fail Invalid { message: "choice \"{id}\" lists \"{label}\" twice" }
-        }
-
-        fail Invalid { message: "two choices are labeled \"{label}\"" }
-      }
-
-      id_by_label[label] = id
+    invariant every done, earlier in choice_by_id {
+      _rest.has(done) or every label in earlier.labels { id_by_label.get(label) == done }
     }
+
+    check_choice(id, choice, edit id_by_label)
+  }
+}
+
+// Adds the choice's labels to those that the question already has.
+fn check_choice(id: Text, choice: Choice, edit id_by_label: Map<Text, Text>) {
+  claim if succeeds {
+    every label in choice.labels { id_by_label.get(label) == id }
+  }
+
+  claim every label, owner in old id_by_label { id_by_label.get(label) == owner }
+
+  if choice.labels.is_empty() { fail Invalid { message: "choice \"{id}\" has no labels" } }
+  for label in choice.labels {
+    if id.is_blank() or label.is_blank() {
+      fail Invalid { message: "a choice needs an id and a label" }
+    }
+
+    if label != label.trim() {
+      fail Invalid { message: "remove the spaces around \"{label}\"" }
+    }
+
+    if id_by_label.get(label) is some(other) {
+      if other == id {
+        fail Invalid { message: "choice \"{id}\" lists \"{label}\" twice" }
+      }
+
+      fail Invalid { message: "two choices are labeled \"{label}\"" }
+    }
+
+    id_by_label[label] = id
   }
 }
 

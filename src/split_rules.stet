@@ -17,6 +17,15 @@ pub spec fn Splitter.is_for(
     and @separator == separator
 }
 
+// Each of a choice's labels stands for that choice.
+pub spec fn Splitter.knows_every_label(self, choice_by_id: Map<Text, Choice>) -> Bool {
+  every id, choice in choice_by_id {
+    every text in choice.labels {
+      @label_by_text.get(text) is some(label) and label.choice == id
+    }
+  }
+}
+
 spec fn mark_of(separator: Separator?) -> [u8] {
   if separator is some(given) { given } else { "," }
 }
@@ -147,6 +156,22 @@ spec fn Splitter.gives(self, cell: Str, parse: Parse, split: Split) -> Bool {
 pub spec fn Splitter.is_valid(self, cell: Str, split: Split) -> Bool {
   opaque
   any parse: Parse { @gives(cell, parse, split) }
+}
+
+spec fn Splitter.is_only_labels(self, cell: Str, labels: [Label]) -> Bool {
+  are_distinct(labels) and @lists(cell, labels, 0, @pieces(cell).size)
+}
+
+// There's a split, none has a write-in, and if it's the only one, it has just these labels'
+// choices.
+spec fn count_every_label(splits: [Split], labels: [Label], limit: Int) -> Bool {
+  splits.size > 0
+    and (every split in splits { split.write_in is none })
+    and if splits.size == 1 and limit > 1 {
+      every id: Text { splits[0].choices.has(id) == picks(labels, id) }
+    } else {
+      true
+    }
 }
 
 // A cell that holds one answer is the choice that has its text for a label, or else all write-in.

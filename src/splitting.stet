@@ -6,7 +6,7 @@
 // choices, so a choice is there once, however many of its labels the cell has.
 part endings, search, split_rules, proofs/endings, proofs/labels, proofs/search, proofs/splits
 
-import ./choices { Choice }
+import ./choices { Choice, share_no_label }
 
 // One way to read a cell. `choices` holds their ids.
 pub data Split { choices: Set<Text> = Set(), write_in: Text? = none }
@@ -44,6 +44,7 @@ pub fn Splitter.new(
   separator: Separator?,
 ) -> Splitter {
   claim result.is_for(choice_by_id, allows_write_in, separator)
+  claim if share_no_label(choice_by_id) { result.knows_every_label(choice_by_id) }
 
   var label_by_text = Map<Text, Label>()
   for id, choice in choice_by_id {
@@ -95,10 +96,22 @@ pub fn Splitter.splits(self, cell: Str, limit: Limit) -> List<Split> {
     every j in 0..i { result[j] != result[i] }
   }
 
+  // A cell of nothing but different labels is never unrecognized and has no write-in, even if some
+  // are one choice's. If it has one split, that has the choice of each of them, and no other.
+  claim every parse: Parse {
+    if @is_only_labels(cell, parse.before) { count_every_label(result, parse.before, limit) }
+  }
+
   search = @search(cell, limit)
   drafts = search.finished()
   found = drafts.first_items(limit).map(draft => draft.to_split(cell))
   proof drafts_become_splits(self, cell, search, drafts, found)
+  prove every parse: Parse {
+    if @is_only_labels(cell, parse.before) { count_every_label(found, parse.before, limit) }
+  } by {
+    only_labels_are_choices(self, cell, search, drafts, found, parse)
+  }
+
   found
 }
 

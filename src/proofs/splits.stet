@@ -363,3 +363,43 @@ proof fn drafts_become_splits(
     }
   }
 }
+
+proof fn only_labels_are_choices(
+  splitter: Splitter,
+  cell: Str,
+  search: Search,
+  drafts: [Draft],
+  found: [Split],
+  given: Parse,
+) {
+  require splitter.is_solved_by(cell, search) and search.are_finished(drafts)
+  require found.size == min(drafts.size, search.limit)
+  require every i in 0..found.size { is_made_from(found[i], drafts[i], cell) }
+  require splitter.is_only_labels(cell, given.before)
+  claim count_every_label(found, given.before, search.limit)
+
+  size = splitter.pieces(cell).size
+  parse = Parse { before: given.before, first: size, end: size, after: [] }
+  prove parse.labels() == given.before
+  prove splitter.is_parse(cell, parse)
+  prove splitter.is_found(cell, parse, search)
+  prove every other: Parse {
+    if splitter.is_parse(cell, other) { splitter.write_in_of(cell, other) is none }
+  } by {
+    goes_no_further(splitter, cell, parse, other.first)
+  }
+
+  prove every draft in drafts { splitter.is_explained(cell, draft) } by {
+    prove includes(drafts, draft)
+  }
+
+  prove every crowd: List<Draft> {
+    if search.is_crowd(crowd, parse.labels(), search.matches.size) { drafts.size >= search.limit }
+  } by {
+    crowd_is_finished(search, drafts, crowd, parse.labels())
+  }
+
+  prove drafts.size >= search.limit or any draft in drafts {
+    search.is_kept(draft, parse.labels(), none, search.matches.size)
+  }
+}
