@@ -47,13 +47,7 @@ pub fn Splitter.new(
   claim if share_no_label(choice_by_id) { result.knows_every_label(choice_by_id) }
 
   var label_by_text = Map<Text, Label>()
-  for id, choice in choice_by_id {
-    invariant every done, earlier in choice_by_id {
-      _rest.has(done) or every text in earlier.labels { label_by_text.has(text) }
-    }
-
-    add_labels(edit label_by_text, id, choice)
-  }
+  for id, choice in choice_by_id { add_labels(edit label_by_text, id, choice) }
 
   most_pieces = label_by_text.map((text, _) => piece_limit(text, separator)).max() else 0
   Splitter { label_by_text, allows_write_in, separator, most_pieces }

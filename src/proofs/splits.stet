@@ -332,12 +332,6 @@ proof fn drafts_become_splits(
   }
 
   prove every i in 0..found.size {
-    every parse: Parse {
-      if splitter.explains(cell, parse, drafts[i]) { splitter.gives(cell, parse, found[i]) }
-    }
-  }
-
-  prove every i in 0..found.size {
     every j in 0..i { found[j] != found[i] }
   } by {
     splits_differ(splitter, cell, drafts[j], drafts[i], found[j], found[i])
@@ -356,7 +350,6 @@ proof fn drafts_become_splits(
         crowd_is_finished(search, drafts, crowd, parse.labels())
       }
 
-      prove any i in 0..found.size { search.is_kept(drafts[i], parse.labels(), write_in, size) }
       prove every i in 0..found.size {
         if search.is_kept(drafts[i], parse.labels(), write_in, size) { found[i] == split }
       }
@@ -381,25 +374,20 @@ proof fn only_labels_are_choices(
   size = splitter.pieces(cell).size
   parse = Parse { before: given.before, first: size, end: size, after: [] }
   prove parse.labels() == given.before
-  prove splitter.is_parse(cell, parse)
   prove splitter.is_found(cell, parse, search)
+
+  // Labels alone reach the cell's end, so no write-in may start before it.
   prove every other: Parse {
     if splitter.is_parse(cell, other) { splitter.write_in_of(cell, other) is none }
   } by {
     goes_no_further(splitter, cell, parse, other.first)
   }
 
-  prove every draft in drafts { splitter.is_explained(cell, draft) } by {
-    prove includes(drafts, draft)
-  }
+  prove every draft in drafts { splitter.is_explained(cell, draft) }
 
   prove every crowd: List<Draft> {
     if search.is_crowd(crowd, parse.labels(), search.matches.size) { drafts.size >= search.limit }
   } by {
     crowd_is_finished(search, drafts, crowd, parse.labels())
-  }
-
-  prove drafts.size >= search.limit or any draft in drafts {
-    search.is_kept(draft, parse.labels(), none, search.matches.size)
   }
 }
