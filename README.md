@@ -57,6 +57,16 @@ ask the dependent question.
     teams,choice,marketing,Marketing,0,0.0,2,100.0
     teams,ambiguous,,,1,33.3,0,0.0
 
+## Choices with several labels
+If a label was reworded partway through a quarter, or to line up several choices with one, give a list:
+
+    "choices": {"web": "Website", "mobile": ["Mobile app", "Phone app"]}
+
+Each label is read as that choice, and rules and counts see only the choice. Someone whose
+multiple-choice cell has two of them is counted once. The first label is the one that's printed, and in
+`counts` it's from the last quarter that offered the choice. Quarters may have different lists, with no
+warning. No list may be empty, and no label may appear twice in a question.
+
 ## People who quit
 Unless the questionnaire names the column that says who finished, someone who quit partway counts as
 skipping every later question that the rules would have shown them. To name it:
@@ -101,13 +111,14 @@ stays one in the records and counts, but `answers` and `counts` warn on standard
 
     untangle: Q1: question "use": write-ins that look like choice "dk": 2
 
-A write-in looks like a choice if it equals the label but for case, whitespace, curly quotes and
-apostrophes, and whether an accented letter is one character or two. In a `multiple` question, it's
+A write-in looks like a choice if it equals any of its labels but for case, whitespace, curly quotes
+and apostrophes, and whether an accented letter is one character or two. In a `multiple` question, it's
 enough that its start does, up to any separator. The number is of people whose status is `answered`,
-and who aren't already counted for that choice.
+and who aren't already counted for that choice. To count them, add their spelling to its
+[list of labels](#choices-with-several-labels).
 
-**A reworded label isn't caught.** Nor is one that comes after other text in a write-in, or one whose
-first part was read as another choice.
+**A reworded label that you haven't listed isn't caught.** Nor is one that comes after other text in a
+write-in, or one whose first part was read as another choice.
 
 ## Questionnaires
 Start from [example/survey.json](example/survey.json).
@@ -126,7 +137,7 @@ Start from [example/survey.json](example/survey.json).
 | `header` | Header cells above its column, from the top down. List just enough to pick one column |
 | `occurrence` | Optional. Which column it is, from 1, if several have that header |
 | `kind` | `single`, `multiple` or `text`. A text answer is output as a write-in |
-| `choices` | Labels by id. The ids line choices up across quarters |
+| `choices` | A label, or a [list of labels](#choices-with-several-labels), by id. The ids line choices up across quarters |
 | `write_in` | Optional. `true` if people could type an answer of their own |
 | `shown_if` | Optional. The rule for who is shown it |
 | `same_page` | Optional, and not for the first question. `true` if it's on the page of the one before |
@@ -156,7 +167,7 @@ rule on each question that's jumped over.
     {"wrote_in": "teams"}
     {"all": [RULE, …]}    {"any": [RULE, …]}    {"not": RULE}
 
-A split of a cell has no choice twice, and at most one write-in, which starts where known choices can
+A split of a cell has no label twice, and at most one write-in, which starts where known choices can
 go no further. [NOTES.md](NOTES.md) has the finer points.
 
 ## What's proved and what's tested
@@ -164,12 +175,13 @@ These are proved of every call that returns. That the program never crashes or h
 
 | Proved | Where the proof stops |
 |-|-|
-| **Splits.** A cell with two valid splits is flagged, and one with just one is read as that. A split accounts for the whole cell, with whole labels and no choice twice. If there are at most 16, all are found. | [src/split_rules.stet](src/split_rules.stet) defines "valid". That it means what NOTES.md says is tested, against a separate brute-force model. |
+| **Splits.** A cell with two valid splits is flagged, and one with just one is read as that. A split accounts for the whole cell, with whole labels and no label twice. Splits with the same choices and write-in are one split. If there are at most 16, all are found. | [src/split_rules.stet](src/split_rules.stet) defines "valid". That it means what NOTES.md says is tested, against a separate brute-force model. |
+| **Several labels.** In a questionnaire that's accepted, each label stands for its own choice and no other. A multiple-choice cell of nothing but different labels is never unrecognized and has no write-in, even if several are one choice's. Unless it's ambiguous, it's read as just their choices. | Reading lists from JSON, refusing an empty one or a label that's twice in one, and that good lists are accepted are only tested. |
 | **Write-ins.** A write-in is all the text between the separators on either side of it, or the cell's ends. It's never blank, and an answer's reaches its record unchanged. | Writing records as CSV is only tested. |
 | **Who was shown what, if they finished.** A response comes from its question's own cell and rule. Whichever valid splits a person meant, it never says that they saw a question that the rules hid, or the reverse. A blank cell is `skipped` exactly if its question was found to be shown, and `not_shown` exactly if it was found to be hidden. | It starts from the questionnaire once that's been read. For someone who didn't finish, it holds of the statuses before their pages are considered. Reading its JSON is only tested. |
 | **Doubt.** A rule is undecided only if it names a question that's `ambiguous`, `unrecognized` or `maybe_shown`, and not if all the readings of what it names agree. | It may stay undecided if it names a cell with no split or over 16. Each named response is read by itself, so a link between two of them through an earlier cell isn't used. |
 | **People who quit.** Someone who didn't finish is in a question's base only if they have an `answered`, `ambiguous` or `unrecognized` cell on its page or a later one. Their statuses are just those that the table of pages gives. Only their blank cells change, and nothing changes for anyone who finished. A quarter's number who didn't finish is exact, and `--finished-only` keeps just the others, unchanged and in order. | What a value of `finished` means is only tested. So are passing on and refusing the option, and printing the line. |
-| **Records.** An answer has one record for each of its choices and one for its write-in. A flagged cell has one record, with the whole cell and no choice. | That `answers` prints them for each person, beside the right ids, is only tested. |
+| **Records.** An answer has one record for each of its choices, with that choice's first label, and one for its write-in. A flagged cell has one record, with the whole cell and no choice. | That `answers` prints them for each person, beside the right ids, is only tested. |
 | **Counts.** A quarter's base is the number of its people who were found to be shown the question. A choice's count is those of them whose one split has it, so a flagged cell adds nothing. Write-ins and statuses are numbers of people too. | Pairing exports with questionnaires, and naming quarters, are only tested. |
 | **Write-ins that look like a choice.** In `counts`, a choice has a warning exactly if someone `answered` without it, and with a write-in that was found to look like it. Its number is the number of those people. | Finding what a write-in looks like is only tested. So are printing each warning once and in order, and that `answers` passes each person to the same counting code just once. |
 | **Columns.** A heading is a column's own cells and those merged over it. Each question gets the column that its header picks, and shares it with nothing. So does `finished`. Mapping fails exactly if that can't be done, or if a question's own cell in the last header row is found to be an answer that its `header` doesn't list, or that of `finished` to be such a value. If an export is accepted, its first `header_rows` rows decide the columns, and each later row that's a person is one respondent, with each cell unchanged and under its own question. Whether they finished is read from their own row, in that column. | Finding that a cell is an unlisted answer or value, ignoring case and spacing, respondents' ids, and that good rows are accepted are only tested. |
@@ -177,13 +189,14 @@ These are proved of every call that returns. That the program never crashes or h
 
 The tests of the rest:
 - The model of splits sees every text of up to six characters from a small alphabet, with seven
-  settings of `separator`, and longer cells with odd spacing, empty pieces and last commas.
+  settings of `separator`, and longer cells with odd spacing, empty pieces and last commas. It also sees
+  overlapping labels that are shared out among up to three choices.
 - Generated exports have three rows of merged, repeated and clashing headers, and each has to be read
   from the right columns or refused. Changing each cell's case and spacing has to change nothing.
 - Each kind of question is tried with each kind of cell in the last header row, and the model of splits
   also checks which cells have a split with no write-in.
-- Generated surveys change their questions, choices, wording, rules, pages and `finished` between
-  quarters, and `counts` has to print what their people did.
+- Generated surveys change their questions, choices, wording, lists of labels, rules, pages and
+  `finished` between quarters, and `counts` has to print what their people did.
 - Every three statuses, on pages of every size, and longer generated surveys have to get what a separate
   model of quitting gives. On generated exports, adding `finished` may change only quitters' blanks, and
   `--finished-only` has to print what deleting their rows does.
@@ -192,9 +205,9 @@ The tests of the rest:
 - Generated exports have retyped labels, and both commands' warnings have to be those that a separate
   model works out from the records.
 - test/large.py compares the built program's records and counts with what 100,000 simulated people
-  really did. One in four of them quit.
+  really did. One in four of them quit, and two of the choices have two labels.
 
 Exports are held in memory. A million respondents to nine questions take about 6 seconds and 560 MB.
 A contrived questionnaire can take exponential time and memory, if dozens of its labels overlap and
-recur, or if one rule entangles 20 or so of a person's ambiguous cells. With 17 sets of labels like `A`,
-`B` and `A, B`, one cell that has all 51 takes 2.5 GB.
+their choices recur in a cell, or if one rule entangles 20 or so of a person's ambiguous cells. With 17
+sets of labels like `A`, `B` and `A, B`, one cell that has all 51 takes 2.8 GB.
