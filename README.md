@@ -171,21 +171,71 @@ A split of a cell has no label twice, and at most one write-in, which starts whe
 go no further. [NOTES.md](NOTES.md) has the finer points.
 
 ## What's proved and what's tested
-These are proved of every call that returns. That the program never crashes or hangs is only tested.
+The rules below are proved, but for the parts that each says are only tested. They share two gaps:
+- **The proofs start once a questionnaire has been read, and stop before anything is printed.** Reading
+  its JSON and the command line, pairing exports with questionnaires, naming quarters, and printing the
+  records, counts and warnings are only tested. So is that the program never crashes or hangs.
+- **They're about a cell's valid splits, which may not be what the person meant.** `Search, but faster`
+  has just one, Search and a write-in, even if they typed it all. A label that you haven't listed is
+  unknown text. Either can give a wrong count, and a wrong base for a follow-up question, with no flag.
+  [src/split_rules.stet](src/split_rules.stet) defines "valid". That it means what NOTES.md says is only
+  tested.
 
-| Proved | Where the proof stops |
-|-|-|
-| **Splits.** A cell with two valid splits is flagged, and one with just one is read as that. A split accounts for the whole cell, with whole labels and no label twice. Splits with the same choices and write-in are one split. If there are at most 16, all are found. | [src/split_rules.stet](src/split_rules.stet) defines "valid". That it means what NOTES.md says is tested, against a separate brute-force model. |
-| **Several labels.** In a questionnaire that's accepted, each label stands for its own choice and no other. A multiple-choice cell of nothing but different labels is never unrecognized and has no write-in, even if several are one choice's. Unless it's ambiguous, it's read as just their choices. | Reading lists from JSON, refusing an empty one or a label that's twice in one, and that good lists are accepted are only tested. |
-| **Write-ins.** A write-in is all the text between the separators on either side of it, or the cell's ends. It's never blank, and an answer's reaches its record unchanged. | Writing records as CSV is only tested. |
-| **Who was shown what, if they finished.** A response comes from its question's own cell and rule. Whichever valid splits a person meant, it never says that they saw a question that the rules hid, or the reverse. A blank cell is `skipped` exactly if its question was found to be shown, and `not_shown` exactly if it was found to be hidden. | It starts from the questionnaire once that's been read. For someone who didn't finish, it holds of the statuses before their pages are considered. Reading its JSON is only tested. |
-| **Doubt.** A rule is undecided only if it names a question that's `ambiguous`, `unrecognized` or `maybe_shown`, and not if all the readings of what it names agree. | It may stay undecided if it names a cell with no split or over 16. Each named response is read by itself, so a link between two of them through an earlier cell isn't used. |
-| **People who quit.** Someone who didn't finish is in a question's base only if they have an `answered`, `ambiguous` or `unrecognized` cell on its page or a later one. Their statuses are just those that the table of pages gives. Only their blank cells change, and nothing changes for anyone who finished. A quarter's number who didn't finish is exact, and `--finished-only` keeps just the others, unchanged and in order. | What a value of `finished` means is only tested. So are passing on and refusing the option, and printing the line. |
-| **Records.** An answer has one record for each of its choices, with that choice's first label, and one for its write-in. A flagged cell has one record, with the whole cell and no choice. | That `answers` prints them for each person, beside the right ids, is only tested. |
-| **Counts.** A quarter's base is the number of its people who were found to be shown the question. A choice's count is those of them whose one split has it, so a flagged cell adds nothing. Write-ins and statuses are numbers of people too. | Pairing exports with questionnaires, and naming quarters, are only tested. |
-| **Write-ins that look like a choice.** In `counts`, a choice has a warning exactly if someone `answered` without it, and with a write-in that was found to look like it. Its number is the number of those people. | Finding what a write-in looks like is only tested. So are printing each warning once and in order, and that `answers` passes each person to the same counting code just once. |
-| **Columns.** A heading is a column's own cells and those merged over it. Each question gets the column that its header picks, and shares it with nothing. So does `finished`. Mapping fails exactly if that can't be done, or if a question's own cell in the last header row is found to be an answer that its `header` doesn't list, or that of `finished` to be such a value. If an export is accepted, its first `header_rows` rows decide the columns, and each later row that's a person is one respondent, with each cell unchanged and under its own question. Whether they finished is read from their own row, in that column. | Finding that a cell is an unlisted answer or value, ignoring case and spacing, respondents' ids, and that good rows are accepted are only tested. |
-| **Quarters.** There's just one row for each thing that any quarter asked or offered. Under a quarter's name it has that quarter's count and percentage, or blanks if that quarter didn't ask or offer it. Only a quarter with `finished` offers `not_reached`. | The `label` column, the warnings of changed kinds and rules and of who has `finished`, and printing the table are only tested. |
+**Splits.** A cell with two valid splits is flagged, and one with just one is read as that. A split
+accounts for the whole cell, with whole labels and no label twice. Splits with the same choices and
+write-in are one split. If there are at most 16, all are found. Listing them in `splits` is only tested.
+
+**Several labels.** Each label stands for its own choice and no other. A multiple-choice cell that has
+only labels, none of them twice, is either ambiguous or read as just their choices, with no write-in.
+That holds even if several are one choice's. Accepting good lists, and refusing one that's empty or has a
+label twice, are only tested.
+
+**Write-ins.** A write-in is all the text between the separators on either side of it, or the cell's
+ends. It's never blank. If the status is `answered`, it reaches its record unchanged.
+
+**Who was shown what.** For someone who finished, a status comes from the question's own cell and rule.
+Whichever valid splits they meant, it never says that they saw a question that the rules hid, or the
+reverse. A blank cell is `skipped` exactly if its question was found to be shown, and `not_shown` exactly
+if it was found to be hidden.
+
+**Doubt.** A rule is undecided only if it names a question that's `ambiguous`, `unrecognized` or
+`maybe_shown`. Even then, it's decided if every way to read those questions gives the same outcome, with
+each read apart from the others. It may stay undecided if it names a cell with no split, or over 16.
+
+**People who quit.** Someone who didn't finish is in a question's base only if they have an `answered`,
+`ambiguous` or `unrecognized` cell on its page or a later one. They get the statuses that a finisher
+would, changed just as the [table of pages](#people-who-quit) says, and only in blank cells. Nothing
+changes for anyone who finished. The number who didn't finish is exact, and `--finished-only` keeps just
+the others, unchanged and in order. What a value of `finished` means is only tested, and so is refusing
+the option.
+
+**Records.** An answer has one record for each of its choices, with that choice's first label, and one
+for its write-in. A flagged cell has one record, with the whole cell and no choice. That `answers` goes
+through every person's cells, and puts the right ids beside their records, is only tested.
+
+**Counts.** A question's base is the number of the quarter's people who were found to be shown it. A
+choice's count is the number of those whose cell has just one split, with that choice in it, so a flagged
+cell adds nothing. Write-ins and statuses are numbers of people too.
+
+**Write-ins that look like a choice.** In `counts`, a choice has a warning exactly if someone `answered`
+without it, and with a write-in that was found to look like it. The warning has the number of those
+people. Finding what a write-in looks like is only tested. So are the warnings of `answers`, and that
+each warning comes once and in order.
+
+**Columns.** A heading is a column's own header cells and those merged over it. Each question gets the
+column that its header picks, as do the ids and `finished`, and no column is shared. The headers are
+refused exactly if that can't be done, or if the last header row is found to hold an answer or a value of
+`finished`. Finding such a cell, and ignoring case and spacing, are only tested.
+
+**Rows.** If an export is accepted, its first `header_rows` rows decide the columns. Each later row is one
+respondent, but for the blank ones that NOTES.md says are ignored. Each question gets the cell in its
+column, unchanged, and whether they finished is read from their own row. Reading their ids, and
+accepting good rows, are only tested.
+
+**Quarters.** `counts` has just one row for each thing that any quarter asked or offered. Under a
+quarter's name is that quarter's count and percentage, or blanks if it didn't ask or offer that. Only a
+quarter with `finished` offers `not_reached`. The `label` column is only tested, and so are the warnings
+that quarters differ in their kinds, rules or `finished`.
 
 The tests of the rest:
 - The model of splits sees every text of up to six characters from a small alphabet, with seven
