@@ -891,6 +891,70 @@ test "any of a choice's labels gives away a respondent in the last header row" w
   })
 }
 
+// Returns a questionnaire with one text question, "remarks", which has these other fields.
+fn remarks_poll(header_rows: Int, fields: Str = `"header": ["Comments"]`) -> Text {
+  survey_of([`{"id": "remarks", "kind": "text", ` + fields + `}`])
+    .replace(`"header_rows": 1`, "\"header_rows\": {header_rows}")
+}
+
+const way_out = "If that's right, name a questionnaire between the two, even the same one"
+
+test "a question may not read a heading that it passed over in another export" with scenarios {
+  command = each("answers", "counts")
+  with_tool(() => {
+    write_file("survey.json", remarks_poll(2))
+    write_file("Q1.csv", "ID,Comments,Sales\n,,Comments\nr1,Good,Pushy\n")
+    write_file("Q2.csv", "ID,SALES\n,comments\nr1,Slow to reply\n")
+    expect_refused(
+      "{command} survey.json Q1.csv Q2.csv",
+      `Q2.csv: question "remarks": it reads "SALES > comments" here and "Comments" in Q1.csv,`
+        + " but Q1.csv has both headings. {way_out}",
+    )
+    expect_refused(
+      "{command} survey.json Q2.csv Q1.csv",
+      `Q1.csv: question "remarks": it reads "Comments" here and "SALES > comments" in Q2.csv,`
+        + " but Q1.csv has both headings. {way_out}",
+    )
+    expect run_command("columns survey.json Q1.csv Q2.csv").exit_code == 0
+  })
+}
+
+test "an occurrence has to pick among as many columns in each export" with scenarios {
+  with_tool(() => {
+    write_file("survey.json", remarks_poll(1, `"header": ["Comments"], "occurrence": 2`))
+    write_file("Q1.csv", "ID,Comments,Comments\nr1,On price,On support\n")
+    write_file("Q2.csv", "ID,Comments,Comments,Comments\nr1,On setup,On price,On support\n")
+    expect_refused(
+      "{each("answers", "counts")} survey.json Q1.csv Q2.csv",
+      `Q2.csv: question "remarks": its occurrence picks among 3 columns here and 2 in Q1.csv.`
+        + " {way_out}",
+    )
+  })
+}
+
+test "a heading may change, and exports with a questionnaire between them aren't compared"
+    with scenarios {
+  role = `{"id": "role", "header": ["Role"], "kind": "text"}`
+  stdout = """
+    quarter,respondent,question,status,choice,label,write_in,cell,splits
+    Q1,r1,remarks,answered,,,Good,,
+    Q1,r1,role,answered,,,Designer,,
+    Q2,r1,remarks,answered,,,Fine,,
+    Q2,r1,role,answered,,,Analyst,,
+    Q3,r1,remarks,answered,,,Slow to reply,,
+    Q3,r1,role,answered,,,Manager,,
+
+    """
+  with_tool(() => {
+    write_file("survey.json", remarks_poll(2).replace("}]}", "}, {role}]}"))
+    write_file("Q1.csv", "ID,Comments,Sales,About you\n,,Comments,Role\nr1,Good,Pushy,Designer\n")
+    write_file("Q2.csv", "ID,Your job,Comments\n,Role,\nr1,Analyst,Fine\n")
+    write_file("Q3.csv", "ID,Your job,Sales\n,Role,Comments\nr1,Manager,Slow to reply\n")
+    expect run_command("answers survey.json Q1.csv Q2.csv survey.json Q3.csv")
+      == CommandResult { stdout }
+  })
+}
+
 // Changes one byte of a file, or cuts the file there.
 test "a damaged file is read or refused, and never crashes the program" (
   is_export: Bool,
