@@ -955,6 +955,103 @@ test "a heading may change, and exports with a questionnaire between them aren't
   })
 }
 
+// What's above a column of comments, if anything.
+type Section = nothing | sales | support
+type Sections = List<Section> where 1 <= it.size <= 3
+
+// An export. With `is_apart`, the questionnaire is named again just before it.
+data Sheet { sections: Sections, is_shouted: Bool, is_apart: Bool }
+type Sheets = List<Sheet> where 2 <= it.size <= 4
+
+// What the header ["Comments"] is for.
+table Seeker | subject: Str          | occurrence: Int? {
+  question   | `question "remarks"`  | none
+  first      | `question "remarks"`  | 1
+  second     | `question "remarks"`  | 2
+  ids        | "the respondent's id" | none
+  finished   | `"finished"`          | none
+}
+
+fn Seeker.questionnaire(self) -> Text {
+  other = remarks_poll(2, `"header": ["Other"]`)
+  match self {
+    :question => remarks_poll(2)
+    :first | :second => remarks_poll(2, "\"header\": [\"Comments\"], \"occurrence\": {Int(self)}")
+    :ids => other.replace(`["ID"]`, `["Comments"]`)
+    :finished => with_finished(other, `{"header": ["Comments"], "no": ["False"]}`)
+  }
+}
+
+// Each cell of comments has the name of its section.
+fn Sheet.text(self) -> Text {
+  title = if @is_shouted { " COMMENTS\u{a0}" } else { "Comments" }
+  var top = "ID,Other", bottom = ",", row = "r1,x"
+  for section in @sections {
+    name = if @is_shouted { section.name.upper_ascii() } else { "{section.name}" }
+    top.add(if section is :nothing { ",{title}" } else { ",{name}" })
+    bottom.add(if section is :nothing { "," } else { ",{title}" })
+    row.add(",{section.name}")
+  }
+
+  "{top}\n{bottom}\n{row}\n"
+}
+
+fn Sheet.candidates(self) -> List<Section> {
+  @sections.filter(section => section is :nothing or not @sections.has(:nothing))
+}
+
+fn Sheet.section_for(self, seeker: Seeker) -> Section? {
+  if seeker.occurrence is none and @candidates().size > 1 { return none }
+  @candidates().get((seeker.occurrence else 1) - 1)
+}
+
+fn model_clash(a: Sheet, b: Sheet, seeker: Seeker) -> Bool {
+  (some(in_a), some(in_b)) = (a.section_for(seeker), b.section_for(seeker)) else return false
+  (in_a != in_b and (a.sections.has(in_b) or b.sections.has(in_a)))
+    or (seeker.occurrence is not none and a.candidates().size != b.candidates().size)
+}
+
+fn expect_compared(sheets: [Sheet], seeker: Seeker) {
+  write_file("survey.json", seeker.questionnaire())
+  var command = "answers", start = 0, clash: (Int, Int)? = none
+  for later, sheet in sheets {
+    write_file("W{later}.csv", sheet.text())
+    if later == 0 or sheet.is_apart {
+      command.add(" survey.json")
+      start = later
+    }
+
+    command.add(" W{later}.csv")
+    for earlier in start..later {
+      if clash is none and model_clash(sheets[earlier], sheet, seeker) { clash = (earlier, later) }
+    }
+  }
+
+  outcome = run_command(command)
+  if clash is some((earlier, later)) {
+    expect outcome.exit_code == 2 and outcome.stdout.is_empty()
+    expect outcome.stderr.starts_with("untangle: W{later}.csv: {seeker.subject}: ")
+    expect outcome.stderr.contains(" in W{earlier}.csv")
+  } else {
+    expect outcome.exit_code == 0
+    read =
+      csv.rows(outcome.stdout, ',')[1..].map(row => copy row[if seeker is :ids { 1 } else { 6 }])
+    expect seeker is :finished
+      or read == sheets.map(sheet => "{sheet.section_for(seeker)?.name else ""}")
+  }
+}
+
+test "however columns come and go, just the exports that clash are refused" (sheets: Sheets)
+    with scenarios {
+  with_tool(() => {
+    for seeker in Seeker.all {
+      // The others would be refused even if they came alone.
+      readable = sheets.filter(sheet => sheet.section_for(seeker) is not none)
+      if not readable.is_empty() { expect_compared(readable, seeker) }
+    }
+  })
+}
+
 // Changes one byte of a file, or cuts the file there.
 test "a damaged file is read or refused, and never crashes the program" (
   is_export: Bool,
