@@ -20,6 +20,8 @@ None.
 12. `--finished-only` gives the same counts as deleting the rows of those who didn't finish.
 13. Someone who picked a choice is counted for it, whichever of its labels their cell has.
 14. A questionnaire with no lists of labels gives the same output as it did before there were lists.
+15. Among exports that follow one questionnaire, a question never reads a heading that it passed over,
+    for a different one, in another of them.
 
 ## Other rules
 - Known choices are read from the start of a cell as far as they go, and the write-in starts there.
@@ -58,6 +60,8 @@ None.
   ignored, even if it has answers, and the merged cells above stop there.
 - An export is refused if a question has no column, several, or another's; if a row is wider or
   narrower than the header; if an id is blank or repeated; or if another export has its name.
+- Exports are compared by their headings as `columns` prints them, so it doesn't matter which header row
+  a cell is in. Only the first clash is reported, and only once the later export's rows are accepted.
 - The last header row is only checked once every column has been found, and for answers before a value
   of `finished`.
 - `columns` reads no rows, so it doesn't refuse a value that's in neither list of `finished`.

@@ -120,6 +120,22 @@ and who aren't already counted for that choice. To count them, add their spellin
 **A reworded label that you haven't listed isn't caught.** Nor is one that comes after other text in a
 write-in, or one whose first part was read as another choice.
 
+## Columns that change between quarters
+Each export finds its own columns, so they may move, and their headings may change. But where several
+exports follow one questionnaire, `answers` and `counts` refuse the run if, in any two of them:
+- a question, the ids or `finished` gets different headings, and either export has both. So `Comments`
+  can't read `Sales > Comments` in one quarter if it passed over that in another.
+- a question has `occurrence`, and the number of columns that it picks among differs.
+
+The message names both exports. If the columns are right, name a questionnaire between them, even the
+same one, as in `survey.json Q1.csv survey.json Q2.csv`. `columns` doesn't compare exports.
+
+**These swaps aren't caught:**
+- One heading replaces another, and neither export has both. If Q1 has only `Comments`, and Q2 only
+  `Sales > Comments`, that looks like a rewording.
+- Columns with the same heading change places, or one is dropped and another added.
+- The exports have a questionnaire between them, or are in separate runs.
+
 ## Questionnaires
 Start from [example/survey.json](example/survey.json).
 
@@ -243,6 +259,7 @@ The tests of the rest:
   overlapping labels that are shared out among up to three choices.
 - Generated exports have three rows of merged, repeated and clashing headers, and each has to be read
   from the right columns or refused. Changing each cell's case and spacing has to change nothing.
+- Generated runs of exports gain and lose columns, and just those that clash have to be refused.
 - Each kind of question is tried with each kind of cell in the last header row, and the model of splits
   also checks which cells have a split with no write-in.
 - Generated surveys change their questions, choices, wording, lists of labels, rules, pages and

@@ -21,7 +21,7 @@ pub fn rows(
 
   var described = List<List<Text>>()
   for column, heading in found {
-    described.push([quarter, headings.letter(column), heading.parts.join(" > "), uses[column]])
+    described.push([quarter, headings.letter(column), heading.text(), uses[column]])
   }
 
   described

@@ -326,7 +326,7 @@ fn column_in_use(subject: Str, column: Int) -> Invalid {
   Invalid { message: "{subject}: column {headings.letter(column)} is already in use" }
 }
 
-fn find_column(subject: Str, header: Header, occurrence: Positive?, found: [Heading]) -> Int {
+pub fn find_column(subject: Str, header: Header, occurrence: Positive?, found: [Heading]) -> Int {
   claim fails == (pick(header, occurrence, found) is none)
   claim if succeeds { pick(header, occurrence, found) == result }
 

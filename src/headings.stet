@@ -5,7 +5,7 @@ import unicode
 pub type Heading {
   cells: List<Text>,
   pub readonly parts: List<Text>,
-  keys: List<Text>,
+  pub readonly keys: List<Text>,
   // the column's own cell in the last header row, as it's in the file
   pub readonly last_cell: Text,
 }
@@ -15,6 +15,8 @@ fn Heading.new(take cells: List<Text>, last_cell: Str) -> Heading {
   parts = cells.filter(cell => not cell.is_empty())
   Heading { cells, keys: keys_of(parts), parts, last_cell }
 }
+
+pub fn Heading.text(self) -> Text { @parts.join(" > ") }
 
 // A merged cell is exported as its text and then blanks. So a blank continues the cell to its left,
 // if the two columns agree above it and there's a header below it.

@@ -72,14 +72,14 @@ fn print_counts(all: [Quarter], print_row: PrintRow) {
 // The headings are printed even if they can't be mapped, since that's when they're needed most.
 fn print_columns(files: [cli.File], print_row: PrintRow) {
   var rows: List<List<Text>> = [columns.header], problem: Invalid? = none
-  quarters.for_each_export(files, (name, text, questionnaire) => {
-    found = exports.read_headings(text, questionnaire)
+  quarters.for_each_export(files, (source, questionnaire) => {
+    found = exports.read_headings(source.text, questionnaire)
     layout = exports.find_layout(found, questionnaire) catch e {
-      rows.append(columns.rows(name, found, none, questionnaire.questions))
+      rows.append(columns.rows(source.name, found, none, questionnaire.questions))
       fail e
     }
 
-    rows.append(columns.rows(name, found, layout, questionnaire.questions))
+    rows.append(columns.rows(source.name, found, layout, questionnaire.questions))
   }) catch e {
     problem = e
   }

@@ -3,6 +3,10 @@ import cli
 import io
 import ./exports { Respondent }
 import ./questionnaires { Invalid, Questionnaire }
+import ./series { Series }
+
+// An export on the command line. It's first if it comes right after its questionnaire.
+pub data Source { file: Str, name: Str, text: Str, is_first: Bool }
 
 // How many people an export has, and how many of them didn't finish.
 pub data Turnout { people: Int, unfinished: Int }
@@ -40,8 +44,9 @@ pub fn Quarter.new(
 }
 
 pub fn load(files: [cli.File], finished_only: Bool) -> List<Quarter> {
-  var quarters = List<Quarter>()
-  for_each_export(files, (name, text, questionnaire) => {
+  var quarters = List<Quarter>(), following: Series? = none
+  for_each_export(files, (source, questionnaire) => {
+    Source { file, name, text, is_first } = source
     if quarters.any(quarter => quarter.name == name) {
       fail Invalid { message: "an earlier export is also named \"{name}\"" }
     }
@@ -51,14 +56,17 @@ pub fn load(files: [cli.File], finished_only: Bool) -> List<Quarter> {
     }
 
     respondents = exports.read_respondents(text, questionnaire)
+    if is_first { following = Series.new(questionnaire) }
+    edit current = following else panic("each export has a questionnaire before it")
+    current.add(file, exports.read_headings(text, questionnaire))
     quarters.push(Quarter.new(name, questionnaire, respondents, finished_only))
   })
 
   quarters
 }
 
-// Calls `visit` with each export's quarter and text, and the last questionnaire before it.
-pub fn for_each_export(files: [cli.File], visit: fn(Str, Str, Questionnaire) fails Invalid) {
+// Calls `visit` with each export, and the last questionnaire before it.
+pub fn for_each_export(files: [cli.File], visit: fn(Source, Questionnaire) fails Invalid) {
   var current: Questionnaire? = none
   for index, file in files {
     text = io.read_text(file.path()) catch e { fail Invalid { message: "{e.unquoted()}" } }
@@ -72,7 +80,9 @@ pub fn for_each_export(files: [cli.File], visit: fn(Str, Str, Questionnaire) fai
       } else {
         questionnaire = current
           else fail Invalid { message: "no questionnaire (.json) comes before this export" }
-        visit(quarter_name(file.text()), text, questionnaire)
+        name = quarter_name(file.text())
+        is_first = is_questionnaire(files[index - 1])
+        visit(Source { file: file.text(), name, text, is_first }, questionnaire)
       }
     } catch e {
       fail Invalid { message: "{file.text()}: {e.message}" }
