@@ -243,6 +243,10 @@ column that its header picks, as do the ids and `finished`, and no column is sha
 refused exactly if that can't be done, or if the last header row is found to hold an answer or a value of
 `finished`. Finding such a cell, and ignoring case and spacing, are only tested.
 
+**Columns that change.** Comparing an export with those before it refuses it exactly if it clashes with
+one, by the [two rules](#columns-that-change-between-quarters). That `answers` and `counts` compare each
+export, and with just those that follow its questionnaire, is only tested.
+
 **Rows.** If an export is accepted, its first `header_rows` rows decide the columns. Each later row is one
 respondent, but for the blank ones that NOTES.md says are ignored. Each question gets the cell in its
 column, unchanged, and whether they finished is read from their own row. Reading their ids, and

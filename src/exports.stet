@@ -194,14 +194,16 @@ fn take_headings(edit reader: csv.Reader, header_rows: Positive) -> List<Heading
 }
 
 // Of the columns that have a header, the one that's meant, unless that's in doubt.
-spec fn pick(header: Header, occurrence: Positive?, found: [Heading]) -> Int? {
+pub spec fn pick(header: Header, occurrence: Positive?, found: [Heading]) -> Int? {
   columns = try columns_headed(header, found)
   if occurrence is some(nth) { return columns.get(nth - 1) }
   if columns is [only] { only } else { none }
 }
 
 // This is optional for the claims' sake: to them, it's none if the call doesn't return.
-fn columns_headed(header: Header, found: [Heading]) -> List<Int>? { headings.find(header, found) }
+pub fn columns_headed(header: Header, found: [Heading]) -> List<Int>? {
+  headings.find(header, found)
+}
 
 // Each question has the column that its header picks, and so do the id and `finished`. No column is
 // shared.
