@@ -1052,6 +1052,32 @@ test "however columns come and go, just the exports that clash are refused" (she
   })
 }
 
+const search_or_reports = `{"search": "Search", "reports": ["Reports", "Dashboards"]}`
+const open_poll = use_poll("multiple", search_or_reports, write_in: true)
+
+fn semicolon_warning(question: Str, people: Int) -> Text {
+  "untangle: Q1: question \"{question}\": "
+    + "write-ins that look like choices joined by \";\": {people}\n"
+}
+
+test "choices joined by semicolons make a write-in, and a warning" with scenarios {
+  export = "ID,Use\nr1,Search;Reports\nr2,Search\nr3,Dashboards;\nr4,Exports; mostly\nr5,Searching;Reports\n"
+  stdout = """
+    quarter,respondent,question,status,choice,label,write_in,cell,splits
+    Q1,r1,use,answered,,,Search;Reports,,
+    Q1,r2,use,answered,search,Search,,,
+    Q1,r3,use,answered,,,Dashboards;,,
+    Q1,r4,use,answered,,,Exports; mostly,,
+    Q1,r5,use,answered,,,Searching;Reports,,
+
+    """
+  stderr = `untangle: Q1: question "use": write-ins that look like choices joined by ";": 2` + "\n"
+  with_tool(() => {
+    expect run_on("answers", open_poll, export) == CommandResult { stdout, stderr }
+    expect run_on("counts", open_poll, export).stderr == stderr
+  })
+}
+
 // Changes one byte of a file, or cuts the file there.
 test "a damaged file is read or refused, and never crashes the program" (
   is_export: Bool,
