@@ -1055,8 +1055,8 @@ test "however columns come and go, just the exports that clash are refused" (she
 const search_or_reports = `{"search": "Search", "reports": ["Reports", "Dashboards"]}`
 const open_poll = use_poll("multiple", search_or_reports, write_in: true)
 
-fn semicolon_warning(question: Str, people: Int) -> Text {
-  "untangle: Q1: question \"{question}\": "
+fn semicolon_warning(quarter: Str, question: Str, people: Int) -> Text {
+  "untangle: {quarter}: question \"{question}\": "
     + "write-ins that look like choices joined by \";\": {people}\n"
 }
 
@@ -1071,7 +1071,7 @@ test "choices joined by semicolons make a write-in, and a warning" with scenario
     Q1,r5,use,answered,,,Searching;Reports,,
 
     """
-  stderr = `untangle: Q1: question "use": write-ins that look like choices joined by ";": 2` + "\n"
+  stderr = semicolon_warning("Q1", "use", 2)
   with_tool(() => {
     expect run_on("answers", open_poll, export) == CommandResult { stdout, stderr }
     expect run_on("counts", open_poll, export).stderr == stderr
@@ -1338,13 +1338,14 @@ test "--finished-only is like deleting the rows of those who didn't" (rows: Rows
   })
 }
 
-// Two of these look alike, and one starts with another.
+// Two of these look alike, one starts with another, and one has a semicolon of its own.
 table Offered | label: Str {
   unsure      | "Don't know"
   cafe        | "Café"
   cafe_bar    | "Café, \"bar\""
   country     | "US"
   ourselves   | "us"
+  summary     | "TL;DR"
 }
 
 // What may happen to a label on its way into an export. The last three change what it says.
@@ -1429,11 +1430,37 @@ fn model_lookalikes(records: [List<Text>], quarter: Str, separator: Str) -> Text
   warnings
 }
 
+// The same for semicolons, if no separator is given.
+fn model_semicolons(records: [List<Text>], quarter: Str) -> Text {
+  var warnings = ""
+  for question in ["many", "later"] {
+    people = records.count(row => {
+      row[0] == quarter
+        and row[2] == question
+        and row[3] == "answered"
+        and Offered.all.any(choice => row[6].starts_with("{choice.label};"))
+    })
+
+    if people > 0 { warnings.add(semicolon_warning(quarter, question, people)) }
+  }
+
+  warnings
+}
+
 test "however labels are retyped, the warnings count just those who look to have lost a choice" (
   earlier: RetypedCells,
   later: RetypedCells,
 ) with scenarios {
-  settings: List<(Str?, Str)> = [(none, ", "), (",", ", "), (";", ";"), (" ", " ")]
+  settings: List<(Str?, Str)> = [
+    (none, ", "),
+    (none, ";"),
+    (none, " ; "),
+    (",", ", "),
+    (",", ";"),
+    (";", ";"),
+    (" ", " "),
+  ]
+
   with_tool(() => {
     for (separator, joint) in settings {
       write_file("survey.json", retyped_survey(separator))
@@ -1441,7 +1468,11 @@ test "however labels are retyped, the warnings count just those who look to have
       write_file("Q1.csv", retyped_export(later, joint))
       outcomes = ["answers", "counts"].map(name => run_command("{name} survey.json Q4.csv Q1.csv"))
       records = csv.rows(outcomes[0].stdout, ',')
-      expected = ["Q4", "Q1"].map(name => model_lookalikes(records, name, separator else ","))
+      expected = ["Q4", "Q1"].map(name => {
+        model_lookalikes(records, name, separator else ",")
+          + if separator is none { model_semicolons(records, name) } else { "" }
+      })
+
       for outcome in outcomes {
         warnings = outcome.stderr.lines().filter(line => not line.contains(": flagged "))
         expect outcome.exit_code == 0
