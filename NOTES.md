@@ -44,6 +44,9 @@ None.
 - `iOS, my own, Android` is flagged even if both labels are one choice's, since its write-in is in doubt.
 - When a write-in is compared with labels, the curly marks are U+2018 to U+201F, which include `‚` and
   `„`. Single and double quotes still differ. A write-in that looks like several choices counts for each.
+- For the warning of semicolons, it's the write-in that has to start with a label, and not the cell. So
+  `Search, Reports;Search` counts, and `Search ;Reports` and ` Search;Reports` don't. Someone counts even
+  if they have that choice already, and may be in a warning of lookalikes too.
 - Two splits that differ only in the order of their choices, or in which of a choice's labels they
   read, are the same split.
 - At most 16 of a cell's splits are listed, and then `...`. If there are more, a `chose` or

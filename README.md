@@ -120,6 +120,18 @@ and who aren't already counted for that choice. To count them, add their spellin
 **A reworded label that you haven't listed isn't caught.** Nor is one that comes after other text in a
 write-in, or one whose first part was read as another choice.
 
+## Choices joined by semicolons
+With no `separator`, `Search;Reports` is one write-in, and counts for neither choice. So for each
+`multiple` question, `answers` and `counts` warn of the people who `answered` with a write-in that starts
+with one of its labels, exactly, and then `;`. To count them, give `"separator": ";"`.
+
+    untangle: Q1: question "use": write-ins that look like choices joined by ";": 2
+
+These come after the quarter's warnings of write-ins that look like a choice, and the exit code is 0.
+**There's no such warning** if any `separator` is given, for another mark such as `|`, or if the write-in
+starts with other text, as in `my own;Search`, `search;Reports` and `Search ;Reports`. If the question
+takes no write-in, the cell is `unrecognized` instead.
+
 ## Columns that change between quarters
 Each export finds its own columns, so they may move, and their headings may change. But where several
 exports follow one questionnaire, `answers` and `counts` refuse the run if, in any two of them:
@@ -238,6 +250,10 @@ without it, and with a write-in that was found to look like it. The warning has 
 people. Finding what a write-in looks like is only tested. So are the warnings of `answers`, and that
 each warning comes once and in order.
 
+**Semicolons.** In `counts`, a `multiple` question with no `separator` has this warning exactly if someone
+`answered` with a write-in that starts with one of its labels and a `;`. The warning has the number of
+those people. The warnings of `answers` are only tested, and so is their order.
+
 **Columns.** A heading is a column's own header cells and those merged over it. Each question gets the
 column that its header picks, as do the ids and `finished`, and no column is shared. The headers are
 refused exactly if that can't be done, or if the last header row is found to hold an answer or a value of
@@ -273,8 +289,8 @@ The tests of the rest:
   `--finished-only` has to print what deleting their rows does.
 - Generated surveys change their rules while the same people take them. Each base that differs has to
   get a warning, and the warnings have to be just those of a separate model.
-- Generated exports have retyped labels, and both commands' warnings have to be those that a separate
-  model works out from the records.
+- Generated exports have retyped labels, joined by commas, spaces or semicolons, and both commands'
+  warnings have to be those that a separate model works out from the records.
 - test/large.py compares the built program's records and counts with what 100,000 simulated people
   really did. One in four of them quit, and two of the choices have two labels.
 

@@ -46,10 +46,10 @@ spec fn are_counts(
 }
 
 spec fn are_lookalikes(totals: Lookalikes, people: [Respondent], survey: Questionnaire) -> Bool {
-  every index: Int, choice: Text {
-    totals.people(index, choice) == people.count(person => {
+  every index: Int, look: Look {
+    totals.people(index, look) == people.count(person => {
       responses_of(person, survey) is some(found)
-        and lookalikes.describes(survey, index, choice, found)
+        and lookalikes.describes(survey, index, look, found)
     })
   }
 }

@@ -2,7 +2,7 @@
 part count_rules
 
 import ./exports { Respondent }
-import ./lookalikes { Lookalikes, Warning }
+import ./lookalikes { Look, Lookalikes, Warning }
 import ./progress
 import ./quarters { Quarter }
 import ./questionnaires { Question, Questionnaire }

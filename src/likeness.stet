@@ -1,4 +1,4 @@
-// Finds the choices that a write-in looks like.
+// Finds the choices that a write-in looks like, and whether it looks like several joined by ";".
 import unicode
 import ./choices { Choice }
 import ./splitting { Separator }
@@ -7,8 +7,28 @@ import ./splitting { Separator }
 pub type Labels {
   ids_by_key: Map<Text, List<Text>>,  // Several labels may look alike, such as "US" and "us".
   most_chars: Int,                    // No key has more characters than this.
+  exact: Set<Text>,
+  most_bytes: Int,  // No exact label is longer than this.
   is_multiple: Bool,
   separator: Separator?,
+}
+  claim every label in @exact { label.size <= @most_bytes }
+
+pub spec fn Labels.are_for(
+  self,
+  choice_by_id: Map<Text, Choice>,
+  is_multiple: Bool,
+  separator: Separator?,
+) -> Bool {
+  @is_multiple == is_multiple and @separator == separator and every label: Text {
+    @exact.has(label) == any _, choice in choice_by_id { choice.labels.has(label) }
+  }
+}
+
+pub spec fn Labels.are_joined_in(self, write_in: Str) -> Bool {
+  @is_multiple and @separator is none and any label in @exact {
+    write_in.starts_with(label) and write_in.get(label.size) == ';'
+  }
 }
 
 pub fn Labels.new(
@@ -16,8 +36,11 @@ pub fn Labels.new(
   is_multiple: Bool,
   separator: Separator?,
 ) -> Labels {
-  var ids_by_key = Map<Text, List<Text>>()
+  claim result.are_for(choice_by_id, is_multiple, separator)
+
+  var ids_by_key = Map<Text, List<Text>>(), exact = Set<Text>()
   for id, choice in choice_by_id {
+    exact.extend(choice.labels)
     for label in choice.labels {
       var simplified = ""
       for char in label.chars { simplified.push_char(simplify(char) else continue) }
@@ -26,7 +49,8 @@ pub fn Labels.new(
   }
 
   most_chars = ids_by_key.map((key, _) => key.char_count()).max() else 0
-  Labels { ids_by_key, most_chars, is_multiple, separator }
+  most_bytes = exact.map(label => label.size).max() else 0
+  Labels { ids_by_key, most_chars, exact, most_bytes, is_multiple, separator }
 }
 
 // Returns the ids of the choices that the write-in looks like. In a multiple-choice question, it's
@@ -48,6 +72,18 @@ pub fn Labels.resembled_by(self, write_in: Str) -> Set<Text> {
   }
 
   found
+}
+
+// Whether the write-in starts with a label and a semicolon, where that may be the real separator.
+pub fn Labels.seem_joined_in(self, write_in: Str) -> Bool {
+  claim result == @are_joined_in(write_in)
+
+  if not @is_multiple or @separator is not none { return false }
+  for end in 0..min(write_in.size, @most_bytes + 1) {
+    if write_in[end] == ';' and @exact.has(write_in[..end]) { return true }
+  }
+
+  false
 }
 
 // Straightens quotes and apostrophes, and drops whitespace, including the zero-width kinds.

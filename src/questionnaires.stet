@@ -68,6 +68,11 @@ pub type Questionnaire {
     @splitters[index].knows_every_label(question.choices)
   }
 
+  // A question's write-ins are compared with its own labels.
+  claim @labels.size == @questions.size and every index, question in @questions {
+    @labels[index].are_for(question.choices, question.kind is :multiple, @separator)
+  }
+
 pub data Invalid { message: Text }
 
 pub fn parse(text: Str) -> Questionnaire {
