@@ -1078,6 +1078,57 @@ test "choices joined by semicolons make a write-in, and a warning" with scenario
   })
 }
 
+const anonymous_poll = open_poll.replace(`"respondent": ["ID"], `, "")
+
+fn blank_warning(quarter: Str, people: Int) -> Text {
+  if people > 0 {
+    "untangle: {quarter}: blank rows counted as people: {people}\n"
+  } else {
+    ""
+  }
+}
+
+test "rows of blanks are still people, with a warning" with scenarios {
+  stdout = """
+    question,measure,choice,label,Q1,Q1 %
+    use,base,,,5,
+    use,choice,search,Search,1,20.0
+    use,choice,reports,Reports,0,0.0
+    use,write_in,,,0,0.0
+    use,answered,,,1,20.0
+    use,skipped,,,4,80.0
+    use,ambiguous,,,0,0.0
+    use,unrecognized,,,0,0.0
+    use,not_shown,,,0,
+    use,stray,,,0,
+    use,maybe_shown,,,0,
+
+    """
+  with_tool(() => {
+    expect run_on("counts", anonymous_poll, "Time,Use\n09:00,Search\n,\n09:05,\n , \n\n,\n")
+      == CommandResult { stdout, stderr: "untangle: Q1: blank rows counted as people: 3\n" }
+  })
+}
+
+test "with --finished-only, semicolons and blank rows count only those who are kept"
+    with scenarios {
+  questionnaire = with_finished(anonymous_poll, `{"header": ["Finished"], "no": ["False"]}`)
+  export = "Finished,Use\nTrue,Search;Reports\nFalse,Reports;Search\n,\nFalse,\n"
+  stdout = """
+    quarter,respondent,question,status,choice,label,write_in,cell,splits
+    Q1,2,use,answered,,,Search;Reports,,
+    Q1,4,use,skipped,,,,,
+
+    """
+  stderr = "untangle: Q1: 2 of 4 didn't finish\n"
+    + semicolon_warning("Q1", "use", 1)
+    + blank_warning("Q1", 1)
+  with_tool(() => {
+    expect run_on("answers --finished-only", questionnaire, export)
+      == CommandResult { stdout, stderr }
+  })
+}
+
 // Changes one byte of a file, or cuts the file there.
 test "a damaged file is read or refused, and never crashes the program" (
   is_export: Bool,
