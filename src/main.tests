@@ -1129,6 +1129,48 @@ test "with --finished-only, semicolons and blank rows count only those who are k
   })
 }
 
+table Filling | text: Str {
+  empty       | ""
+  space       | " "
+  invisible   | "\u{a0}\u{200b}"
+  filled      | "Search"
+}
+
+// A line has a cell for each of the columns that its export has, unless it's empty.
+data SparseLine { cells: [Filling; 3], is_empty: Bool }
+type SparseLines = List<SparseLine> where it.size <= 8
+
+// With one column, there's only the question. The second is no question's, and the third says who
+// finished, with a blank for either.
+fn expect_blanks_warned_of(lines: [SparseLine], width: Int, blank_finishes: Bool) {
+  rows =
+    lines.map(line => line.cells[..if line.is_empty { 0 } else { width }].map(cell => cell.text))
+  header = ["Use", "Time", "Finished"][..width].join(",")
+  export = "{header}\n" + rows.map(row => "{row.join(",")}\n").join("")
+  setting =
+    `{"header": ["Finished"], "@": [""]}`.replace("@", if blank_finishes { "yes" } else { "no" })
+  questionnaire = if width == 3 { with_finished(anonymous_poll, setting) } else { anonymous_poll }
+  blanks = rows.count(row => row.size >= 2 and not row.has("Search"))
+  for command in ["answers", "counts"] {
+    for option in ["", " --finished-only"][..if width == 3 { 2 } else { 1 }] {
+      outcome = run_on("{command}{option}", questionnaire, export)
+      warnings = outcome.stderr.lines().filter(line => not line.ends_with("didn't finish"))
+      are_kept = option.is_empty() or blank_finishes
+      expect outcome.exit_code == 0
+      expect warnings == blank_warning("Q1", if are_kept { blanks } else { 0 }).lines()
+    }
+  }
+}
+
+test "in any export, the warning counts just the blank rows that are kept as people" (
+  lines: SparseLines,
+  blank_finishes: Bool,
+) with scenarios {
+  with_tool(() => {
+    for width in 1..=3 { expect_blanks_warned_of(lines, width, blank_finishes) }
+  })
+}
+
 // Changes one byte of a file, or cuts the file there.
 test "a damaged file is read or refused, and never crashes the program" (
   is_export: Bool,
@@ -1455,8 +1497,10 @@ fn retyped_survey(separator: Str?) -> Text {
   "\{\"header_rows\": 1, {setting}\"questions\": [{questions.replace("@", shared)}]}"
 }
 
+fn retyped_text(cell: [Retyped], joint: Str) -> Text { cell.map(part => part.text()).join(joint) }
+
 fn retyped_export(cells: RetypedCells, joint: Str) -> Text {
-  texts = cells.map(cell => cell.map(part => part.text()).join(joint).replace("\"", "\"\""))
+  texts = cells.map(cell => retyped_text(cell, joint).replace("\"", "\"\""))
   "one,many,later\n" + texts.map(text => "\"{text}\",\"{text}\",\"{text}\"\n").join("")
 }
 
@@ -1519,9 +1563,11 @@ test "however labels are retyped, the warnings count just those who look to have
       write_file("Q1.csv", retyped_export(later, joint))
       outcomes = ["answers", "counts"].map(name => run_command("{name} survey.json Q4.csv Q1.csv"))
       records = csv.rows(outcomes[0].stdout, ',')
-      expected = ["Q4", "Q1"].map(name => {
+      expected = [("Q4", earlier), ("Q1", later)].map(((name, cells)) => {
+        semicolons = if separator is none { model_semicolons(records, name) } else { "" }
         model_lookalikes(records, name, separator else ",")
-          + if separator is none { model_semicolons(records, name) } else { "" }
+          + semicolons
+          + blank_warning(name, cells.count(cell => retyped_text(cell, joint).is_blank()))
       })
 
       for outcome in outcomes {
