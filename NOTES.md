@@ -74,6 +74,8 @@ None.
   is such a row if the export has one column, even at the file's end, and is otherwise ignored.
 - A row of blanks that counts as a person has a blank value for `finished`, like any other. One that's
   ignored isn't checked, and isn't among those who didn't finish.
+- The warning of blank rows includes those who didn't finish, unless `--finished-only` leaves them out,
+  even though they're in no base.
 - A value of only whitespace in a list of `finished` is the same as `""`. One list may repeat a value.
 - Rules are decided before how far someone got. So a blank that becomes `maybe_shown` because its page
   is in doubt puts no later rule in doubt.

@@ -97,8 +97,8 @@ error with:
     untangle: Q1: 2 of 5 didn't finish
 
 With `--finished-only`, they leave those people out of the records, counts, totals of flags and warnings
-of write-ins. Their rows are still checked, that line is still printed, and the others keep their ids.
-Every quarter then needs `finished`. `columns` ignores the option.
+of write-ins and blank rows. Their rows are still checked, that line is still printed, and the others keep
+their ids. Every quarter then needs `finished`. `columns` ignores the option.
 
 **Two things can move a base with no warning:**
 - `counts` doesn't warn if quarters differ in their pages, or in the values that `finished` lists.
@@ -131,6 +131,16 @@ These come after the quarter's warnings of write-ins that look like a choice, an
 **There's no such warning** if any `separator` is given, for another mark such as `|`, or if the write-in
 starts with other text, as in `my own;Search`, `search;Reports` and `Search ;Reports`. If the question
 takes no write-in, the cell is `unrecognized` instead.
+
+## Blank rows
+Without `respondent`, a row of blank cells is a person who answered nothing, though it may only have been
+cleared in a spreadsheet. So `answers` and `counts` end the quarter's lines with a warning, and exit with 0:
+
+    untangle: Q1: blank rows counted as people: 3
+
+If they aren't people, delete the rows, or name a column of ids. **There's no warning** if the export has
+just one column, or for a row that has text in any column, even one that no question names. So a row
+that's cleared but for its date is a person, and so is a row of totals, with no warning.
 
 ## Columns that change between quarters
 Each export finds its own columns, so they may move, and their headings may change. But where several
@@ -265,8 +275,9 @@ export, and with just those that follow its questionnaire, is only tested.
 
 **Rows.** If an export is accepted, its first `header_rows` rows decide the columns. Each later row is one
 respondent, but for the blank ones that NOTES.md says are ignored. Each question gets the cell in its
-column, unchanged, and whether they finished is read from their own row. Reading their ids, and
-accepting good rows, are only tested.
+column, unchanged, and whether they finished is read from their own row. They're marked as a blank row
+exactly if it has two or more cells, all blank. Adding those up for the warning is only tested, and so are
+reading their ids and accepting good rows.
 
 **Quarters.** `counts` has just one row for each thing that any quarter asked or offered. Under a
 quarter's name is that quarter's count and percentage, or blanks if it didn't ask or offer that. Only a
@@ -280,6 +291,7 @@ The tests of the rest:
 - Generated exports have three rows of merged, repeated and clashing headers, and each has to be read
   from the right columns or refused. Changing each cell's case and spacing has to change nothing.
 - Generated runs of exports gain and lose columns, and just those that clash have to be refused.
+- Generated exports have blank, invisible and empty rows, and the warning has to count just those kept.
 - Each kind of question is tried with each kind of cell in the last header row, and the model of splits
   also checks which cells have a split with no write-in.
 - Generated surveys change their questions, choices, wording, lists of labels, rules, pages and

@@ -7,7 +7,12 @@ import ./questionnaires { Header, Invalid, Positive, Questionnaire }
 
 // `cells` has one cell for each question, in the questionnaire's order. If that has no `finished`,
 // everyone is taken to have finished.
-pub data Respondent { id: Text, cells: List<Text>, has_finished: Bool = true }
+pub data Respondent {
+  id: Text,
+  cells: List<Text>,
+  has_finished: Bool = true,
+  is_blank_row: Bool = false,  // whether their row has several cells, and all are blank
+}
 
 // Where the respondent's id is, where it says whether they finished, and where each question is.
 pub data Layout { respondent: Int?, finished: Int?, questions: List<Int>, width: Int }
@@ -69,6 +74,10 @@ spec fn sees_every_row(reader: csv.Reader) -> Bool {
 // Without ids, any row is a person, except for an empty line where a row needs several cells.
 spec fn Layout.is_person(self, row: [[u8]]) -> Bool {
   if @respondent is none { return @width == 1 or row.size != 1 or row[0].size > 0 }
+  has_text(row)
+}
+
+spec fn has_text(row: [[u8]]) -> Bool {
   any cell in row {
     any char in utf8_chars(cell) { not is_blank_char(char) }
   }
@@ -85,6 +94,7 @@ spec fn Layout.says_finished(self, has_finished: Bool, row: [[u8]], finished: Fi
 spec fn Layout.is_read_from(self, person: Respondent, row: [[u8]], finished: Finished?) -> Bool {
   row.size == @width
     and @says_finished(person.has_finished, row, finished)
+    and person.is_blank_row == (@width >= 2 and not has_text(row))
     and person.cells.size == @questions.size
     and every index, column in @questions {
       row.get(column) is some(cell) and person.cells[index] == cell
@@ -125,7 +135,8 @@ fn take_respondents(
     number = reader.row_number
 
     // Where there are no ids, a row of blanks may be someone who skipped everything.
-    if layout.respondent is not none and row.all(cell => cell.is_blank()) { continue }
+    is_blank = row.all(cell => cell.is_blank())
+    if layout.respondent is not none and is_blank { continue }
     if layout.width != 1 and row is [only] and only.is_empty() { continue }
     if row.size != layout.width {
       fail row_problem(number, "the header has {layout.width} cells, but this row has {row.size}")
@@ -145,7 +156,12 @@ fn take_respondents(
 
     row_by_id[id] = number
     cells = layout.questions.map(column => copy row[column])
-    respondents.push(Respondent { id, cells, has_finished })
+    respondents.push(Respondent {
+      id,
+      cells,
+      has_finished,
+      is_blank_row: is_blank and row.size > 1,
+    })
   }
 
   respondents

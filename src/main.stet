@@ -54,6 +54,7 @@ fn print_answers(all: [Quarter], print_row: PrintRow) {
     report_turnout(quarter)
     report_flags(quarter.name, status => totals.get(status) else 0)
     for warning in alike.warnings(quarter.questionnaire) { report(warning.message(quarter.name)) }
+    report_blank_rows(quarter)
   }
 }
 
@@ -64,6 +65,7 @@ fn print_counts(all: [Quarter], print_row: PrintRow) {
     report_turnout(all[index])
     report_flags(quarter.name, status => quarter.with_status(status))
     for warning in quarter.warnings { report(warning.message(quarter.name)) }
+    report_blank_rows(all[index])
   }
 
   for caveat in counts.caveats(counted) { report(caveat) }
@@ -99,6 +101,13 @@ fn report_flags(quarter: Str, total: fn(Status) -> Int) {
   flags = Status.all.filter(status => status.is_flagged and total(status) > 0)
   totals = flags.map(status => "{total(status)} {status.name}")
   if not totals.is_empty() { report("{quarter}: flagged {totals.join(", ")}") }
+}
+
+fn report_blank_rows(quarter: Quarter) {
+  people = quarter.respondents.count(person => person.is_blank_row)
+  if people > 0 {
+    report("{quarter.name}: blank rows counted as people: {people}")
+  }
 }
 
 // Control characters are escaped, since a message may quote an export.
