@@ -1171,6 +1171,33 @@ test "in any export, the warning counts just the blank rows that are kept as peo
   })
 }
 
+// Users rate 25 features, and "stay" is for those who gave a 1 or a 2, and not a 1.
+fn grid_survey() -> Text {
+  rows = List.filled_by(25, n => "f{n + 1}")
+  scale = `"1": "1", "2": "2", "3": "3", "4": "4", "5": "5"`
+  [low, lowest] = [`"1", "2"`, `"1"`].map(ids => {
+    tests = rows.map(row => "\{\"chose\": \{\"question\": \"{row}\", \"any_of\": [{ids}]}}")
+    "\{\"any\": [{tests.join(", ")}]}"
+  }) else panic("there are two")
+
+  stay = yes_or_no("stay")
+    .replace(`"id"`, "\"shown_if\": \{\"all\": [{low}, \{\"not\": {lowest}}]}, \"id\"")
+  use = yes_or_no("use").replace("Yes", "I'm a user")
+  grid = rows.map(row => yes_or_no(row, "use").replace(`"yes": "Yes", "no": "No"`, scale))
+  survey_of([use] + grid + [stay])
+}
+
+test "one flagged cell before a grid of ratings is no trouble" with scenarios {
+  header = "ID,use,{List.filled_by(25, n => "f{n + 1}").join(",")},stay\n"
+  rows = ["4", "2", "1"].map(rating => "r{rating},I’m a user,{"{rating},".repeat(24)}1,\n")
+  with_tool(() => {
+    outcome = run_on("answers", grid_survey(), header + rows.join(""))
+    expect outcome.stdout.lines().filter(line => line.contains(",stay,"))
+      == ["Q1,r4,stay,not_shown,,,,,", "Q1,r2,stay,maybe_shown,,,,,", "Q1,r1,stay,not_shown,,,,,"]
+    expect outcome.stderr == "untangle: Q1: flagged 3 unrecognized, 76 maybe_shown\n"
+  })
+}
+
 // Changes one byte of a file, or cuts the file there.
 test "a damaged file is read or refused, and never crashes the program" (
   is_export: Bool,
