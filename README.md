@@ -301,6 +301,8 @@ The tests of the rest:
   `--finished-only` has to print what deleting their rows does.
 - Generated surveys change their rules while the same people take them. Each base that differs has to
   get a warning, and the warnings have to be just those of a separate model.
+- Generated rules are padded with 30 cells in doubt that can't matter, and have to be decided quickly, and
+  just as trying every reading decides them. So does a follow-up to a grid of over 40 ratings.
 - Generated exports have retyped labels, joined by commas, spaces or semicolons, and both commands'
   warnings have to be those that a separate model works out from the records.
 - test/large.py compares the built program's records and counts with what 100,000 simulated people
@@ -308,5 +310,6 @@ The tests of the rest:
 
 Exports are held in memory. A million respondents to nine questions take about 6 seconds and 560 MB.
 A contrived questionnaire can take exponential time and memory, if dozens of its labels overlap and
-their choices recur in a cell, or if one rule entangles 20 or so of a person's ambiguous cells. With 17
-sets of labels like `A`, `B` and `A, B`, one cell that has all 51 takes 2.8 GB.
+their choices recur in a cell, or if one rule entangles 20 or so of a person's `ambiguous` or `maybe_shown`
+cells. A cell only counts there if its doubt leaves several parts of the rule open. With 17 sets of labels
+like `A`, `B` and `A, B`, one cell that has all 51 takes 2.8 GB.

@@ -2,7 +2,7 @@
 part proofs/rules
 
 import json { Json }
-import ./responses { Content, Response, Truth, both, opposite }
+import ./responses { Content, Response, Truth, both }
 import ./splitting { Split }
 
 // Questions and choices are named by their ids.
@@ -86,8 +86,20 @@ pub fn Rule.evaluate(self, earlier: Map<Text, Response>) -> Truth {
   claim if result is :maybe { names_a_doubt(self, earlier) }
   claim if result is :maybe { could_go_either_way(self, earlier) }
 
+  match @reduce(earlier) {
+    :decided(is_met) => Truth.of(is_met)
+    :open(_) => :maybe
+  }
+}
+
+// A rule's outcome, or else what's left of the rule without its parts that are decided.
+type Reduced = decided(is_met: Bool) | open(Rule)
+
+fn Rule.reduce(self, earlier: Map<Text, Response>) -> Reduced {
+  claim result.stands_for(self, earlier)
+
   proof simple_rule_is_exact(self, earlier)
-  match self {
+  truth = match self {
     :chose(chose) => {
       response = response_to(chose.question, earlier)
       both(response.shown, has_choice(response.content, chose.any_of))
@@ -100,34 +112,51 @@ pub fn Rule.evaluate(self, earlier: Map<Text, Response>) -> Truth {
       response = response_to(question, earlier)
       both(response.shown, has_write_in(response.content))
     }
-    :all(rules) => @combine(rules, false, earlier)
-    :any(rules) => @combine(rules, true, earlier)
-    :negated(rule) => opposite(rule.evaluate(earlier))
+    :all(rules) => return @combine(rules, false, earlier)
+    :any(rules) => return @combine(rules, true, earlier)
+    :negated(rule) => return rule.reduce(earlier).negated()
+  }
+
+  if truth is :maybe { :open(self) } else { :decided(truth is :yes) }
+}
+
+fn Reduced.negated(take self) -> Reduced {
+  match take self {
+    :decided(is_met) => :decided(not is_met)
+    :open(rest) => :open(:negated(rest))
   }
 }
 
-// Evaluates an `all` or an `any` of `rules`. One whose outcome is `decisive` settles it.
-fn Rule.combine(self, rules: [Rule], decisive: Bool, earlier: Map<Text, Response>) -> Truth {
+// Reduces an `all` or an `any` of `rules`. One whose outcome is `decisive` settles it.
+fn Rule.combine(self, rules: [Rule], decisive: Bool, earlier: Map<Text, Response>) -> Reduced {
   proved require is_made_of(self, rules, decisive)
-  claim is_sound(result, self, earlier)
-  claim if result is :maybe { is_open(self, earlier) }
+  claim result.stands_for(self, earlier)
 
   var open = List<Rule>()
   for index, rule in rules {
     invariant are_open_parts(open, rules[..index], decisive, earlier)
 
-    truth = rule.evaluate(earlier)
-    if truth == Truth.of(decisive) { return truth }
-    if truth is :maybe { open.push(rule) }
+    match rule.reduce(earlier) {
+      :decided(is_met) => if is_met == decisive { return :decided(decisive) }
+      :open(rest) => open.push(rest)
+    }
   }
 
-  if open.is_empty() { return Truth.of(not decisive) }
+  if open.is_empty() { return :decided(not decisive) }
 
-  // Parts that are each in doubt can only settle it together if they ask about the same cell.
-  if shared_doubt(open, earlier) is some(question) { return @try_readings(question, earlier) }
+  // Parts that are each in doubt can only settle it together if they ask about the same cell. Each
+  // cell that's tried may double the work, so only those that are left in them count.
+  shared = shared_doubt(open, earlier)
+  spec parts = open
+  rest: Rule = if decisive { :any(open) } else { :all(open) }
+  if shared is some(question) {
+    truth = rest.try_readings(question, earlier)
+    if truth is not :maybe { return :decided(truth is :yes) }
+  } else {
+    proof separate_doubts_stay(rest, parts, decisive, earlier)
+  }
 
-  proof separate_doubts_stay(self, rules, decisive, open, earlier)
-  :maybe
+  :open(rest)
 }
 
 // Finds a question that has several readings, and that several of the rules name.

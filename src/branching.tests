@@ -163,7 +163,7 @@ fn Outline.model(self, readings: [Response]) -> Truth {
       @rule(:any([])).evaluate(Map.of_pairs([("{subject.name}", readings[Int(subject)])]))
     :all(parts) => Truth.all[parts.map(part => Int(part.model(readings))).min() else 2]
     :any(parts) => Truth.all[parts.map(part => Int(part.model(readings))).max() else 0]
-    :negated(part) => opposite(part.model(readings))
+    :negated(part) => Truth.all[2 - Int(part.model(readings))]
   }
 }
 

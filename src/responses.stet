@@ -15,12 +15,6 @@ pub table both(first: Truth, second: Truth) -> Truth {
   _    | _    => :maybe
 }
 
-pub table opposite(truth: Truth) -> Truth {
-  :no    => :yes
-  :maybe => :maybe
-  :yes   => :no
-}
-
 pub type Several = List<Split> where it.size >= 2
 
 // What a cell holds.

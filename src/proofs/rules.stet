@@ -17,13 +17,30 @@ spec fn is_open(rule: Rule, found: Map<Text, Response>) -> Bool {
 
 spec fn is_made_of(rule: Rule, parts: [Rule], decisive: Bool) -> Bool {
   (every given: Given {
-    (holds(rule, given) == decisive) == any inner in parts { holds(inner, given) == decisive }
+    (holds(rule, given) == decisive) == settle(parts, decisive, given)
   })
     and every id: Text {
       every inner in parts {
         if names(inner, id) { names(rule, id) }
       }
     }
+}
+
+spec fn Reduced.stands_for(self, rule: Rule, found: Map<Text, Response>) -> Bool {
+  match self {
+    :decided(is_met) => is_sound(Truth.of(is_met), rule, found)
+    :open(rest) => is_open(rest, found)
+      and (every id: Text {
+        if names(rest, id) { names(rule, id) }
+      })
+      and every given: Given {
+        if are_possible(found, given) { holds(rest, given) == holds(rule, given) }
+      }
+  }
+}
+
+spec fn settle(parts: [Rule], decisive: Bool, given: Given) -> Bool {
+  any inner in parts { holds(inner, given) == decisive }
 }
 
 spec fn are_open_parts(
@@ -33,10 +50,16 @@ spec fn are_open_parts(
   found: Map<Text, Response>,
 ) -> Bool {
   (every rule in open {
-    is_open(rule, found) and any inner in parts { identical(inner, rule) }
+    is_open(rule, found) and every id: Text {
+      if names(rule, id) {
+        any inner in parts { names(inner, id) }
+      }
+    }
   })
-    and every inner in parts {
-      not can_be(inner, decisive, found) or any rule in open { identical(inner, rule) }
+    and every given: Given {
+      if are_possible(found, given) {
+        settle(open, decisive, given) == settle(parts, decisive, given)
+      }
     }
 }
 
@@ -280,12 +303,11 @@ spec fn all_are(rules: [Rule], outcome: Bool, found: Map<Text, Response>, given:
 
 proof fn separate_doubts_stay(
   rule: Rule,
-  parts: [Rule],
-  decisive: Bool,
   open: [Rule],
+  decisive: Bool,
   found: Map<Text, Response>,
 ) {
-  require is_made_of(rule, parts, decisive) and are_open_parts(open, parts, decisive, found)
+  require is_made_of(rule, open, decisive) and every inner in open { is_open(inner, found) }
   require open.size > 0 and share_no_doubt(open, found)
   claim is_open(rule, found)
 
