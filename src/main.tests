@@ -1198,6 +1198,39 @@ test "one flagged cell before a grid of ratings is no trouble" with scenarios {
   })
 }
 
+test "a write-in before 250 labels in five lists is no trouble" with scenarios {
+  labels = List.filled_by(250, n => "C{n}")
+  lists = List.filled_by(5, region => {
+    "\"region{region}\": {json.encode(List.filled_by(50, n => copy labels[5 * n + region]))}"
+  })
+
+  all = labels.join(", ")
+  cells = List.filled(30, "my own, {all}") + ["{all}, my own", "C0, C5"]
+  export = "ID,Use\n" + List.filled_by(32, n => "r{n},\"{cells[n]}\"\n").join("")
+  stdout = """
+    question,measure,choice,label,Q1,Q1 %
+    use,base,,,32,
+    use,choice,region0,C0,2,6.3
+    use,choice,region1,C1,1,3.1
+    use,choice,region2,C2,1,3.1
+    use,choice,region3,C3,1,3.1
+    use,choice,region4,C4,1,3.1
+    use,write_in,,,1,3.1
+    use,answered,,,2,6.3
+    use,skipped,,,0,0.0
+    use,ambiguous,,,30,93.8
+    use,unrecognized,,,0,0.0
+    use,not_shown,,,0,
+    use,stray,,,0,
+    use,maybe_shown,,,0,
+
+    """
+  with_tool(() => {
+    expect run_on("counts", use_poll("multiple", "\{{lists.join(", ")}}", write_in: true), export)
+      == CommandResult { stdout, stderr: "untangle: Q1: flagged 30 ambiguous\n" }
+  })
+}
+
 // Changes one byte of a file, or cuts the file there.
 test "a damaged file is read or refused, and never crashes the program" (
   is_export: Bool,
