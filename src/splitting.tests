@@ -155,8 +155,8 @@ test "a write-in of 100,000 pieces is no trouble, even after 500,000 spaces" {
 }
 
 // The search's time and memory go on its drafts.
-fn drafts_kept(labels: [Text], cell: Str, limit: Limit) -> Int {
-  search = splitter(labels).search(cell, limit)
+fn drafts_kept(tested: Splitter, cell: Str, limit: Limit) -> Int {
+  search = tested.search(cell, limit)
   List.filled_by(search.groups.size, end => search.drafts_at(end).size).sum()
 }
 
@@ -164,7 +164,48 @@ test "a write-in that repeats the list of choices is no trouble" {
   labels = List.filled_by(40, n => "c{n}")
   cell = "mine" + ", {labels.join(", ")}".repeat(each(2, 10))
   expect splitter(labels).splits(cell, 99).size == 41
-  expect drafts_kept(labels, cell, 17) <= 18 * 41
+  expect drafts_kept(splitter(labels), cell, 17) <= 18 * 41
+}
+
+type Many = Int where 1 <= it <= 80
+
+// Shares out some labels among lists, in runs of `run`.
+fn shared_out(labels: [Text], lists: Int, run: Int) -> Splitter {
+  var by_list = Map<Int, List<Text>>()
+  for index, label in labels { by_list.get_or_insert(index / run % lists, []).push(label) }
+  grouped(by_list.values())
+}
+
+test "however labels are shared out, more of them after a write-in take no more drafts" (
+  before: Many?,
+  after: Many,
+  lists: Many,
+  run: Many,
+) {
+  start = before else 0
+  labels = List.filled_by(start + after, n => "c{n}")
+  tested = shared_out(labels, lists, run)
+  cell = (labels[..start] + ["mine"] + labels[start..]).join(", ")
+  limit = each(2, 17)
+  expect drafts_kept(tested, cell, limit) <= start + 1 + limit * (limit + 1) / 2
+
+  // The longest write-ins come first.
+  expect tested.splits(cell, limit).map(one => "{one.write_in else ""}")
+    == List.filled_by(min(limit, after + 1), rest => {
+      (["mine"] + labels[start..labels.size - rest]).join(", ")
+    })
+}
+
+test "nor do they if a few overlap, or the write-in has a label too" (lists: Many, at: Many) {
+  labels = List.filled_by(120, n => "c{n}")
+  tested = shared_out(labels + ["c{at}, c{at + 1}", "c110, c111"], lists, 1)
+  expect drafts_kept(tested, "mine, c{at}, {labels.join(", ")}", 17) <= 400
+}
+
+test "a split with many labels may be listed early, if a label can be read in two places" {
+  tested = grouped([["a", "d, c"], ["a, c, d", "c, b, b", "c, c"], ["b"], ["c", "d, c, b"], ["d"]])
+  found = tested.splits("a, c, d, mine, d, c, d, c, b, b, c, c, b, a, d, c", 6)
+  expect found.find_where(one => one.write_in == "mine, d") == 4
 }
 
 // Some of a cell's text, and the byte at which it starts.
@@ -256,7 +297,7 @@ test "if no labels overlap, a longer cell takes no more drafts" (pieces: List<Wo
   texts = pieces.map(piece => if piece is some(word) { labels[Int(word)] } else { "mine" })
   if not texts.is_empty() {
     limit = each(2, 17)
-    expect drafts_kept(labels, texts.join(", "), limit) <= (limit + 1) * (labels.size + 1)
+    expect drafts_kept(splitter(labels), texts.join(", "), limit) <= (limit + 1) * (labels.size + 1)
   }
 }
 
