@@ -5,21 +5,28 @@ part of splitting
 // It's none where there's no way on.
 type Needs = List<Set<Label>?>
 
-// Whether labels alone lead from the piece `first` to the cell's end, with none of them twice.
-spec fn can_finish(matches: [List<Match>], first: Int) -> Bool {
-  any parse: Parse {
-    is_chain(matches, parse.after, first, matches.size) and are_distinct(parse.after)
+// For each piece, and for the cell's end, a number of labels that every way on from there has at
+// least. It's none where there's no way on.
+type Endings = List<Int?>
+
+// Whether these labels alone lead from the piece `first` to the cell's end, with none of them
+// twice.
+spec fn is_ending(matches: [List<Match>], labels: [Label], first: Int) -> Bool {
+  is_chain(matches, labels, first, matches.size) and are_distinct(labels)
+}
+
+spec fn has_every_ending(endings: [Int?], matches: [List<Match>]) -> Bool {
+  endings.size == matches.size + 1 and every first, fewest in endings {
+    every parse: Parse {
+      if is_ending(matches, parse.after, first) {
+        fewest is some(size) and size <= parse.after.size
+      }
+    }
   }
 }
 
-spec fn has_every_ending(may_finish: [Bool], matches: [List<Match>]) -> Bool {
-  may_finish.size == matches.size + 1
-    and every first, is_possible in may_finish { is_possible or not can_finish(matches, first) }
-}
-
-// Returns false for each piece from which choices surely can't reach the end. If no labels overlap,
-// that's all but the cell's last run of different labels.
-fn possible_endings(matches: [List<Match>]) -> List<Bool> {
+// If no labels overlap, there's only a way on from the cell's last run of different labels.
+fn possible_endings(matches: [List<Match>]) -> Endings {
   proved require go_forward(matches)
   claim has_every_ending(result, matches)
 
@@ -33,7 +40,7 @@ fn possible_endings(matches: [List<Match>]) -> List<Bool> {
   }
 
   proof no_ending_is_missed(needs, matches)
-  needs.map(needed => needed is not none)
+  needs.map(needed => needed?.size)
 }
 
 // Returns the labels that are needed whichever of these matches is taken.
@@ -53,4 +60,31 @@ fn needed_for(starting_here: [Match], needs: Needs) -> Set<Label>? {
   }
 
   common
+}
+
+// Whether a label in an ending of fewer than `limit` may also be read in another place, either
+// after the piece `first`, or by just some of the `drafts` that end there. Two drafts can then have
+// the same key from different places, so one with a long ending may be listed before those with
+// short ones.
+fn is_tangled(
+  matches: [List<Match>],
+  endings: Endings,
+  drafts: [Draft],
+  first: Size,
+  limit: Limit,
+) -> Bool {
+  var seen = Set<Label>()
+  if drafts.size > 1 {
+    for draft in drafts { seen.add_all(draft.labels) }
+  }
+
+  for start in first + 1..matches.size {
+    if endings[start] is none { continue }
+    for found in matches[start] {
+      rest = endings[found.end] else continue
+      if not seen.add(found.label) and rest < limit { return true }
+    }
+  }
+
+  false
 }

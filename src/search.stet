@@ -159,17 +159,23 @@ fn Search.add_choice(edit self, start: Size, found: Match) {
 }
 
 // Tries a write-in from the piece `first` to each later piece at which it may end.
+//
+// A write-in could also take in each label after it, so an ending of `limit` labels means that
+// there are `limit` splits with shorter ones. Those are listed first, and the long one needn't be
+// tried.
 fn Search.add_write_ins(edit self, first: Size, cell: Str, pieces: [Span]) {
   claim @grew_from(old self, first + 1) and @adds_write_ins_to(old self, first, cell, pieces)
   claim every draft: Draft {
     if @holds(draft, first) { @has_typed_after(draft, first, pieces.size, cell, pieces) }
   }
 
-  may_finish = possible_endings(@matches)
+  endings = possible_endings(@matches)
   drafts = @drafts_at(first)
+  skips_long =
+    pieces.size - first > @limit and not is_tangled(@matches, endings, drafts, first, @limit)
   for index, draft in drafts {
     spec before = self
-    @add_write_ins_after(draft, first, cell, pieces, may_finish)
+    @add_write_ins_after(draft, first, cell, pieces, endings, skips_long)
     prove every done in 0..index {
       @has_typed_after(drafts[done], first, pieces.size, cell, pieces)
     } by {
@@ -184,9 +190,10 @@ fn Search.add_write_ins_after(
   first: Size,
   cell: Str,
   pieces: [Span],
-  may_finish: [Bool],
+  endings: Endings,
+  skips_long: Bool,
 ) {
-  proved require @holds(draft, first) and has_every_ending(may_finish, @matches)
+  proved require @holds(draft, first) and has_every_ending(endings, @matches)
   claim @grew_from(old self, first + 1) and @adds_write_ins_to(old self, first, cell, pieces)
   claim @has_typed_after(draft, first, pieces.size, cell, pieces)
 
@@ -203,7 +210,8 @@ fn Search.add_write_ins_after(
     proof checking_more(cell, start, checked, end, is_blank)
     is_blank = is_blank and added.is_blank()
     checked = end
-    if not may_finish[last + 1] { continue }
+    fewest = endings[last + 1] else continue
+    if skips_long and fewest >= @limit and not is_blank { continue }
 
     spec before = self
     write_in = if is_blank { none } else { Span { start, end } }

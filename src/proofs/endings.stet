@@ -56,14 +56,13 @@ proof fn chain_meets_needs(
 proof fn no_ending_is_missed(needs: [Set<Label>?], matches: [List<Match>]) {
   require are_needs_from(needs, matches, 0)
   claim every first in 0..needs.size {
-    if can_finish(matches, first) { needs[first] is not none }
-  }
-
-  prove every first: Int, parse: Parse {
-    if is_chain(matches, parse.after, first, matches.size) and are_distinct(parse.after) {
-      meets(parse.after, needs, first)
+    every parse: Parse {
+      if is_ending(matches, parse.after, first) {
+        needs[first] is some(needed) and needed.size <= parse.after.size
+      }
     }
   } by {
     chain_meets_needs(needs, matches, parse.after, [], first, matches.size)
+    if needs[first] is some(needed) { pigeonhole(needed.keys(), label => label, parse.after) }
   }
 }

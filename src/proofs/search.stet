@@ -313,7 +313,7 @@ proof fn continuing_twice(a: Search, b: Search, c: Search, first_end: Int, later
 }
 
 // Each write-in from the piece `first` up to the piece `most` has been tried after this draft,
-// unless it leads nowhere.
+// if it's blank or has a short ending.
 spec fn Search.has_typed_after(
   self,
   draft: Draft,
@@ -323,8 +323,14 @@ spec fn Search.has_typed_after(
   pieces: [Span],
 ) -> Bool {
   every end in first + 1..most + 1 {
-    not can_finish(@matches, end)
+    not @is_worth_trying(write_in_at(cell, pieces, first, end), end)
       or @stands_for(draft.labels.keys(), write_in_at(cell, pieces, first, end), end)
+  }
+}
+
+spec fn Search.is_worth_trying(self, write_in: Span?, end: Int) -> Bool {
+  any parse: Parse {
+    is_ending(@matches, parse.after, end) and (write_in is none or parse.after.size < @limit)
   }
 }
 
