@@ -24,6 +24,15 @@ proof fn pieces_are_in_order(splitter: Splitter, cell: Str, first: Int, last: In
   if first < last { pieces_are_in_order(splitter, cell, first, last - 1) }
 }
 
+proof fn pieces_end_in_order(splitter: Splitter, cell: Str, first: Int, last: Int) {
+  spec pieces = splitter.pieces(cell)
+
+  require 0 <= first < last < pieces.size
+  claim pieces[first].end < pieces[last].end
+
+  pieces_are_in_order(splitter, cell, first + 1, last)
+}
+
 proof fn trimming_keeps_commas(text: [u8]) {
   claim marks_in(text.trim(), none) == marks_in(text, none)
 
@@ -75,4 +84,36 @@ proof fn checking_more(cell: Str, start: Int, middle: Int, end: Int, is_blank: B
   head = cell.bytes[start..middle]
   tail = cell.bytes[middle..end]
   prove cell.bytes[start..end] == head + tail
+}
+
+proof fn piece_is_run(splitter: Splitter, cell: Str, index: Int) {
+  spec pieces = splitter.pieces(cell)
+
+  require 0 <= index < pieces.size
+  claim is_run(cell, pieces[index].start, pieces[index].end)
+
+  mark = mark_of(splitter.separator)
+  if index + 1 < pieces.size { utf8_match(cell, mark, pieces[index].end) }
+  if index > 0 {
+    utf8_match(cell, mark, pieces[index - 1].end)
+    utf8_match(cell, " ", pieces[index - 1].end + 1)
+  }
+}
+
+// A write-in that isn't blank still isn't, if it takes in more pieces.
+proof fn text_stays_text(splitter: Splitter, cell: Str, first: Int, end: Int, later: Int) {
+  spec pieces = splitter.pieces(cell)
+
+  require 0 <= first < end <= later <= pieces.size
+  require write_in_at(cell, pieces, first, end) is not none
+  claim write_in_at(cell, pieces, first, later) is not none
+
+  if end < later {
+    pieces_end_in_order(splitter, cell, end - 1, later - 1)
+    piece_is_run(splitter, cell, first)
+    piece_is_run(splitter, cell, end - 1)
+    piece_is_run(splitter, cell, later - 1)
+    start = pieces[first].start
+    checking_more(cell, start, pieces[end - 1].end, pieces[later - 1].end, false)
+  }
 }

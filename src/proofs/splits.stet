@@ -225,6 +225,18 @@ proof fn is_not_made_up(
   }
 }
 
+spec fn Splitter.is_short(self, cell: Str, parse: Parse, limit: Int) -> Bool {
+  parse.after.size < limit or @write_in_of(cell, parse) is none
+}
+
+spec fn Splitter.finds_short(self, cell: Str, search: Search) -> Bool {
+  every parse: Parse {
+    if @is_parse(cell, parse) and @is_short(cell, parse, search.limit) {
+      @is_found(cell, parse, search)
+    }
+  }
+}
+
 proof fn is_not_missed(
   splitter: Splitter,
   cell: Str,
@@ -235,6 +247,7 @@ proof fn is_not_missed(
   parse: Parse,
 ) {
   require splitter.goes_on(cell, plain, typed, search, stuck) and splitter.is_parse(cell, parse)
+  require splitter.is_short(cell, parse, search.limit)
   claim splitter.is_found(cell, parse, search)
 
   write_in = splitter.write_in_of(cell, parse)
@@ -245,6 +258,90 @@ proof fn is_not_missed(
   takes_step(typed, Step { start: stuck, end: parse.end, added: [], write_in }, parse.before, none)
   still_stands_for(typed, search, stuck + 2, parse.before, write_in, parse.end)
   follows_chain(search, parse.before, write_in, parse.after, parse.end, search.matches.size)
+}
+
+// A write-in that takes in the labels `head` leaves a valid split.
+proof fn write_in_may_grow(
+  splitter: Splitter,
+  cell: Str,
+  search: Search,
+  parse: Parse,
+  head: [Label],
+  longer: Parse,
+) {
+  require splitter.are_matches(cell, search.matches) and splitter.is_parse(cell, parse)
+  require longer.before == parse.before and longer.first == parse.first
+  require head + longer.after == parse.after and parse.end <= longer.end <= search.matches.size
+  require is_chain(search.matches, longer.after, longer.end, search.matches.size)
+  require splitter.write_in_of(cell, parse) is not none and parse.first < parse.end
+  claim splitter.is_parse(cell, longer)
+  claim splitter.write_in_of(cell, longer) is some(span)
+    and span.end == splitter.pieces(cell)[longer.end - 1].end
+
+  chains_list_labels(splitter, cell, search.matches, longer.after, longer.end, search.matches.size)
+  prove are_distinct(longer.labels())
+  text_stays_text(splitter, cell, parse.first, parse.end, longer.end)
+}
+
+// These are different finished drafts, whose write-ins all end after the byte `end`.
+spec fn Search.type_past(self, crowd: [Draft], end: Int) -> Bool {
+  are_different(crowd) and every draft in crowd {
+    @holds(draft, @matches.size) and draft.write_in is some(span) and span.end > end
+  }
+}
+
+// This is why a long ending needn't be tried. Going back from the cell's end, each of its labels
+// starts a short ending, and `crowd` has a split for each of those so far.
+proof fn shorter_endings_crowd(
+  splitter: Splitter,
+  cell: Str,
+  search: Search,
+  parse: Parse,
+  head: [Label],
+  tail: [Label],
+  middle: Int,
+  crowd: [Draft],
+) {
+  spec size = search.matches.size
+  spec pieces = splitter.pieces(cell)
+
+  require splitter.are_matches(cell, search.matches) and splitter.finds_short(cell, search)
+  require splitter.is_parse(cell, parse) and not splitter.is_short(cell, parse, search.limit)
+  require 0 <= parse.first < parse.end <= middle <= size and head + tail == parse.after
+  require is_chain(search.matches, head, parse.end, middle)
+  require is_chain(search.matches, tail, middle, size)
+  require crowd.size == tail.size <= size - middle
+  require search.type_past(crowd, pieces[middle - 1].end)
+  decreases head.size
+  claim search.is_crowded(parse.labels(), size)
+
+  if crowd.size >= search.limit {
+    prove search.is_crowd(crowd, parse.labels(), size)
+  } else if not search.is_crowded(parse.labels(), size) {
+    longer = Parse { before: parse.before, first: parse.first, end: middle, after: tail }
+    write_in_may_grow(splitter, cell, search, parse, head, longer)
+    prove splitter.is_found(cell, longer, search)
+    prove every other: List<Draft> {
+      if search.is_crowd(other, longer.labels(), size) {
+        search.is_crowd(other, parse.labels(), size)
+      }
+    }
+
+    label = head[head.size - 1]
+    rest = head[..head.size - 1]
+    prove every draft: Draft, start: Int {
+      if search.is_kept(draft, longer.labels(), splitter.write_in_of(cell, longer), size)
+          and is_chain(search.matches, rest, parse.end, start)
+          and is_chain(search.matches, [label], start, middle) {
+        search.is_crowded(parse.labels(), size)
+      }
+    } by {
+      chains_join(search.matches, [label], tail, start, middle, size)
+      pieces_end_in_order(splitter, cell, start - 1, middle - 1)
+      more = crowd + [draft]
+      shorter_endings_crowd(splitter, cell, search, parse, rest, [label] + tail, start, more)
+    }
+  }
 }
 
 proof fn solved_with_write_in(
@@ -268,9 +365,21 @@ proof fn solved_with_write_in(
   }
 
   prove every parse: Parse {
-    if splitter.is_parse(cell, parse) { splitter.is_found(cell, parse, search) }
+    if splitter.is_parse(cell, parse) and splitter.is_short(cell, parse, search.limit) {
+      splitter.is_found(cell, parse, search)
+    }
   } by {
     is_not_missed(splitter, cell, plain, typed, search, stuck, parse)
+  }
+
+  prove every parse: Parse {
+    if splitter.is_parse(cell, parse) and not splitter.is_short(cell, parse, search.limit) {
+      splitter.is_found(cell, parse, search)
+    }
+  } by {
+    size = search.matches.size
+    chains_list_labels(splitter, cell, search.matches, parse.after, parse.end, size)
+    shorter_endings_crowd(splitter, cell, search, parse, parse.after, [], size, [])
   }
 }
 
