@@ -307,9 +307,20 @@ The tests of the rest:
   warnings have to be those that a separate model works out from the records.
 - test/large.py compares the built program's records and counts with what 100,000 simulated people
   really did. One in four of them quit, and two of the choices have two labels.
+- However generated labels are shared out among lists, the search's work mustn't grow with the number
+  of them after a write-in. test/speed.py times the built program on those, and on the grid.
 
+## Limits on speed
 Exports are held in memory. A million respondents to nine questions take about 6 seconds and 560 MB.
-A contrived questionnaire can take exponential time and memory, if dozens of its labels overlap and
-their choices recur in a cell, or if one rule entangles 20 or so of a person's `ambiguous` or `maybe_shown`
-cells. A cell only counts there if its doubt leaves several parts of the rule open. With 17 sets of labels
-like `A`, `B` and `A, B`, one cell that has all 51 takes 2.8 GB.
+A grid of 25 ratings that's in doubt takes about 0.1 ms a person. A cell with a write-in and 250 labels
+in lists takes 1 to 15 ms, depending on where the write-in is. These can take much longer:
+- **Labels that overlap,** like `A`, `B` and `A, B`. Each such set in a cell can double its time and
+  memory, or worse, if its choices come again later in the cell, as they may with lists. With 17 sets, one
+  cell that has all 51 labels takes 2.8 GB.
+- **A write-in before hundreds of labels in lists,** if labels also overlap and one of the cell's last 17
+  or so could be read in two places, as in `…, A, B, A, B`. With 250 labels, such a cell takes about a
+  second and 450 MB.
+- **A rule that entangles 20 or so of a person's `ambiguous` or `maybe_shown` cells,** since each can
+  double its time. A cell only counts if its doubt leaves several parts of the rule open.
+- **`answers` on a very long list of choices.** With 41,000 choices, a million people take about four
+  minutes, though `counts` takes a second or two.
