@@ -28,6 +28,7 @@ proof fn pieces_end_in_order(splitter: Splitter, cell: Str, first: Int, last: In
   spec pieces = splitter.pieces(cell)
 
   require 0 <= first < last < pieces.size
+
   claim pieces[first].end < pieces[last].end
 
   pieces_are_in_order(splitter, cell, first + 1, last)
@@ -90,6 +91,7 @@ proof fn piece_is_run(splitter: Splitter, cell: Str, index: Int) {
   spec pieces = splitter.pieces(cell)
 
   require 0 <= index < pieces.size
+
   claim is_run(cell, pieces[index].start, pieces[index].end)
 
   mark = mark_of(splitter.separator)
@@ -106,13 +108,13 @@ proof fn text_stays_text(splitter: Splitter, cell: Str, first: Int, end: Int, la
 
   require 0 <= first < end <= later <= pieces.size
   require write_in_at(cell, pieces, first, end) is not none
+
   claim write_in_at(cell, pieces, first, later) is not none
 
   if end < later {
     pieces_end_in_order(splitter, cell, end - 1, later - 1)
     piece_is_run(splitter, cell, first)
     piece_is_run(splitter, cell, end - 1)
-    piece_is_run(splitter, cell, later - 1)
     start = pieces[first].start
     checking_more(cell, start, pieces[end - 1].end, pieces[later - 1].end, false)
   }

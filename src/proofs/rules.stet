@@ -313,8 +313,5 @@ proof fn separate_doubts_stay(
 
   prove is_open(open[0], found)
 
-  if names_only_listed(rule, found) and has_reading(found) {
-    can_all_be(open, not decisive, found)
-    prove can_be(rule, not decisive, found)
-  }
+  if names_only_listed(rule, found) and has_reading(found) { can_all_be(open, not decisive, found) }
 }

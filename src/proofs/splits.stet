@@ -279,7 +279,6 @@ proof fn write_in_may_grow(
     and span.end == splitter.pieces(cell)[longer.end - 1].end
 
   chains_list_labels(splitter, cell, search.matches, longer.after, longer.end, search.matches.size)
-  prove are_distinct(longer.labels())
   text_stays_text(splitter, cell, parse.first, parse.end, longer.end)
 }
 
@@ -313,9 +312,11 @@ proof fn shorter_endings_crowd(
   require crowd.size == tail.size <= size - middle
   require search.type_past(crowd, pieces[middle - 1].end)
   decreases head.size
+
   claim search.is_crowded(parse.labels(), size)
 
   if crowd.size >= search.limit {
+    // There are enough short endings to fill the list.
     prove search.is_crowd(crowd, parse.labels(), size)
   } else if not search.is_crowded(parse.labels(), size) {
     longer = Parse { before: parse.before, first: parse.first, end: middle, after: tail }
@@ -488,8 +489,6 @@ proof fn only_labels_are_choices(
   // Labels alone reach the cell's end, so no write-in may start before it.
   prove every other: Parse {
     if splitter.is_parse(cell, other) { splitter.write_in_of(cell, other) is none }
-  } by {
-    goes_no_further(splitter, cell, parse, other.first)
   }
 
   prove every draft in drafts { splitter.is_explained(cell, draft) }
