@@ -4,24 +4,22 @@
 None.
 
 ## Rules that must always hold
-1. A question's base counts only people who were shown it.
+1. A question's base counts only people who were shown it. For someone who didn't finish, their answers
+   have to show that they reached its page.
 2. A question that someone skipped is never confused with one that they never saw.
 3. A cell with two valid splits is flagged, and adds to no choice's count.
-4. A choice that has commas in it is read as one choice, and nobody is counted twice for a choice.
+4. Otherwise, someone who picked a choice is counted for it, and just once, whichever of its labels their
+   cell has, and even if a label has commas in it.
 5. Write-in text comes out character for character as it went in, but for `--spreadsheet`'s marks.
-6. An answer is never filed under the wrong question: a column in doubt stops the run.
+6. An answer is never filed under the wrong question: a column in doubt stops the run. So among exports
+   that follow one questionnaire, a question never reads a heading that it passed over, for a different
+   one, in another of them.
 7. Quarters line up by question and choice, and what wasn't asked never looks like a count of zero.
-8. A warning's number is exactly the number of people that it describes.
-9. A warning changes no record or count.
-10. Someone who didn't finish is in a question's base only if their answers show that they reached its
-    page.
-11. Adding `finished` changes only the statuses of blank cells of people who didn't finish, so no
-    choice's or write-in's count moves.
-12. `--finished-only` gives the same counts as deleting the rows of those who didn't finish.
-13. Someone who picked a choice is counted for it, whichever of its labels their cell has.
-14. A questionnaire with no lists of labels gives the same output as it did before there were lists.
-15. Among exports that follow one questionnaire, a question never reads a heading that it passed over,
-    for a different one, in another of them.
+8. A warning's number is exactly the number of people that it describes, and a warning changes no record
+   or count.
+9. Adding `finished` changes only the statuses of blank cells of people who didn't finish, so no choice's
+   or write-in's count moves.
+10. `--finished-only` gives the same counts as deleting the rows of those who didn't finish.
 
 ## Other rules
 - Known choices are read from the start of a cell as far as they go, and the write-in starts there.
