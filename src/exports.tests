@@ -1,10 +1,16 @@
-const survey = `{"header_rows": 2, "respondent": ["ID"], "questions": [`
-  + `{"id": "a", "kind": "text", "header": ["A", "Why"]},`
-  + `{"id": "b", "kind": "text", "header": ["B", "Why"]}]}`
+import ./surveys { Question, Survey }
+
+const why_a = Question("a", :text, header: ["A", "Why"])
+const why_b = Question("b", :text, header: ["B", "Why"])
+const survey = Survey([why_a, why_b], header_rows: 2)
+
+fn read_people(text: Str, questionnaire: Survey) -> List<Respondent> {
+  read_respondents(text, questionnaires.parse(questionnaire.json()))
+}
 
 // Returns the respondents, or why the export is refused.
-fn outcome(text: Str, questionnaire: Str = survey) -> Text {
-  found = read_respondents(text, questionnaires.parse(questionnaire)) catch e { return e.message }
+fn outcome(text: Str, questionnaire: Survey = survey) -> Text {
+  found = read_people(text, questionnaire) catch e { return e.message }
   found.map(respondent => "{respondent.id}={respondent.cells.join("|")}").join(" ")
 }
 
@@ -25,12 +31,12 @@ test "a column in doubt stops the run" {
   expect outcome("A,B\nWhy,Why\n") == `the respondent's id: no column is headed "ID"`
   expect outcome("ID,A,B,\n,Why,Why,Why\n")
     == `question "b": several columns are headed "B > Why": C, D`
-  expect outcome("ID,A\n,Why\n", survey.replace(`"B", `, ""))
-    == `question "b": column B is already in use`
+  vague = Survey { ..survey, questions: [why_a, Question { ..why_b, header: ["Why"] }] }
+  expect outcome("ID,A\n,Why\n", vague) == `question "b": column B is already in use`
 }
 
 test "an occurrence picks among columns with the same heading" {
-  second = survey.replace(`"id": "b"`, `"id": "b", "occurrence": 2`)
+  second = Survey { ..survey, questions: [why_a, Question { ..why_b, occurrence: 2 }] }
   expect outcome("ID,A,B,\n,Why,Why,Why\nr1,a,x,y", second) == "r1=a|y"
   expect outcome("ID,A,B\n,Why,Why\n", second)
     == `question "b": fewer than 2 columns are headed "B > Why"`
@@ -59,16 +65,16 @@ test "a no-break space doesn't hide a repeated id" {
 test "a row of blanks is a person only where there are no ids" {
   text = "ID,A,B\n,Why,Why\n,,\n\nr1,a,b\n"
   expect outcome(text) == "r1=a|b"
-  expect outcome(text, survey.replace(`"respondent": ["ID"],`, "")) == "3=| 5=a|b"
+  expect outcome(text, Survey { ..survey, respondent: none }) == "3=| 5=a|b"
 }
 
 test "an empty line among the header rows is one of them" {
-  titled = survey.replace(`"header_rows": 2`, `"header_rows": 4`)
+  titled = Survey { ..survey, header_rows: 4 }
   expect outcome("Survey\n\nID,A,B\n,Why,Why\nr1,a,b\nr2,c,d\n", titled) == "r1=a|b r2=c|d"
 }
 
 test "in an export of one column, an empty line is someone who answered nothing" {
-  poll = `{"header_rows": 1, "questions": [{"id": "a", "kind": "text", "header": ["A"]}]}`
+  poll = Survey([Question("a", :text)], respondent: none)
   expect outcome("A\nyes\n\nno\n", poll) == "2=yes 3= 4=no"
 }
 
@@ -180,7 +186,7 @@ test "in any layout, answers come from their own columns or the export is refuse
   text = top + List.filled_by(paths.size, column => "c{column}").join(",")
   expect_headings(top, paths)
 
-  var questions = List<Text>(), expected = List<Text>()
+  var questions = List<Question>(), expected = List<Text>()
   for index, wanted in all_wanted {
     var header = copy paths[Int(wanted.column) % paths.size]
     if wanted.left_out is some(level) and header.size > 1 { _ = header.remove(level % header.size) }
@@ -188,16 +194,15 @@ test "in any layout, answers come from their own columns or the export is refuse
       expected.push_unique("c{column}")
     }
 
-    parts = header.map(title => "\"{title.name}\"").join(", ")
-    more = if wanted.occurrence is some(before) { ", \"occurrence\": {before + 1}" } else { "" }
-    questions.push("\{\"id\": \"q{index}\", \"kind\": \"text\", \"header\": [{parts}]{more}}")
+    parts = header.map(title => "{title.name}")
+    occurrence = wanted.occurrence.map(before => before + 1)
+    questions.push(Question("q{index}", :text, header: parts, occurrence: occurrence))
 
-    questionnaire =
-      questionnaires.parse(`{"header_rows": 3, "questions": [` + questions.join(", ") + `]}`)
+    questionnaire = Survey(questions, header_rows: 3, respondent: none)
     if expected.size == questions.size {
-      expect read_respondents(text, questionnaire) == [Respondent { id: "4", cells: expected }]
+      expect read_people(text, questionnaire) == [Respondent { id: "4", cells: expected }]
     } else {
-      expect read_respondents(text, questionnaire) fails Invalid { .. }
+      expect read_people(text, questionnaire) fails Invalid { .. }
     }
   }
 }
@@ -222,7 +227,7 @@ table LastCell | text: Str   | is_one_choice: Bool | is_choices: Bool {
 }
 
 // With `lists`, the question's header has its last cell too, in other case and spacing.
-data Ending { kind: questionnaires.Kind, cell: LastCell, lists: Bool }
+data Ending { kind: surveys.Kind, cell: LastCell, lists: Bool }
 type Endings = List<Ending> where 1 <= it.size <= 3
 
 fn Ending.is_answer(self) -> Bool {
@@ -234,32 +239,30 @@ fn Ending.is_answer(self) -> Bool {
 }
 
 // All but the first question are hidden from everyone, which mustn't matter.
-fn Ending.question(self, index: Int) -> Text {
+fn Ending.question(self, index: Int) -> Question {
+  id = "q{index}"
   listed = " {@cell.text.upper_ascii().replace("\n", "").replace(" ", "  ")}"
-  more = if @lists and not listed.is_blank() { ", '{listed}'" } else { "" }
-  var fields = "'id': 'q{index}', 'kind': '{@kind.name}', 'header': ['q{index}'{more}]"
-  if @kind is not :text {
-    fields.add(`, 'write_in': true`)
-    fields.add(`, 'choices': {'a': 'Yes', 'b': 'No', 'ab': 'Yes, No', 'c': 'Not  now'}`)
+  header: List<Text> = if @lists and not listed.is_blank() { [id, listed] } else { [id] }
+  nobody = surveys.Rule.all([:answered("q0"), :negated(:answered("q0"))])
+  shown_if = if index > 0 { some(nobody) } else { none }
+  if @kind is :text {
+    return Question(id, :text, shown_if: shown_if, header: header)
   }
 
-  if index > 0 {
-    fields.add(`, 'shown_if': {'all': [{'answered': 'q0'}, {'not': {'answered': 'q0'}}]}`)
-  }
-
-  "\{{fields}}".replace("'", "\"")
+  choices = `{"a": "Yes", "b": "No", "ab": "Yes, No", "c": "Not  now"}`
+  Question(id, @kind, choices, write_in: true, shown_if: shown_if, header: header)
 }
 
 fn expect_checked(endings: [Ending]) {
   // The columns are in the opposite order to the questions, and the last is no question's.
-  var questions = List<Text>(), top = "other", last = "Yes"
+  var questions = List<Question>(), top = "other", last = "Yes"
   for index, ending in endings {
     questions.push(ending.question(index))
     top = "q{index},{top}"
     last = "\"{ending.cell.text}\",{last}"
   }
 
-  questionnaire = `{"header_rows": 2, "questions": [` + questions.join(", ") + `]}`
+  questionnaire = Survey(questions, header_rows: 2, respondent: none)
   found = outcome("{top}\n{last}\n{last}\n", questionnaire)
   if endings.find_where(ending => ending.is_answer()) is some(first) {
     cell = endings[first].cell.text
@@ -270,7 +273,7 @@ fn expect_checked(endings: [Ending]) {
 }
 
 test "each kind of question refuses just the last header cells that read as its choices" {
-  for kind in questionnaires.Kind.all {
+  for kind in surveys.Kind.all {
     for cell in LastCell.all {
       for lists in [false, true] { expect_checked([Ending { kind, cell, lists }]) }
     }
@@ -284,77 +287,76 @@ test "an answer anywhere in the last header row is refused, by its first questio
 }
 
 test "a label in a higher header row, or merged from one, isn't taken for an answer" {
-  poll = `{"header_rows": 3, "questions": [`
-    + `{"id": "a", "kind": "single", "header": ["A"], "choices": {"yes": "Yes"}}]}`
+  poll = Survey([Question("a", :single, `{"yes": "Yes"}`)], header_rows: 3, respondent: none)
   expect outcome(each("B,A\n,Yes\nx\nb,a\n", "B,\nYes,\nYes,A\nb,a\n"), poll) == "4=a"
 }
 
-const both_lists = `"yes": ["True", "All done"], "no": ["False", ""]`
-
-fn with_finished(lists: Str = both_lists, header: Str = `"Done"`) -> Text {
-  survey.replace(`"questions"`, "\"finished\": \{\"header\": [{header}], {lists}}, \"questions\"")
+fn done_if(yes: List<Text>? = none, no: List<Text>? = none) -> surveys.Finished {
+  surveys.Finished { header: ["Done"], yes, no }
 }
+
+const done = done_if(yes: ["True", "All done"], no: ["False", ""])
+const done_survey = survey.with_finished(done)
 
 test "the column of who finished is found as the ids' is, and is shared with nothing" {
   top = "ID,A,B,Status\n,Why,Why, DONE\n"
-  expect outcome("{top}r1,a,b,True", with_finished()) == "r1=a|b"
-  expect outcome("ID,A,B\n,Why,Why\n", with_finished()) == `"finished": no column is headed "Done"`
-  expect outcome("ID,Done,Done,A,B\n,,,Why,Why\n", with_finished())
+  expect outcome("{top}r1,a,b,True", done_survey) == "r1=a|b"
+  expect outcome("ID,A,B\n,Why,Why\n", done_survey) == `"finished": no column is headed "Done"`
+  expect outcome("ID,Done,Done,A,B\n,,,Why,Why\n", done_survey)
     == `"finished": several columns are headed "Done": B, C`
-  expect outcome(top, with_finished(header: `"ID"`)) == `"finished": column A is already in use`
-  expect outcome(top, with_finished(header: `"B"`)) == `question "b": column C is already in use`
+  expect outcome(top, survey.with_finished(surveys.Finished { ..done, header: ["ID"] }))
+    == `"finished": column A is already in use`
+  expect outcome(top, survey.with_finished(surveys.Finished { ..done, header: ["B"] }))
+    == `question "b": column C is already in use`
 }
 
 test "a listed value of finished in the last header row is refused" {
   cell = each("True", "False", " ALL\u{a0} done")
-  expect outcome("ID,Done,A,B\n,{cell},Why,Why\n", with_finished())
+  expect outcome("ID,Done,A,B\n,{cell},Why,Why\n", done_survey)
     .starts_with("\"finished\": \"{cell}\" in the last header row reads as an answer")
 }
 
 test "the last header row may have a blank, a value that isn't listed, or one that the header lists" {
   (cell, questionnaire) = each(
-    ("", with_finished()),
-    (" \u{200b}", with_finished()),
-    ("Response", with_finished()),
-    ("False", with_finished(`"yes": ["True"]`)),
-    ("True", with_finished(`"no": ["False"]`)),
-    ("True", with_finished(header: `"Done", "TRUE"`)),
+    ("", done_survey),
+    (" \u{200b}", done_survey),
+    ("Response", done_survey),
+    ("False", survey.with_finished(done_if(yes: ["True"]))),
+    ("True", survey.with_finished(done_if(no: ["False"]))),
+    ("True", survey.with_finished(surveys.Finished { ..done, header: ["Done", "TRUE"] })),
   )
   expect outcome("ID,Done,A,B\n,{cell},Why,Why\nr1,True,a,b", questionnaire) == "r1=a|b"
 }
 
 // Returns whether each person finished, given their cells, or why the export is refused.
-fn who_finished(cells: [Str], lists: Str) -> Text {
+fn who_finished(cells: [Str], finished: surveys.Finished) -> Text {
   var text = "ID,A,B,Done\n,Why,Why,\n"
   for index, cell in cells { text.add("r{index},a,b,{cell}\n") }
-  found = read_respondents(text, questionnaires.parse(with_finished(lists))) catch e {
-    return e.message
-  }
-
+  found = read_people(text, survey.with_finished(finished)) catch e { return e.message }
   found.map(person => if person.has_finished { "yes" } else { "no" }).join(" ")
 }
 
 test "the values of finished are compared as headers are" {
-  expect who_finished(["True", " tRUE\u{a0}", "all\t DO\u{200b}NE"], both_lists) == "yes yes yes"
-  expect who_finished(["false ", "", " \u{200b}\u{a0}"], both_lists) == "no no no"
-  expect who_finished(["TERMINE\u{301}", "Termine"], `"yes": [" Terminé"]`) == "yes no"
+  expect who_finished(["True", " tRUE\u{a0}", "all\t DO\u{200b}NE"], done) == "yes yes yes"
+  expect who_finished(["false ", "", " \u{200b}\u{a0}"], done) == "no no no"
+  expect who_finished(["TERMINE\u{301}", "Termine"], done_if(yes: [" Terminé"])) == "yes no"
 }
 
 test "a list that's left out stands for every other value" {
-  expect who_finished(["100", "99", "100.0", ""], `"yes": ["100"]`) == "yes no no no"
-  expect who_finished(["2026-01-12", "False", "", " "], `"no": [""]`) == "yes yes no no"
+  expect who_finished(["100", "99", "100.0", ""], done_if(yes: ["100"])) == "yes no no no"
+  expect who_finished(["2026-01-12", "False", "", " "], done_if(no: [""])) == "yes yes no no"
 }
 
 test "a value that's in neither list is refused" {
   cell = each("Partial", "Alldone", "", " ")
-  expect who_finished(["1", cell], `"yes": ["1", "All done"], "no": ["0"]`)
+  expect who_finished(["1", cell], done_if(yes: ["1", "All done"], no: ["0"]))
     == "row 4: \"{cell}\" is in neither list of \"finished\""
 }
 
 test "a row of blanks needs a value of finished only if it's a person" {
-  questionnaire = with_finished(`"yes": ["1"], "no": ["0"]`)
+  questionnaire = survey.with_finished(done_if(yes: ["1"], no: ["0"]))
   text = "ID,A,B,Done\n,Why,Why,\n\n,,,\nr1,a,b,1\n"
   expect outcome(text, questionnaire) == "r1=a|b"
-  expect outcome(text, questionnaire.replace(`"respondent": ["ID"],`, ""))
+  expect outcome(text, Survey { ..questionnaire, respondent: none })
     == `row 4: "" is in neither list of "finished"`
 }

@@ -1,0 +1,73 @@
+// Builds the questionnaires that tests use. These types are kept apart from the program's own, so
+// that a change to what it reads makes the tests fail.
+import json { Json, RawJson }
+
+// A field that's none is left out of the JSON.
+pub data Survey is Json {
+  header_rows: Int,
+  respondent: List<Text>? = none,
+  finished: Finished? = none,
+  separator: Text? = none,
+  questions: List<Question>,
+}
+
+pub data Finished is Json { header: List<Text>, yes: List<Text>? = none, no: List<Text>? = none }
+
+pub type Kind = single | multiple | text
+
+pub data Question is Json {
+  id: Text,
+  header: List<Text>,
+  occurrence: Int? = none,
+  kind: Kind,
+  choices: RawJson? = none,
+  write_in: Bool? = none,
+  shown_if: Rule? = none,
+  same_page: Bool? = none,
+}
+
+pub type Rule = chose(Chose) | answered(Text) | all(List<Rule>) | any(List<Rule>) | negated(Rule)
+pub data Chose { question: Text, any_of: List<Text> }
+
+pub Rule is Json { negated as "not" }
+
+pub fn Survey.new(
+  questions: [Question],
+  header_rows: Int = 1,
+  respondent: Str? = "ID",
+  separator: Str? = none,
+) -> Survey {
+  header: List<Text>? = if respondent is some(cell) { [cell] } else { none }
+  Survey { header_rows, respondent: header, separator, questions }
+}
+
+pub fn Survey.with_finished(self, finished: Finished) -> Survey { Survey { ..self, finished } }
+
+pub fn Survey.json(self) -> Text {
+  json.encode_deep(self) catch _ { panic("no test has a rule that deep") }
+}
+
+// `choices` is in JSON. The question's header is its id, unless it's given one.
+pub fn Question.new(
+  id: Str,
+  kind: Kind,
+  choices: Str? = none,
+  write_in: Bool? = none,
+  shown_if: Rule? = none,
+  same_page: Bool? = none,
+  header: List<Text>? = none,
+  occurrence: Int? = none,
+) -> Question {
+  Question {
+    id,
+    header: header else [id],
+    occurrence,
+    kind,
+    choices: choices.map(text => RawJson.read_json(text) else panic("choices are in JSON")),
+    write_in,
+    shown_if,
+    same_page,
+  }
+}
+
+pub fn chose(question: Str, any_of: [Text]) -> Rule { :chose(Chose { question, any_of }) }
