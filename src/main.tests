@@ -1,16 +1,23 @@
 // These tests run the real main on a simulated machine.
 import json
 import server/scenarios { CommandResult, run_command, write_file }
+import ./surveys { Finished, Question, Survey, chose, yes_or_no }
 
-const survey: Str = embed "../example/survey.json"
+const example_json: Str = embed "../example/survey.json"
 const first_quarter: Str = embed "../example/2026-Q1.csv"
 const second_quarter: Str = embed "../example/2026-Q2.csv"
+
+fn example() -> Survey {
+  json.decode_strict<Survey>(example_json) catch _ { panic("the example is a questionnaire") }
+}
+
+fn write_survey(name: Str, survey: Survey) { write_file(name, survey.json()) }
 
 fn with_tool(scene: fn()) {
   scenarios.run(
     main,
     autostart: false,
-    files: [("survey.json", survey), ("Q1.csv", first_quarter), ("Q2.csv", second_quarter)],
+    files: [("survey.json", example_json), ("Q1.csv", first_quarter), ("Q2.csv", second_quarter)],
     scene,
   )
 }
@@ -87,10 +94,10 @@ test "an ambiguous cell's splits are listed with their write-ins" with scenarios
 
 test "a list of splits says when there are more" with scenarios {
   labels = List.filled_by(each(15, 16), n => "c{n}")
-  choices = labels.map(label => "\"{label}\": \"{label}\"").join(", ")
-  question = `{"id": "q", "header": ["q"], "kind": "multiple", "write_in": true, "choices": {`
+  choices = json.encode(Map.of(labels, label => (label, label)))
+  many = Survey([Question("q", :multiple, choices, write_in: true)], respondent: none)
   with_tool(() => {
-    write_file("many.json", `{"header_rows": 1, "questions": [` + question + choices + `}}]}`)
+    write_survey("many.json", many)
     write_file("many.csv", "q\n\"mine, {labels.join(", ")}\"\n")
     splits = csv.rows(run_command("answers many.json many.csv").stdout, ',')[1][8]
     expect splits.count("mine") == 16
@@ -125,10 +132,9 @@ test "a spreadsheet doesn't take a quarter's name for a number" with scenarios {
 test "a spreadsheet gets every name as text, from every command" with scenarios {
   command = each("answers", "counts", "columns")
   name = each("007", "3-4", "=1")
-  question = `{"id": "@", "header": ["@"], "kind": "single", "choices": {"@": "@"}}`
-  questionnaire = `{"header_rows": 1, "respondent": ["ID"], "questions": [` + question + `]}`
+  question = Question(name, :single, json.encode(Map.of_pairs([("{name}", "{name}")])))
   with_tool(() => {
-    write_file("names.json", questionnaire.replace("@", name))
+    write_survey("names.json", Survey([question]))
     write_file("./{name}.csv", "ID,{name}\n{name},{name}\n")
     output = run_command("{command} --spreadsheet names.json {name}.csv").stdout
     cells = csv.rows(output, ',').flat_map(row => row).filter(cell => cell.contains(name))
@@ -188,9 +194,12 @@ test "counts puts the quarters side by side" with scenarios {
 }
 
 test "a reworded choice keeps its row, and what wasn't asked is blank" with scenarios {
+  var reworded = example()
+  reworded.questions[0].choices =
+    json.RawJson.read_json(`{"free": "Starter", "pro": "Pro", "team": "Team, billed yearly"}`)
+  reworded.questions[3].id = "notes"
   with_tool(() => {
-    reworded = survey.replace(`"Free"`, `"Starter", "pro": "Pro"`)
-    write_file("new.json", reworded.replace("crm_comments", "notes"))
+    write_survey("new.json", reworded)
     write_file("Q2.csv", second_quarter.replace("Free", "Starter"))
     output = run_command("counts survey.json Q1.csv new.json Q2.csv").stdout
     expect lines_starting(output, "plan,choice,free") == "plan,choice,free,Starter,1,25.0,1,33.3"
@@ -201,9 +210,11 @@ test "a reworded choice keeps its row, and what wasn't asked is blank" with scen
 }
 
 test "counts warns of a question whose meaning changed" with scenarios {
+  var changed = example()
+  changed.questions[0].kind = :multiple
+  changed.questions[3].shown_if = :answered("plan")
   with_tool(() => {
-    changed = survey.replace_first(`"single"`, `"multiple"`)
-    write_file("new.json", changed.replace(`"answered": "crm"`, `"answered": "plan"`))
+    write_survey("new.json", changed)
     warnings = run_command("counts survey.json Q1.csv new.json Q2.csv").stderr.lines()
     expect warnings[2..] == [
       `untangle: question "plan" isn't of the same kind in every quarter`,
@@ -212,13 +223,13 @@ test "counts warns of a question whose meaning changed" with scenarios {
   })
 }
 
-const poll = `{"header_rows": 1, "respondent": ["ID"], "questions": [`
-  + `{"id": "use", "header": ["Use"], "kind": "multiple", "write_in": true,`
-  + ` "choices": {"search": "Search", "reports": "Reports", "dk": "Don't know"}}]}`
+const usual_choices = `{"search": "Search", "reports": "Reports", "dk": "Don't know"}`
+const usage = Question("use", :multiple, usual_choices, write_in: true)
+const poll = Survey([usage])
 
 // Runs a command on one quarter, Q1.
-fn run_on(command: Str, questionnaire: Str, export: Str) -> CommandResult {
-  write_file("survey.json", questionnaire)
+fn run_on(command: Str, questionnaire: Survey, export: Str) -> CommandResult {
+  write_survey("survey.json", questionnaire)
   write_file("Q1.csv", export)
   run_command("{command} survey.json Q1.csv")
 }
@@ -247,7 +258,7 @@ test "a curly apostrophe makes a write-in, and a warning" with scenarios {
 }
 
 test "a wrong separator makes a write-in, and a warning" with scenarios {
-  tight = poll.replace(`"questions"`, `"separator": ",", "questions"`)
+  tight = Survey([usage], separator: ",")
   stdout = """
     question,measure,choice,label,Q1,Q1 %
     use,base,,,2,
@@ -271,9 +282,8 @@ test "a wrong separator makes a write-in, and a warning" with scenarios {
 }
 
 test "in a single question, only a whole write-in can look like a choice" with scenarios {
-  places = `{"header_rows": 1, "respondent": ["ID"], "questions": [`
-    + `{"id": "where", "header": ["Where"], "kind": "single", "write_in": true,`
-    + ` "choices": {"cafe": "Caf\u00e9", "home": "Home"}}]}`
+  choices = `{"cafe": "Caf\u00e9", "home": "Home"}`
+  places = Survey([Question("where", :single, choices, write_in: true)])
   export = "ID,Where\nr1,Cafe\u{301}\nr2,Café\u{a0}\nr3,CAFÉ\nr4,Cafe\nr5,\"café, mostly\"\n"
   stdout = """
     quarter,respondent,question,status,choice,label,write_in,cell,splits
@@ -290,18 +300,8 @@ test "in a single question, only a whole write-in can look like a choice" with s
   })
 }
 
-// Returns a question whose header is its id. With `needs`, it's for those who said yes to that one.
-fn yes_or_no(id: Str, needs: Str? = none) -> Text {
-  fields = `"id": "@", "header": ["@"], "kind": "single", "choices": {"yes": "Yes", "no": "No"}`
-  "\{{needs.map(other => only_if_yes(other)) else ""}{fields.replace("@", id)}}"
-}
-
-fn only_if_yes(id: Str) -> Text {
-  `"shown_if": {"chose": {"question": "@", "any_of": ["yes"]}}, `.replace("@", id)
-}
-
 test "a warning leaves out stray cells, and those who are counted for the choice" with scenarios {
-  branched = poll.replace(`[{`, "[{yes_or_no("paid")}, \{{only_if_yes("paid")}")
+  branched = Survey([yes_or_no("paid"), Question { ..usage, shown_if: chose("paid", ["yes"]) }])
   export = "ID,Paid,Use\nr1,Yes,\"Search, search\"\nr2,No,search\nr3,Yes,\"Reports, search\"\n"
   stdout = """
     quarter,respondent,question,status,choice,label,write_in,cell,splits
@@ -321,13 +321,11 @@ test "a warning leaves out stray cells, and those who are counted for the choice
   })
 }
 
-fn survey_of(questions: [Text]) -> Text {
-  `{"header_rows": 1, "respondent": ["ID"], "questions": [` + questions.join(", ") + `]}`
-}
-
 test "counts warns of the questions that depend on a changed rule" with scenarios {
-  why = `{"id": "why", "header": ["Why"], "kind": "text", "shown_if": {"answered": "crm"}}`
-  rest: List<Text> = [yes_or_no("crm", "teams"), why]
+  rest: List<Question> = [
+    yes_or_no("crm", "teams"),
+    Question("why", :text, shown_if: :answered("crm")),
+  ]
   stdout = """
     question,measure,choice,label,Q1,Q1 %,Q2,Q2 %
     paid,base,,,2,,2,
@@ -378,8 +376,8 @@ test "counts warns of the questions that depend on a changed rule" with scenario
 
     """
   with_tool(() => {
-    write_file("old.json", survey_of([yes_or_no("paid"), yes_or_no("teams")] + rest))
-    write_file("new.json", survey_of([yes_or_no("paid"), yes_or_no("teams", "paid")] + rest))
+    write_survey("old.json", Survey([yes_or_no("paid"), yes_or_no("teams")] + rest))
+    write_survey("new.json", Survey([yes_or_no("paid"), yes_or_no("teams", "paid")] + rest))
     write_file("Q1.csv", "ID,Paid,Teams,CRM,Why\nr1,No,Yes,No,Cost\nr2,Yes,Yes,Yes,\n")
     write_file("Q2.csv", "ID,Paid,Teams,CRM,Why\nr1,No,,,\nr2,Yes,Yes,Yes,\n")
     expect run_command("counts old.json Q1.csv new.json Q2.csv") == CommandResult { stdout, stderr }
@@ -414,7 +412,7 @@ test "columns still shows the headings when it can't map them" with scenarios {
   })
 }
 
-const stacked_poll = poll.replace(`"header_rows": 1`, `"header_rows": 2`)
+const stacked_poll = Survey([usage], header_rows: 2)
 
 test "an export is refused if its last header row is a respondent" with scenarios {
   export = "ID,Use\nr1,Search\nr2,Reports\n"
@@ -430,7 +428,7 @@ test "an export is refused if its last header row is a respondent" with scenario
 }
 
 test "a header cell may be a choice's label, if the question's header lists it" with scenarios {
-  listed = stacked_poll.replace(`["Use"]`, `["Use", "search"]`)
+  listed = Survey([Question { ..usage, header: ["Use", "search"] }], header_rows: 2)
   stdout = """
     quarter,respondent,question,status,choice,label,write_in,cell,splits
     Q1,r1,use,answered,search,Search,,,
@@ -443,14 +441,8 @@ test "a header cell may be a choice's label, if the question's header lists it" 
   })
 }
 
-const true_or_false = `{"header": ["Finished"], "yes": ["True"], "no": ["False"]}`
-
-fn with_finished(questionnaire: Str, setting: Str = true_or_false) -> Text {
-  questionnaire.replace(`"questions"`, "\"finished\": {setting}, \"questions\"")
-}
-
-const happy_poll = with_finished(survey_of([yes_or_no("happy")]))
-const stacked_happy_poll = happy_poll.replace(`"header_rows": 1`, `"header_rows": 2`)
+const happy_poll = Survey([yes_or_no("happy")]).with_finished()
+const stacked_happy_poll = Survey { ..happy_poll, header_rows: 2 }
 
 test "columns shows which column says who finished" with scenarios {
   stdout = """
@@ -498,7 +490,7 @@ test "a quarter's first line says how many didn't finish, if any didn't" with sc
 
     """
   with_tool(() => {
-    write_file("survey.json", happy_poll)
+    write_survey("survey.json", happy_poll)
     write_file("Q1.csv", "ID,Finished,Happy\nr1,False,Perhaps\nr2,True,Yes\n,,\nr3,False,\n")
     write_file("Q2.csv", "ID,Finished,Happy\nr1,True,Perhaps\n")
     write_file("Q3.csv", "ID,Finished,Happy\nr1,False,No\n")
@@ -509,9 +501,9 @@ test "a quarter's first line says how many didn't finish, if any didn't" with sc
 
 test "someone who quit didn't reach the pages after their last answer" with scenarios {
   seats =
-    yes_or_no("seats", "paid").replace(`"yes": "Yes", "no": "No"`, `"few": "Few", "many": "Many"`)
-  why = `{"id": "why", "header": ["Why"], "kind": "text", "same_page": true}`
-  questionnaire = with_finished(survey_of([yes_or_no("paid"), seats, yes_or_no("happy"), why]))
+    Question("seats", :single, `{"few": "Few", "many": "Many"}`, shown_if: chose("paid", ["yes"]))
+  why = Question("why", :text, same_page: true)
+  questionnaire = Survey([yes_or_no("paid"), seats, yes_or_no("happy"), why]).with_finished()
   export = """
     ID,Finished,Paid,Seats,Happy,Why
     r1,True,Yes,,,
@@ -558,11 +550,11 @@ test "someone who quit didn't reach the pages after their last answer" with scen
 
 test "a stray cell doesn't show how far someone got, and one in doubt leaves it open"
     with scenarios {
-  teams = `{"id": "teams", "header": ["Teams"], "kind": "multiple",`
-    + ` "choices": {"sales": "Sales", "marketing": "Marketing", "growth": "Sales, Marketing"}}`
-  crm = yes_or_no("crm", "teams").replace(`["yes"]`, `["sales"]`)
-  note = `{"id": "note", "header": ["Note"], "kind": "text"}`
-  questionnaire = with_finished(survey_of([teams, yes_or_no("happy"), crm, note]))
+  choices = `{"sales": "Sales", "marketing": "Marketing", "growth": "Sales, Marketing"}`
+  teams = Question("teams", :multiple, choices)
+  crm = Question { ..yes_or_no("crm"), shown_if: chose("teams", ["sales"]) }
+  note = Question("note", :text)
+  questionnaire = Survey([teams, yes_or_no("happy"), crm, note]).with_finished()
   export = """
     ID,Finished,Teams,Happy,CRM,Note
     r1,False,Marketing,,Yes,
@@ -600,8 +592,8 @@ test "a stray cell doesn't show how far someone got, and one in doubt leaves it 
 
 test "a question has a not_reached row only if a quarter that asks it has finished" with scenarios {
   with_tool(() => {
-    write_file("old.json", survey_of([yes_or_no("paid"), yes_or_no("happy")]))
-    write_file("new.json", with_finished(survey_of([yes_or_no("happy"), yes_or_no("more")])))
+    write_survey("old.json", Survey([yes_or_no("paid"), yes_or_no("happy")]))
+    write_survey("new.json", Survey([yes_or_no("happy"), yes_or_no("more")]).with_finished())
     write_file("Q1.csv", "ID,Paid,Happy\nr1,Yes,\n")
     write_file("Q2.csv", "ID,Finished,Happy,More\nr1,False,Yes,\n")
     rows = run_command("counts old.json Q1.csv new.json Q2.csv").stdout.lines()
@@ -614,7 +606,7 @@ const mixed_warning =
   "untangle: only some quarters say who finished, so their bases aren't comparable\n"
 
 test "counts warns if only some quarters say who finished" with scenarios {
-  plain = survey_of([yes_or_no("paid"), yes_or_no("happy")])
+  plain = Survey([yes_or_no("paid"), yes_or_no("happy")])
   stdout = """
     question,measure,choice,label,Q1,Q1 %,Q2,Q2 %
     paid,base,,,2,,3,
@@ -643,8 +635,8 @@ test "counts warns if only some quarters say who finished" with scenarios {
     """
   stderr = "untangle: Q2: 2 of 4 didn't finish\n" + mixed_warning
   with_tool(() => {
-    write_file("old.json", plain)
-    write_file("new.json", with_finished(plain, `{"header": ["Progress"], "yes": ["100"]}`))
+    write_survey("old.json", plain)
+    write_survey("new.json", plain.with_finished(Finished { header: ["Progress"], yes: ["100"] }))
     write_file("Q1.csv", "ID,Paid,Happy\nr1,Yes,Yes\nr2,No,\n")
     write_file("Q2.csv", "ID,Progress,Paid,Happy\nr1,100,Yes,Yes\nr2,50,No,\nr3,100,No,\nr4,0,,\n")
     expect run_command("counts old.json Q1.csv new.json Q2.csv") == CommandResult { stdout, stderr }
@@ -655,8 +647,8 @@ test "that warning comes once and last, even if everyone finished, and only from
     with scenarios {
   files = "new.json Q1.csv old.json Q2.csv Q3.csv"
   with_tool(() => {
-    write_file("new.json", happy_poll)
-    write_file("old.json", survey_of([yes_or_no("happy").replace("single", "multiple")]))
+    write_survey("new.json", happy_poll)
+    write_survey("old.json", Survey([Question { ..yes_or_no("happy"), kind: :multiple }]))
     for name in ["Q1", "Q2", "Q3"] {
       write_file("./{name}.csv", "ID,Finished,Happy\nr1,True,No\n")
     }
@@ -668,8 +660,8 @@ test "that warning comes once and last, even if everyone finished, and only from
 }
 
 test "with --finished-only, the others keep their ids" with scenarios {
-  plain = survey_of([yes_or_no("paid"), yes_or_no("happy")]).replace(`"respondent": ["ID"],`, "")
-  questionnaire = with_finished(plain, `{"header": ["Submitted"], "no": [""]}`)
+  plain = Survey([yes_or_no("paid"), yes_or_no("happy")], respondent: none)
+  questionnaire = plain.with_finished(Finished { header: ["Submitted"], no: [""] })
   export = "Submitted,Paid,Happy\n,Yes,Perhaps\n2026-01-12,No,\n ,No,\n2026-01-14,Yes,Yes\n"
   stdout = """
     quarter,respondent,question,status,choice,label,write_in,cell,splits
@@ -701,8 +693,8 @@ test "with --finished-only, the rows that are left out are still checked" with s
 test "--finished-only needs every quarter to say who finished, except in columns" with scenarios {
   files = "new.json Q1.csv old.json Q2.csv"
   with_tool(() => {
-    write_file("new.json", happy_poll)
-    write_file("old.json", survey_of([yes_or_no("happy")]))
+    write_survey("new.json", happy_poll)
+    write_survey("old.json", Survey([yes_or_no("happy")]))
     write_file("Q1.csv", "ID,Finished,Happy\nr1,True,Yes\n")
     write_file("Q2.csv", "ID,Happy\nr1,No\n")
     expect_refused(
@@ -714,12 +706,7 @@ test "--finished-only needs every quarter to say who finished, except in columns
   })
 }
 
-// Returns a questionnaire with one question, "use".
-fn use_poll(kind: Str, choices: Str, write_in: Bool = false) -> Text {
-  fields = "\"kind\": \"{kind}\", \"choices\": {choices}, \"write_in\": {write_in}"
-  survey_of([`{"id": "use", "header": ["Use"], ` + fields + `}`])
-}
-
+const ios_or_android = `{"web": "Website", "mobile": ["iOS", "Android"]}`
 const web_or_mobile = `{"web": "Website", "mobile": ["Mobile app", "Phone app"]}`
 
 test "any of a choice's labels is read as it, and the first is printed" with scenarios {
@@ -737,15 +724,15 @@ test "any of a choice's labels is read as it, and the first is printed" with sce
 
     """
   with_tool(() => {
-    expect run_on("answers", use_poll("single", choices, write_in: true), export)
+    expect run_on("answers", Survey([Question("use", :single, choices, write_in: true)]), export)
       == CommandResult { stdout }
   })
 }
 
 test "any label in a list may have commas" with scenarios {
-  teams = `{"id": "teams", "header": ["Teams"], "kind": "multiple", "write_in": true, "choices":`
-    + ` {"sales": "Sales", "legal": ["Legal, risk, and compliance", "Legal, and risk"],`
-    + ` "support": ["Support", "Help desk"]}}`
+  choices = `{"sales": "Sales", "legal": ["Legal, risk, and compliance", "Legal, and risk"],`
+    + ` "support": ["Support", "Help desk"]}`
+  teams = Question("teams", :multiple, choices, write_in: true)
   export = """
     ID,Teams
     r1,"Sales, Legal, and risk"
@@ -765,7 +752,7 @@ test "any label in a list may have commas" with scenarios {
 
     """
   with_tool(() => {
-    expect run_on("answers", survey_of([teams]), export) == CommandResult { stdout }
+    expect run_on("answers", Survey([teams]), export) == CommandResult { stdout }
   })
 }
 
@@ -785,8 +772,8 @@ test "quarters may have different lists, with no warning" with scenarios {
 
     """
   with_tool(() => {
-    write_file("old.json", use_poll("multiple", `{"web": "Website", "mobile": ["iOS", "Android"]}`))
-    write_file("new.json", use_poll("multiple", web_or_mobile))
+    write_survey("old.json", Survey([Question("use", :multiple, ios_or_android)]))
+    write_survey("new.json", Survey([Question("use", :multiple, web_or_mobile)]))
     write_file("Q1.csv", "ID,Use\nr1,iOS\nr2,\"Website, Android\"\nr3,Android\nr4,Website\n")
     write_file("Q2.csv", "ID,Use\nr1,Phone app\nr2,\"Mobile app, Website\"\nr3,Website\n")
     expect run_command("counts old.json Q1.csv new.json Q2.csv") == CommandResult { stdout }
@@ -794,8 +781,7 @@ test "quarters may have different lists, with no warning" with scenarios {
 }
 
 test "someone with two labels of one choice is counted for it once" with scenarios {
-  devices =
-    use_poll("multiple", `{"web": "Website", "mobile": ["iOS", "Android"]}`, each(false, true))
+  devices = Survey([Question("use", :multiple, ios_or_android, write_in: each(false, true))])
   export = "ID,Use\nr1,\"iOS, Android\"\nr2,\"Android, Website, iOS\"\n"
   stdout = """
     quarter,respondent,question,status,choice,label,write_in,cell,splits
@@ -812,11 +798,9 @@ test "someone with two labels of one choice is counted for it once" with scenari
 }
 
 test "a rule sees the choice, whichever label the cell has" with scenarios {
-  questions = `{"id": "plan", "header": ["Plan"], "kind": "single",`
-    + ` "choices": {"free": "Free", "team": ["Team", "Business"]}},`
-    + `{"id": "seats", "header": ["Seats"], "kind": "single",`
-    + ` "choices": {"few": "Few", "many": "Many"},`
-    + ` "shown_if": {"chose": {"question": "plan", "any_of": ["team"]}}}`
+  plan = Question("plan", :single, `{"free": "Free", "team": ["Team", "Business"]}`)
+  seats =
+    Question("seats", :single, `{"few": "Few", "many": "Many"}`, shown_if: chose("plan", ["team"]))
   export = "ID,Plan,Seats\nr1,Business,Many\nr2,Business,\nr3,Team,Few\nr4,Free,\n"
   stdout = """
     quarter,respondent,question,status,choice,label,write_in,cell,splits
@@ -831,7 +815,7 @@ test "a rule sees the choice, whichever label the cell has" with scenarios {
 
     """
   with_tool(() => {
-    expect run_on("answers", survey_of([questions]), export) == CommandResult { stdout }
+    expect run_on("answers", Survey([plan, seats]), export) == CommandResult { stdout }
   })
 }
 
@@ -845,8 +829,11 @@ test "a write-in may look like any of a choice's labels" with scenarios {
 
     """
   with_tool(() => {
-    expect run_on("answers", use_poll("single", web_or_mobile, write_in: true), export)
-      == CommandResult { stdout, stderr: lookalike_warning("Q1", "use", "mobile", 2) }
+    expect run_on(
+      "answers",
+      Survey([Question("use", :single, web_or_mobile, write_in: true)]),
+      export,
+    ) == CommandResult { stdout, stderr: lookalike_warning("Q1", "use", "mobile", 2) }
   })
 }
 
@@ -855,8 +842,11 @@ test "a warning counts nobody twice, nor anyone who has another of the choice's 
   choices = `{"dk": ["Don't know", "Don’t know", "Unsure"]}`
   export = "ID,Use\nr1,DON'T KNOW\nr2,\"Unsure, don't know\"\n"
   with_tool(() => {
-    outcome =
-      run_on(each("answers", "counts"), use_poll("multiple", choices, write_in: true), export)
+    outcome = run_on(
+      each("answers", "counts"),
+      Survey([Question("use", :multiple, choices, write_in: true)]),
+      export,
+    )
     expect outcome.exit_code == 0 and outcome.stderr == lookalike_warning("Q1", "use", "dk", 1)
   })
 }
@@ -870,7 +860,11 @@ test "a repeated label or an empty list is refused by name" with scenarios {
     (`{"web": "Website", "mobile": []}`, `choice "mobile" has no labels`),
   )
   with_tool(() => {
-    expect run_on(each("answers", "counts"), use_poll("single", choices), "ID,Use\nr1,Website\n")
+    expect run_on(
+      each("answers", "counts"),
+      Survey([Question("use", :single, choices)]),
+      "ID,Use\nr1,Website\n",
+    )
       == CommandResult {
         exit_code: 2,
         stderr: "untangle: survey.json: question \"use\": {reason}\n",
@@ -879,8 +873,8 @@ test "a repeated label or an empty list is refused by name" with scenarios {
 }
 
 test "any of a choice's labels gives away a respondent in the last header row" with scenarios {
-  stacked = use_poll(each("single", "multiple"), web_or_mobile)
-    .replace(`"header_rows": 1`, `"header_rows": 2`)
+  kind: surveys.Kind = each(:single, :multiple)
+  stacked = Survey([Question("use", kind, web_or_mobile)], header_rows: 2)
   stderr =
     `untangle: Q1.csv: question "use": "Phone app" in the last header row reads as an answer,`
       + " so header_rows (2) may be too large."
@@ -891,18 +885,13 @@ test "any of a choice's labels gives away a respondent in the last header row" w
   })
 }
 
-// Returns a questionnaire with one text question, "remarks", which has these other fields.
-fn remarks_poll(header_rows: Int, fields: Str = `"header": ["Comments"]`) -> Text {
-  survey_of([`{"id": "remarks", "kind": "text", ` + fields + `}`])
-    .replace(`"header_rows": 1`, "\"header_rows\": {header_rows}")
-}
-
+const remarks = Question("remarks", :text, header: ["Comments"])
 const way_out = "If that's right, name a questionnaire between the two, even the same one"
 
 test "a question may not read a heading that it passed over in another export" with scenarios {
   command = each("answers", "counts")
   with_tool(() => {
-    write_file("survey.json", remarks_poll(2))
+    write_survey("survey.json", Survey([remarks], header_rows: 2))
     write_file("Q1.csv", "ID,Comments,Sales\n,,Comments\nr1,Good,Pushy\n")
     write_file("Q2.csv", "ID,SALES\n,comments\nr1,Slow to reply\n")
     expect_refused(
@@ -921,7 +910,7 @@ test "a question may not read a heading that it passed over in another export" w
 
 test "an occurrence has to pick among as many columns in each export" with scenarios {
   with_tool(() => {
-    write_file("survey.json", remarks_poll(1, `"header": ["Comments"], "occurrence": 2`))
+    write_survey("survey.json", Survey([Question { ..remarks, occurrence: 2 }]))
     write_file("Q1.csv", "ID,Comments,Comments\nr1,On price,On support\n")
     write_file("Q2.csv", "ID,Comments,Comments,Comments\nr1,On setup,On price,On support\n")
     expect_refused(
@@ -934,7 +923,6 @@ test "an occurrence has to pick among as many columns in each export" with scena
 
 test "a heading may change, and exports with a questionnaire between them aren't compared"
     with scenarios {
-  role = `{"id": "role", "header": ["Role"], "kind": "text"}`
   stdout = """
     quarter,respondent,question,status,choice,label,write_in,cell,splits
     Q1,r1,remarks,answered,,,Good,,
@@ -946,7 +934,7 @@ test "a heading may change, and exports with a questionnaire between them aren't
 
     """
   with_tool(() => {
-    write_file("survey.json", remarks_poll(2).replace("}]}", "}, {role}]}"))
+    write_survey("survey.json", Survey([remarks, Question("role", :text)], header_rows: 2))
     write_file("Q1.csv", "ID,Comments,Sales,About you\n,,Comments,Role\nr1,Good,Pushy,Designer\n")
     write_file("Q2.csv", "ID,Your job,Comments\n,Role,\nr1,Analyst,Fine\n")
     write_file("Q3.csv", "ID,Your job,Sales\n,Role,Comments\nr1,Manager,Slow to reply\n")
@@ -972,13 +960,13 @@ table Seeker | subject: Str          | occurrence: Int? {
   finished   | `"finished"`          | none
 }
 
-fn Seeker.questionnaire(self) -> Text {
-  other = remarks_poll(2, `"header": ["Other"]`)
+fn Seeker.questionnaire(self) -> Survey {
+  other = Survey([Question { ..remarks, header: ["Other"] }], header_rows: 2)
   match self {
-    :question => remarks_poll(2)
-    :first | :second => remarks_poll(2, "\"header\": [\"Comments\"], \"occurrence\": {Int(self)}")
-    :ids => other.replace(`["ID"]`, `["Comments"]`)
-    :finished => with_finished(other, `{"header": ["Comments"], "no": ["False"]}`)
+    :question | :first | :second =>
+      Survey([Question { ..remarks, occurrence: @occurrence }], header_rows: 2)
+    :ids => Survey { ..other, respondent: ["Comments"] }
+    :finished => other.with_finished(Finished { header: ["Comments"], no: ["False"] })
   }
 }
 
@@ -1012,7 +1000,7 @@ fn model_clash(a: Sheet, b: Sheet, seeker: Seeker) -> Bool {
 }
 
 fn expect_compared(sheets: [Sheet], seeker: Seeker) {
-  write_file("survey.json", seeker.questionnaire())
+  write_survey("survey.json", seeker.questionnaire())
   var command = "answers", start = 0, clash: (Int, Int)? = none
   for later, sheet in sheets {
     write_file("W{later}.csv", sheet.text())
@@ -1053,7 +1041,7 @@ test "however columns come and go, just the exports that clash are refused" (she
 }
 
 const search_or_reports = `{"search": "Search", "reports": ["Reports", "Dashboards"]}`
-const open_poll = use_poll("multiple", search_or_reports, write_in: true)
+const open_poll = Survey([Question("use", :multiple, search_or_reports, write_in: true)])
 
 fn semicolon_warning(quarter: Str, question: Str, people: Int) -> Text {
   "untangle: {quarter}: question \"{question}\": "
@@ -1078,7 +1066,7 @@ test "choices joined by semicolons make a write-in, and a warning" with scenario
   })
 }
 
-const anonymous_poll = open_poll.replace(`"respondent": ["ID"], `, "")
+const anonymous_poll = Survey { ..open_poll, respondent: none }
 
 fn blank_warning(quarter: Str, people: Int) -> Text {
   if people > 0 {
@@ -1112,7 +1100,7 @@ test "rows of blanks are still people, with a warning" with scenarios {
 
 test "with --finished-only, semicolons and blank rows count only those who are kept"
     with scenarios {
-  questionnaire = with_finished(anonymous_poll, `{"header": ["Finished"], "no": ["False"]}`)
+  questionnaire = anonymous_poll.with_finished(Finished { header: ["Finished"], no: ["False"] })
   export = "Finished,Use\nTrue,Search;Reports\nFalse,Reports;Search\n,\nFalse,\n"
   stdout = """
     quarter,respondent,question,status,choice,label,write_in,cell,splits
@@ -1147,9 +1135,13 @@ fn expect_blanks_warned_of(lines: [SparseLine], width: Int, blank_finishes: Bool
     lines.map(line => line.cells[..if line.is_empty { 0 } else { width }].map(cell => cell.text))
   header = ["Use", "Time", "Finished"][..width].join(",")
   export = "{header}\n" + rows.map(row => "{row.join(",")}\n").join("")
-  setting =
-    `{"header": ["Finished"], "@": [""]}`.replace("@", if blank_finishes { "yes" } else { "no" })
-  questionnaire = if width == 3 { with_finished(anonymous_poll, setting) } else { anonymous_poll }
+  finished = if blank_finishes {
+    Finished { header: ["Finished"], yes: [""] }
+  } else {
+    Finished { header: ["Finished"], no: [""] }
+  }
+
+  questionnaire = if width == 3 { anonymous_poll.with_finished(finished) } else { anonymous_poll }
   blanks = rows.count(row => row.size >= 2 and not row.has("Search"))
   for command in ["answers", "counts"] {
     for option in ["", " --finished-only"][..if width == 3 { 2 } else { 1 }] {
@@ -1172,19 +1164,15 @@ test "in any export, the warning counts just the blank rows that are kept as peo
 }
 
 // Users rate 25 features, and "stay" is for those who gave a 1 or a 2, and not a 1.
-fn grid_survey() -> Text {
+fn grid_survey() -> Survey {
   rows = List.filled_by(25, n => "f{n + 1}")
-  scale = `"1": "1", "2": "2", "3": "3", "4": "4", "5": "5"`
-  [low, lowest] = [`"1", "2"`, `"1"`].map(ids => {
-    tests = rows.map(row => "\{\"chose\": \{\"question\": \"{row}\", \"any_of\": [{ids}]}}")
-    "\{\"any\": [{tests.join(", ")}]}"
-  }) else panic("there are two")
-
-  stay = yes_or_no("stay")
-    .replace(`"id"`, "\"shown_if\": \{\"all\": [{low}, \{\"not\": {lowest}}]}, \"id\"")
-  use = yes_or_no("use").replace("Yes", "I'm a user")
-  grid = rows.map(row => yes_or_no(row, "use").replace(`"yes": "Yes", "no": "No"`, scale))
-  survey_of([use] + grid + [stay])
+  scale = `{"1": "1", "2": "2", "3": "3", "4": "4", "5": "5"}`
+  low = surveys.Rule.any(rows.map(row => chose(row, ["1", "2"])))
+  lowest = surveys.Rule.any(rows.map(row => chose(row, ["1"])))
+  use = Question("use", :single, `{"yes": "I'm a user", "no": "No"}`)
+  grid = rows.map(row => Question(row, :single, scale, shown_if: chose("use", ["yes"])))
+  stay = Question { ..yes_or_no("stay"), shown_if: :all([low, :negated(lowest)]) }
+  Survey([use] + grid + [stay])
 }
 
 test "one flagged cell before a grid of ratings is no trouble" with scenarios {
@@ -1200,8 +1188,8 @@ test "one flagged cell before a grid of ratings is no trouble" with scenarios {
 
 test "a write-in before 250 labels in five lists is no trouble" with scenarios {
   labels = List.filled_by(250, n => "C{n}")
-  lists = List.filled_by(5, region => {
-    "\"region{region}\": {json.encode(List.filled_by(50, n => copy labels[5 * n + region]))}"
+  lists = Map.of(List.filled_by(5, region => region), region => {
+    ("region{region}", List.filled_by(50, n => copy labels[5 * n + region]))
   })
 
   all = labels.join(", ")
@@ -1226,8 +1214,11 @@ test "a write-in before 250 labels in five lists is no trouble" with scenarios {
 
     """
   with_tool(() => {
-    expect run_on("counts", use_poll("multiple", "\{{lists.join(", ")}}", write_in: true), export)
-      == CommandResult { stdout, stderr: "untangle: Q1: flagged 30 ambiguous\n" }
+    expect run_on(
+      "counts",
+      Survey([Question("use", :multiple, json.encode(lists), write_in: true)]),
+      export,
+    ) == CommandResult { stdout, stderr: "untangle: Q1: flagged 30 ambiguous\n" }
   })
 }
 
@@ -1237,7 +1228,7 @@ test "a damaged file is read or refused, and never crashes the program" (
   position: u16,
   new_byte: u8?,
 ) with scenarios {
-  var damaged = copy (if is_export { first_quarter } else { survey }).bytes
+  var damaged = copy (if is_export { first_quarter } else { example_json }).bytes
   index = Int(position) % damaged.size
   if new_byte is some(byte) { damaged[index] = byte } else { damaged.truncate(index) }
   with_tool(() => {
@@ -1306,27 +1297,31 @@ fn Asked.labels(self, choice: Choice, quarter: Int, ticks: Ticks = :both) -> Lis
   }
 }
 
-fn questionnaire_for(questions: [Asked], quarter: Int, says_who_finished: Bool) -> Text {
-  var listed = List<Text>()
-  for index, asked in questions {
-    choices = asked.choices.map(choice => {
-      labels = "'{asked.labels(choice, quarter).join("', '")}'"
-      if asked.has_lists { "'{choice.name}': [{labels}]" } else { "'{choice.name}': {labels}" }
-    })
+fn Asked.choices_json(self, quarter: Int) -> Text {
+  if @has_lists {
+    json.encode(Map.of(@choices, choice => ("{choice.name}", @labels(choice, quarter))))
+  } else {
+    json.encode(Map.of(@choices, choice => ("{choice.name}", wording(choice, quarter))))
+  }
+}
 
-    var fields = "'id': '{asked.topic.name}', 'header': ['{asked.topic.name}'], 'kind': 'multiple'"
-    fields.add(", 'write_in': {asked.takes_write_in}, 'choices': \{{choices.join(", ")}}")
-    fields.add(", 'same_page': {asked.same_page}")
-    if asked.needs is some(choice) {
-      chose = "'question': '{questions[index - 1].topic.name}', 'any_of': ['{choice.name}']"
-      fields.add(", 'shown_if': \{'chose': \{{chose}}}")
-    }
-
-    listed.push("\{{fields}}")
+fn Wave.survey(self, quarter: Int) -> Survey {
+  var listed = List<Question>()
+  for asked in @questions() {
+    listed.push(
+      Question(
+        asked.topic.name,
+        :multiple,
+        asked.choices_json(quarter),
+        write_in: asked.takes_write_in,
+        shown_if: asked.needs.map(choice => chose(listed[listed.size - 1].id, [choice.name])),
+        same_page: asked.same_page,
+      )
+    )
   }
 
-  plain = "\{'header_rows': 1, 'questions': [{listed.join(", ")}]}".replace("'", "\"")
-  if says_who_finished { with_finished(plain) } else { plain }
+  plain = Survey(listed, respondent: none)
+  if @says_who_finished { plain.with_finished() } else { plain }
 }
 
 // Returns the cells that someone leaves, and adds them to the count of each row that they belong
@@ -1394,7 +1389,7 @@ fn Wave.save(self, quarter: Int) -> Map<Text, Int> {
 
   // The columns are in the opposite order to the questions.
   write_file("W{quarter}.csv", lines.map(line => "\"{line.reversed().join("\",\"")}\"\n").join(""))
-  write_file("W{quarter}.json", questionnaire_for(questions, quarter, @says_who_finished))
+  write_survey("W{quarter}.json", @survey(quarter))
   totals
 }
 
@@ -1456,7 +1451,7 @@ fn export_of(rows: [Row]) -> Text {
 test "adding finished changes only the statuses of the blanks of those who didn't" (rows: Rows)
     with scenarios {
   with_tool(() => {
-    [before, after] = [survey, with_finished(survey)].map(questionnaire => {
+    [before, after] = [example(), example().with_finished()].map(questionnaire => {
       csv.rows(run_on("answers", questionnaire, export_of(rows)).stdout, ',')
     }) else panic("there are two")
 
@@ -1484,8 +1479,8 @@ test "--finished-only is like deleting the rows of those who didn't" (rows: Rows
 
   with_tool(() => {
     for command in ["answers", "counts"] {
-      deleted = run_on(command, with_finished(survey), shorter)
-      expect run_on("{command} --finished-only", with_finished(survey), export)
+      deleted = run_on(command, example().with_finished(), shorter)
+      expect run_on("{command} --finished-only", example().with_finished(), export)
         == CommandResult { stdout: deleted.stdout, stderr: first_line + deleted.stderr }
     }
   })
@@ -1546,15 +1541,14 @@ fn Retyped.text(self) -> Text {
 }
 
 // Each person leaves the same cell under all three questions. The last is hidden from some of them.
-fn retyped_survey(separator: Str?) -> Text {
-  choices = Offered.all.map(choice => "\"{choice.name}\": {json.quote(choice.label)}").join(", ")
-  questions = `{"id": "one", "header": ["one"], "kind": "single", @},`
-    + `{"id": "many", "header": ["many"], "kind": "multiple", @},`
-    + `{"id": "later", "header": ["later"], "kind": "multiple", @,`
-    + ` "shown_if": {"not": {"chose": {"question": "many", "any_of": ["country"]}}}}`
-  setting = separator.map(mark => "\"separator\": \"{mark}\", ") else ""
-  shared = "\"write_in\": true, \"choices\": \{{choices}}"
-  "\{\"header_rows\": 1, {setting}\"questions\": [{questions.replace("@", shared)}]}"
+fn retyped_questions() -> List<Question> {
+  choices = json.encode(Map.of(Offered.all, choice => ("{choice.name}", "{choice.label}")))
+  not_country = surveys.Rule.negated(chose("many", ["country"]))
+  [
+    Question("one", :single, choices, write_in: true),
+    Question("many", :multiple, choices, write_in: true),
+    Question("later", :multiple, choices, write_in: true, shown_if: not_country),
+  ]
 }
 
 fn retyped_text(cell: [Retyped], joint: Str) -> Text { cell.map(part => part.text()).join(joint) }
@@ -1618,7 +1612,10 @@ test "however labels are retyped, the warnings count just those who look to have
 
   with_tool(() => {
     for (separator, joint) in settings {
-      write_file("survey.json", retyped_survey(separator))
+      write_survey(
+        "survey.json",
+        Survey(retyped_questions(), respondent: none, separator: separator),
+      )
       write_file("Q4.csv", retyped_export(earlier, joint))
       write_file("Q1.csv", retyped_export(later, joint))
       outcomes = ["answers", "counts"].map(name => run_command("{name} survey.json Q4.csv Q1.csv"))

@@ -41,7 +41,11 @@ pub fn Survey.new(
   Survey { header_rows, respondent: header, separator, questions }
 }
 
-pub fn Survey.with_finished(self, finished: Finished) -> Survey { Survey { ..self, finished } }
+const true_or_false = Finished { header: ["Finished"], yes: ["True"], no: ["False"] }
+
+pub fn Survey.with_finished(self, finished: Finished = true_or_false) -> Survey {
+  Survey { ..self, finished }
+}
 
 pub fn Survey.json(self) -> Text {
   json.encode_deep(self) catch _ { panic("no test has a rule that deep") }
@@ -71,3 +75,9 @@ pub fn Question.new(
 }
 
 pub fn chose(question: Str, any_of: [Text]) -> Rule { :chose(Chose { question, any_of }) }
+
+// With `needs`, the question is for those who said yes to that one.
+pub fn yes_or_no(id: Str, needs: Str? = none) -> Question {
+  shown_if = needs.map(other => chose(other, ["yes"]))
+  Question(id, :single, `{"yes": "Yes", "no": "No"}`, shown_if: shown_if)
+}
