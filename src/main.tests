@@ -4,16 +4,17 @@ import server/scenarios { CommandResult, run_command, write_file }
 import ./surveys { Finished, Question, Survey, chose, yes_or_no }
 
 const example_json: Str = embed "../example/survey.json"
-const first_quarter: Str = embed "../example/2026-Q1.csv"
-const second_quarter: Str = embed "../example/2026-Q2.csv"
+pub const first_quarter: Str = embed "../example/2026-Q1.csv"
+pub const second_quarter: Str = embed "../example/2026-Q2.csv"
 
-fn example() -> Survey {
+pub fn example() -> Survey {
   json.decode_strict<Survey>(example_json) catch _ { panic("the example is a questionnaire") }
 }
 
-fn write_survey(name: Str, survey: Survey) { write_file(name, survey.json()) }
+pub fn write_survey(name: Str, survey: Survey) { write_file(name, survey.json()) }
 
-fn with_tool(scene: fn()) {
+// Runs `scene` on a machine that has the example's files, as survey.json, Q1.csv and Q2.csv.
+pub fn with_tool(scene: fn()) {
   scenarios.run(
     main,
     autostart: false,
@@ -22,128 +23,26 @@ fn with_tool(scene: fn()) {
   )
 }
 
-test "answers prints a record for each answer, and for each missing one" with scenarios {
-  expected = """
-    quarter,respondent,question,status,choice,label,write_in,cell,splits
-    Q1,r1,plan,answered,team,"Team, billed yearly",,,
-    Q1,r1,teams,answered,sales,Sales,,,
-    Q1,r1,teams,answered,legal,"Legal, risk, and compliance",,,
-    Q1,r1,teams,answered,,,"Support, mostly",,
-    Q1,r1,crm,answered,yes,Yes,,,
-    Q1,r1,crm_comments,skipped,,,,,
-    Q1,r2,plan,answered,free,Free,,,
-    Q1,r2,teams,not_shown,,,,,
-    Q1,r2,crm,not_shown,,,,,
-    Q1,r2,crm_comments,not_shown,,,,,
-    Q1,r3,plan,answered,team,"Team, billed yearly",,,
-    Q1,r3,teams,skipped,,,,,
-    Q1,r3,crm,not_shown,,,,,
-    Q1,r3,crm_comments,not_shown,,,,,
-    Q1,r4,plan,answered,team,"Team, billed yearly",,,
-    Q1,r4,teams,ambiguous,,,,"Sales, Marketing",growth | sales + marketing
-    Q1,r4,crm,maybe_shown,,,,,
-    Q1,r4,crm_comments,not_shown,,,,,
-
-    """
-  stderr = "untangle: Q1: flagged 1 ambiguous, 1 maybe_shown\n"
-  with_tool(() => {
-    expect run_command("answers survey.json Q1.csv") == CommandResult { stdout: expected, stderr }
-  })
+// Runs a command on one quarter, Q1.
+pub fn run_on(command: Str, questionnaire: Survey, export: Str) -> CommandResult {
+  write_survey("survey.json", questionnaire)
+  write_file("Q1.csv", export)
+  run_command("{command} survey.json Q1.csv")
 }
 
 // Saves an export in which one person typed this after a choice, and again as a comment.
-fn write_export_with(typed: Str) {
+pub fn write_export_with(typed: Str) {
   quoted = typed.replace("\"", "\"\"")
   row = "r1,,\"Team, billed yearly\",\"Sales, {quoted}\",Yes,\"{quoted}\","
   write_file("typed.csv", "{first_quarter.lines()[..2].join("\r\n")}\r\n{row}\r\n")
 }
 
-fn expect_preserved(typed: Str) {
-  write_export_with(typed)
-  rows = csv.rows(run_command("answers survey.json typed.csv").stdout, ',')
-  expect rows[1..].map(row => copy row[6]) == ["", "", "{typed}", "", "{typed}"]
-}
-
-test "any write-in comes out as it went in" (before: Text, after: Text) with scenarios {
-  // The marks keep generated text from spelling a choice at either end.
-  with_tool(() => expect_preserved("#{before},{after}#"))
-}
-
-test "awkward write-ins come out as they went in" with scenarios {
-  with_tool(() => {
-    for typed in ["  two  spaces ", "a\r\nb\rc\n", "\"hi\",", "=1+1", "e\u{301}é🙂\t\u{0}", "007"] {
-      expect_preserved(typed)
-    }
-  })
-}
-
-test "an ambiguous cell's splits are listed with their write-ins" with scenarios {
-  with_tool(() => {
-    write_export_with(", Marketing")
-    record = csv.rows(run_command("answers survey.json typed.csv").stdout, ',')[2]
-    expect record[3..] == [
-      "ambiguous",
-      "",
-      "",
-      "",
-      "Sales, , Marketing",
-      `sales + ", Marketing" | sales + marketing`,
-    ]
-  })
-}
-
-test "a list of splits says when there are more" with scenarios {
-  labels = List.filled_by(each(15, 16), n => "c{n}")
-  choices = json.encode(Map.of(labels, label => (label, label)))
-  many = Survey([Question("q", :multiple, choices, write_in: true)], respondent: none)
-  with_tool(() => {
-    write_survey("many.json", many)
-    write_file("many.csv", "q\n\"mine, {labels.join(", ")}\"\n")
-    splits = csv.rows(run_command("answers many.json many.csv").stdout, ',')[1][8]
-    expect splits.count("mine") == 16
-    expect splits.ends_with(" | ...") == (labels.size == 16)
-  })
-}
-
-test "a spreadsheet gets a byte-order mark, and no formulas" with scenarios {
-  with_tool(() => {
-    write_export_with("=1+1")
-    output = run_command("answers --spreadsheet survey.json typed.csv").stdout
-    expect output.starts_with("\u{feff}quarter,")
-    expect csv.rows(output, ',')[3][6] == "'=1+1"
-  })
-}
-
-test "a spreadsheet gets counts and percentages as numbers" with scenarios {
-  with_tool(() => {
-    output = run_command("counts --spreadsheet survey.json Q1.csv").stdout
-    expect csv.rows(output, ',')[2] == ["plan", "choice", "free", "Free", "1", "25.0"]
-  })
-}
-
-test "a spreadsheet doesn't take a quarter's name for a number" with scenarios {
-  with_tool(() => {
-    write_file("2026.10.csv", first_quarter)
-    output = run_command("counts --spreadsheet survey.json 2026.10.csv").stdout
-    expect csv.rows(output, ',')[0][4..] == ["'2026.10", "'2026.10 %"]
-  })
-}
-
-test "a spreadsheet gets every name as text, from every command" with scenarios {
-  command = each("answers", "counts", "columns")
-  name = each("007", "3-4", "=1")
-  question = Question(name, :single, json.encode(Map.of_pairs([("{name}", "{name}")])))
-  with_tool(() => {
-    write_survey("names.json", Survey([question]))
-    write_file("./{name}.csv", "ID,{name}\n{name},{name}\n")
-    output = run_command("{command} --spreadsheet names.json {name}.csv").stdout
-    cells = csv.rows(output, ',').flat_map(row => row).filter(cell => cell.contains(name))
-    expect not cells.is_empty() and cells.all(cell => cell.starts_with("'{name}"))
-  })
-}
-
-fn expect_refused(command: Str, message: Str) {
+pub fn expect_refused(command: Str, message: Str) {
   expect run_command(command) == CommandResult { exit_code: 2, stderr: "untangle: {message}\n" }
+}
+
+pub fn lines_starting(output: Str, start: Str) -> Text {
+  output.lines().filter(line => line.starts_with(start)).join("\n")
 }
 
 test "a bad input is named, and nothing is printed" with scenarios {
@@ -161,10 +60,6 @@ test "a bad input is named, and nothing is printed" with scenarios {
     expect_refused("{good} survey.json", "survey.json: no export comes after this questionnaire")
     expect_refused("answers Q1.csv", "Q1.csv: no questionnaire (.json) comes before this export")
   })
-}
-
-fn lines_starting(output: Str, start: Str) -> Text {
-  output.lines().filter(line => line.starts_with(start)).join("\n")
 }
 
 test "counts puts the quarters side by side" with scenarios {
@@ -226,13 +121,6 @@ test "counts warns of a question whose meaning changed" with scenarios {
 const usual_choices = `{"search": "Search", "reports": "Reports", "dk": "Don't know"}`
 const usage = Question("use", :multiple, usual_choices, write_in: true)
 const poll = Survey([usage])
-
-// Runs a command on one quarter, Q1.
-fn run_on(command: Str, questionnaire: Survey, export: Str) -> CommandResult {
-  write_survey("survey.json", questionnaire)
-  write_file("Q1.csv", export)
-  run_command("{command} survey.json Q1.csv")
-}
 
 fn lookalike_warning(quarter: Str, question: Str, choice: Str, people: Int) -> Text {
   "untangle: {quarter}: question \"{question}\": "
