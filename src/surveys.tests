@@ -81,3 +81,5 @@ pub fn yes_or_no(id: Str, needs: Str? = none) -> Question {
   shown_if = needs.map(other => chose(other, ["yes"]))
   Question(id, :single, `{"yes": "Yes", "no": "No"}`, shown_if: shown_if)
 }
+
+pub const happy_poll = Survey([yes_or_no("happy")]).with_finished()
