@@ -82,4 +82,8 @@ pub fn yes_or_no(id: Str, needs: Str? = none) -> Question {
   Question(id, :single, `{"yes": "Yes", "no": "No"}`, shown_if: shown_if)
 }
 
+// Several subjects' tests share these.
+pub const web_or_mobile = `{"web": "Website", "mobile": ["Mobile app", "Phone app"]}`
+const usual_choices = `{"search": "Search", "reports": "Reports", "dk": "Don't know"}`
+pub const usage = Question("use", :multiple, usual_choices, write_in: true)
 pub const happy_poll = Survey([yes_or_no("happy")]).with_finished()
