@@ -1,14 +1,19 @@
+// Each list here is a choice, whose id is its first label.
+fn grouped(
+  lists: [List<Text>],
+  allows_write_in: Bool = true,
+  separator: Separator? = none,
+) -> Splitter {
+  Splitter.new(Map.of(lists, labels => (labels[0], Choice { labels })), allows_write_in, separator)
+}
+
 // Each label here is a choice, and its id too.
 fn splitter(
   labels: [Text],
   allows_write_in: Bool = true,
   separator: Separator? = none,
 ) -> Splitter {
-  Splitter.new(
-    Map.of(labels, label => (label, Choice { labels: [label] })),
-    allows_write_in,
-    separator,
-  )
+  grouped(labels.map(label => List.filled(1, label)), allows_write_in, separator)
 }
 
 fn split(choices: [Text], write_in: Text? = none) -> Split {
@@ -43,15 +48,6 @@ test "no choice is picked twice, and their order makes no second split" {
   overlapping = splitter(["A", "B", "A, B"])
   expect overlapping.splits("A, A, B", 9) == [split(["A", "A, B"])]
   expect overlapping.splits("A, B, A, B", 9) == [split(["A", "B", "A, B"])]
-}
-
-// Each list here is a choice, whose id is its first label.
-fn grouped(
-  lists: [List<Text>],
-  allows_write_in: Bool = true,
-  separator: Separator? = none,
-) -> Splitter {
-  Splitter.new(Map.of(lists, labels => (labels[0], Choice { labels })), allows_write_in, separator)
 }
 
 test "two labels of one choice are that choice, once" {
@@ -196,7 +192,10 @@ test "however labels are shared out, more of them after a write-in take no more 
     })
 }
 
-test "nor do they if a few overlap, or the write-in has a label too" (lists: Many, at: Many) {
+test "120 labels after a write-in take few drafts, even if some overlap or come twice" (
+  lists: Many,
+  at: Many,
+) {
   labels = List.filled_by(120, n => "c{n}")
   tested = shared_out(labels + ["c{at}, c{at + 1}", "c110, c111"], lists, 1)
   expect drafts_kept(tested, "mine, c{at}, {labels.join(", ")}", 17) <= 400
