@@ -26,7 +26,14 @@ pub data Question is Json {
   same_page: Bool? = none,
 }
 
-pub type Rule = chose(Chose) | answered(Text) | all(List<Rule>) | any(List<Rule>) | negated(Rule)
+pub type Rule =
+  | chose(Chose)
+  | answered(Text)
+  | wrote_in(Text)
+  | all(List<Rule>)
+  | any(List<Rule>)
+  | negated(Rule)
+
 pub data Chose { question: Text, any_of: List<Text> }
 
 pub Rule is Json { negated as "not" }

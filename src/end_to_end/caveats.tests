@@ -17,6 +17,45 @@ test "counts warns of a question whose meaning changed" with scenarios {
   })
 }
 
+test "a question whose kind changed is still lined up, with a warning" with scenarios {
+  old_plan = Question("plan", :single, `{"free": "Free", "team": "Team"}`)
+  new_plan = Question("plan", :multiple, `{"free": "Starter", "pro": "Pro"}`, write_in: true)
+  why = Question("why", :text, shown_if: surveys.chose("plan", ["pro"]))
+  stdout = """
+    question,measure,choice,label,Q1,Q1 %,Q2,Q2 %
+    plan,base,,,3,,2,
+    plan,choice,free,Starter,1,33.3,2,100.0
+    plan,choice,team,Team,2,66.7,,
+    plan,choice,pro,Pro,,,0,0.0
+    plan,write_in,,,,,1,50.0
+    plan,answered,,,3,100.0,2,100.0
+    plan,skipped,,,0,0.0,0,0.0
+    plan,ambiguous,,,0,0.0,0,0.0
+    plan,unrecognized,,,0,0.0,0,0.0
+    plan,not_shown,,,0,,0,
+    plan,stray,,,0,,0,
+    plan,maybe_shown,,,0,,0,
+    why,base,,,,,0,
+    why,write_in,,,,,0,
+    why,answered,,,,,0,
+    why,skipped,,,,,0,
+    why,ambiguous,,,,,0,
+    why,unrecognized,,,,,0,
+    why,not_shown,,,,,2,
+    why,stray,,,,,0,
+    why,maybe_shown,,,,,0,
+
+    """
+  stderr = "untangle: question \"plan\" isn't of the same kind in every quarter\n"
+  with_tool(() => {
+    write_survey("old.json", Survey([old_plan]))
+    write_survey("new.json", Survey([new_plan, why]))
+    write_file("Q1.csv", "ID,Plan\nr1,Free\nr2,Team\nr3,Team\n")
+    write_file("Q2.csv", "ID,Plan,Why\nr1,Starter,\nr2,\"Starter, Gold\",\n")
+    expect run_command("counts old.json Q1.csv new.json Q2.csv") == CommandResult { stdout, stderr }
+  })
+}
+
 test "counts warns of the questions that depend on a changed rule" with scenarios {
   rest: List<Question> = [
     yes_or_no("crm", "teams"),

@@ -62,6 +62,32 @@ test "a heading may change, and exports with a questionnaire between them aren't
   })
 }
 
+test "the ids are compared with every earlier export, and not just the last" with scenarios {
+  with_tool(() => {
+    write_survey("survey.json", Survey([Question("why", :text)], header_rows: 2))
+    write_file("Q1.csv", "ID,Team,Why\n,ID,\nr1,t1,Cost\n")
+    write_file("Q2.csv", "ID,Why\n,\nr1,Speed\n")
+    write_file("Q3.csv", "Team,Why\nID,\nt1,Habit\n")
+    expect_refused(
+      "counts survey.json Q1.csv Q2.csv Q3.csv",
+      `Q3.csv: the respondent's id: it reads "Team > ID" here and "ID" in Q1.csv,`
+        + " but Q1.csv has both headings. {way_out}",
+    )
+  })
+}
+
+test "an export's rows are checked before it's compared" with scenarios {
+  with_tool(() => {
+    write_survey("survey.json", Survey([remarks], header_rows: 2))
+    write_file("Q1.csv", "ID,Comments,Sales\n,,Comments\nr1,Good,Pushy\n")
+    write_file("Q2.csv", "ID,Sales\n,Comments\nr1,Slow\n r1 ,Rude\n")
+    expect_refused(
+      "answers survey.json Q1.csv Q2.csv",
+      `Q2.csv: row 4: respondent "r1" is also in row 3`,
+    )
+  })
+}
+
 // What's above a column of comments, if anything.
 type Section = nothing | sales | support
 type Sections = List<Section> where 1 <= it.size <= 3

@@ -20,6 +20,37 @@ test "columns shows what each column maps to" with scenarios {
   })
 }
 
+test "columns shows merged headings, a column with none, and an occurrence" with scenarios {
+  questions: List<Question> = [
+    Question("price", :text, header: ["rate", "PRICE"]),
+    Question("why", :text),
+    Question("second", :text, header: ["Comments"], occurrence: 2),
+  ]
+
+  export = """
+    ID,Use,,,,,Comments,Comments
+    ,Rate,,Why,,Age,,
+    ,Speed,Price,,,,,
+    r1,1,2,Habit,x,a,b,c
+
+    """
+  stdout = """
+    quarter,column,heading,question
+    Q1,A,ID,(respondent)
+    Q1,B,Use > Rate > Speed,
+    Q1,C,Use > Rate > Price,price
+    Q1,D,Use > Why,why
+    Q1,E,,
+    Q1,F,Age,
+    Q1,G,Comments,
+    Q1,H,Comments,second
+
+    """
+  with_tool(() => {
+    expect run_on("columns", Survey(questions, header_rows: 3), export) == CommandResult { stdout }
+  })
+}
+
 test "columns still shows the headings when it can't map them" with scenarios {
   with_tool(() => {
     write_file("Q3.csv", "Respondent ID,Account\n,Plan?\n")

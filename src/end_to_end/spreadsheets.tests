@@ -1,8 +1,8 @@
 // What `--spreadsheet` marks as text, and what it leaves as a number.
 import csv
 import json
-import server/scenarios { run_command, write_file }
-import ../main { first_quarter, with_tool, write_export_with, write_survey }
+import server/scenarios { CommandResult, run_command, write_file }
+import ../main { first_quarter, run_on, with_tool, write_export_with, write_survey }
 import ../surveys { Question, Survey }
 
 test "a spreadsheet gets a byte-order mark, and no formulas" with scenarios {
@@ -39,5 +39,23 @@ test "a spreadsheet gets every name as text, from every command" with scenarios 
     output = run_command("{command} --spreadsheet names.json {name}.csv").stdout
     cells = csv.rows(output, ',').flat_map(row => row).filter(cell => cell.contains(name))
     expect not cells.is_empty() and cells.all(cell => cell.starts_with("'{name}"))
+  })
+}
+
+test "a spreadsheet gets a mark before dollars, but not before pounds or euros" with scenarios {
+  export = "ID,Price\nr1,=1+1\nr2,007\nr3,$5\nr4,£5\nr5,Too dear\nr6,\"€1,000\"\n"
+  lines = [
+    "\u{feff}quarter,respondent,question,status,choice,label,write_in,cell,splits",
+    `"Q1","r1","price","answered","","","'=1+1","",""`,
+    `"Q1","r2","price","answered","","","'007","",""`,
+    `"Q1","r3","price","answered","","","'$5","",""`,
+    "Q1,r4,price,answered,,,£5,,",
+    "Q1,r5,price,answered,,,Too dear,,",
+    `Q1,r6,price,answered,,,"€1,000",,`,
+  ]
+
+  with_tool(() => {
+    expect run_on("answers --spreadsheet", Survey([Question("price", :text)]), export)
+      == CommandResult { stdout: "{lines.join("\r\n")}\r\n" }
   })
 }

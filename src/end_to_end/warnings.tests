@@ -203,6 +203,35 @@ test "with --finished-only, semicolons and blank rows count only those who are k
   })
 }
 
+test "both commands give a quarter's five kinds of line in the same order" with scenarios {
+  questionnaire = anonymous_poll.with_finished(Finished { header: ["Finished"], no: ["False"] })
+  export = "Finished,Use\n,\nTrue,Search;Reports\nTrue,reports\nTrue,\"mine, Search\"\nFalse,\n"
+  stdout = """
+    question,measure,choice,label,Q1,Q1 %
+    use,base,,,4,
+    use,choice,search,Search,0,0.0
+    use,choice,reports,Reports,0,0.0
+    use,write_in,,,2,50.0
+    use,answered,,,2,50.0
+    use,skipped,,,1,25.0
+    use,ambiguous,,,1,25.0
+    use,unrecognized,,,0,0.0
+    use,not_shown,,,0,
+    use,stray,,,0,
+    use,maybe_shown,,,0,
+    use,not_reached,,,1,
+
+    """
+  stderr = "untangle: Q1: 1 of 5 didn't finish\nuntangle: Q1: flagged 1 ambiguous\n"
+    + lookalike_warning("Q1", "use", "reports", 1)
+    + semicolon_warning("Q1", "use", 1)
+    + blank_warning("Q1", 1)
+  with_tool(() => {
+    expect run_on("counts", questionnaire, export) == CommandResult { stdout, stderr }
+    expect run_on("answers", questionnaire, export).stderr == stderr
+  })
+}
+
 table Filling | text: Str {
   empty       | ""
   space       | " "
