@@ -1,6 +1,6 @@
 // Describes an export's columns, for someone who's writing or checking its questionnaire.
-import ./exports { Layout }
 import ./headings { Heading }
+import ./layouts { Layout }
 import ./questionnaires { Question }
 
 pub const header: List<Text> = ["quarter", "column", "heading", "question"]

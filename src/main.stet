@@ -9,6 +9,7 @@ import ./answers
 import ./columns
 import ./counts
 import ./exports
+import ./layouts
 import ./lookalikes { Lookalikes }
 import ./progress
 import ./quarters { Quarter, Turnout }
@@ -76,7 +77,7 @@ fn print_columns(files: [cli.File], print_row: PrintRow) {
   var rows: List<List<Text>> = [columns.header], problem: Invalid? = none
   quarters.for_each_export(files, (source, questionnaire) => {
     found = exports.read_headings(source.text, questionnaire)
-    layout = exports.find_layout(found, questionnaire) catch e {
+    layout = layouts.find(found, questionnaire) catch e {
       rows.append(columns.rows(source.name, found, none, questionnaire.questions))
       fail e
     }

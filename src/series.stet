@@ -1,7 +1,7 @@
 // Compares the exports that follow one questionnaire. Each finds its own columns, so a header could
 // otherwise mean one question in the first and another in the next.
-import ./exports { columns_headed, pick }
 import ./headings { Heading }
+import ./layouts { columns_headed, pick }
 import ./questionnaires { Header, Invalid, Positive, Question, Questionnaire }
 
 // Something that has a column: a question, the ids or `finished`.
@@ -129,7 +129,7 @@ fn Export.new(file: Str, found: [Heading], targets: [Target]) -> Export {
   }
 
   readings = targets.map(target => Reading {
-    column: exports.find_column(target.subject, target.header, target.occurrence, found),
+    column: layouts.find_column(target.subject, target.header, target.occurrence, found),
     among: target.occurrence.map(_ => headings.find(target.header, found).size),
   })
 
