@@ -9,6 +9,7 @@ import ./answers
 import ./columns
 import ./counts
 import ./exports
+import ./inputs
 import ./layouts
 import ./lookalikes { Lookalikes }
 import ./progress
@@ -75,14 +76,16 @@ fn print_counts(all: [Quarter], print_row: PrintRow) {
 // The headings are printed even if they can't be mapped, since that's when they're needed most.
 fn print_columns(files: [cli.File], print_row: PrintRow) {
   var rows: List<List<Text>> = [columns.header], problem: Invalid? = none
-  quarters.for_each_export(files, (source, questionnaire) => {
-    found = exports.read_headings(source.text, questionnaire)
-    layout = layouts.find(found, questionnaire) catch e {
-      rows.append(columns.rows(source.name, found, none, questionnaire.questions))
-      fail e
-    }
+  inputs.for_each_questionnaire(files, (questionnaire, following) => {
+    inputs.for_each_export(following, source => {
+      found = exports.read_headings(source.text, questionnaire)
+      layout = layouts.find(found, questionnaire) catch e {
+        rows.append(columns.rows(source.name, found, none, questionnaire.questions))
+        fail e
+      }
 
-    rows.append(columns.rows(source.name, found, layout, questionnaire.questions))
+      rows.append(columns.rows(source.name, found, layout, questionnaire.questions))
+    })
   }) catch e {
     problem = e
   }
