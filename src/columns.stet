@@ -1,23 +1,13 @@
 // Describes an export's columns, for someone who's writing or checking its questionnaire.
 import ./headings { Heading }
-import ./layouts { Layout }
-import ./questionnaires { Question }
+import ./targets { Placement, Role }
 
 pub const header: List<Text> = ["quarter", "column", "heading", "question"]
 
-// If the columns couldn't be mapped, there's no layout, and the rows just give the headings.
-pub fn rows(
-  quarter: Str,
-  found: [Heading],
-  layout: Layout?,
-  questions: [Question],
-) -> List<List<Text>> {
+// If the columns couldn't be mapped, there are no placements, and the rows just give the headings.
+pub fn rows(quarter: Str, found: [Heading], placements: [Placement]) -> List<List<Text>> {
   var uses = List.filled(found.size, Text())
-  if layout is some(mapped) {
-    if mapped.respondent is some(column) { uses[column] = "(respondent)" }
-    if mapped.finished is some(column) { uses[column] = "(finished)" }
-    for index, column in mapped.questions { uses[column] = questions[index].id }
-  }
+  for placement in placements { uses[placement.column] = name_of(placement.target.role) }
 
   var described = List<List<Text>>()
   for column, heading in found {
@@ -25,4 +15,12 @@ pub fn rows(
   }
 
   described
+}
+
+fn name_of(role: Role) -> Text {
+  match role {
+    :respondent => "(respondent)"
+    :finished => "(finished)"
+    :question(id) => id
+  }
 }

@@ -3,7 +3,7 @@ import csv
 import unicode
 import ./finishing { Finished }
 import ./headings { Heading }
-import ./layouts { Layout }
+import ./layouts { Layout, Mapping }
 import ./questionnaires { Invalid, Positive, Questionnaire }
 
 // `cells` has one cell for each question, in the questionnaire's order. If that has no `finished`,
@@ -15,28 +15,37 @@ pub data Respondent {
   is_blank_row: Bool = false,  // whether their row has several cells, and all are blank
 }
 
+pub data Export { mapping: Mapping, respondents: List<Respondent> }
+
 pub fn read_headings(text: Str, questionnaire: Questionnaire) -> List<Heading> {
   var reader = reader_for(text)
   take_headings(edit reader, questionnaire.header_rows)
 }
 
-pub fn read_respondents(text: Str, questionnaire: Questionnaire) -> List<Respondent> {
+pub fn read(text: Str, questionnaire: Questionnaire) -> Export {
   spec rows = rows_of(csv.without_bom(text, true))
 
   // The first `header_rows` rows of the file decide the columns, and each later row that's a person
   // is one respondent. The last of the header rows doesn't read as someone's choices.
   claim if succeeds {
-    any top: List<List<Text>>, columns: Layout {
+    any top: List<List<Text>> {
       are_first_rows(top, questionnaire.header_rows, rows)
-        and columns.is_right(headings.unstack(top), questionnaire)
-        and not columns.ends_in_answer(headings.unstack(top), questionnaire)
-        and are_read_from(columns, result, rows[top.size..], questionnaire.finished)
+        and identical(result.mapping.headings, headings.unstack(top))
+        and result.mapping.layout.is_right(headings.unstack(top), questionnaire)
+        and not result.mapping.layout.ends_in_answer(headings.unstack(top), questionnaire)
+        and are_read_from(
+          result.mapping.layout,
+          result.respondents,
+          rows[top.size..],
+          questionnaire.finished,
+        )
     }
   }
 
   var reader = reader_for(text)
-  layout = layouts.find(take_headings(edit reader, questionnaire.header_rows), questionnaire)
-  take_respondents(edit reader, layout, questionnaire.finished)
+  mapping = layouts.find(take_headings(edit reader, questionnaire.header_rows), questionnaire)
+  respondents = take_respondents(edit reader, mapping.layout, questionnaire.finished)
+  Export { mapping, respondents }
 }
 
 // `csv.reader` would pass over an empty line, which may be a header row or a person.

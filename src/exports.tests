@@ -5,7 +5,7 @@ const why_b = Question("b", :text, header: ["B", "Why"])
 const survey = Survey([why_a, why_b], header_rows: 2)
 
 fn read_people(text: Str, questionnaire: Survey) -> List<Respondent> {
-  read_respondents(text, questionnaires.parse(questionnaire.json()))
+  read(text, questionnaires.parse(questionnaire.json())).respondents
 }
 
 // Returns the respondents, or why the export is refused.

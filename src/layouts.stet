@@ -1,21 +1,25 @@
 // Finds the columns that a questionnaire names among an export's headings.
+part proofs/layouts
+
 import ./finishing { Finished }
 import ./headings { Heading }
-import ./questionnaires { Header, Invalid, Positive, Questionnaire }
+import ./questionnaires { Invalid, Questionnaire }
+import ./targets { Placement, Role, Target, pick }
 
 // Where the respondent's id is, where it says whether they finished, and where each question is.
 pub data Layout { respondent: Int?, finished: Int?, questions: List<Int>, width: Int }
 
-// Of the columns that have a header, the one that's meant, unless that's in doubt.
-pub spec fn pick(header: Header, occurrence: Positive?, found: [Heading]) -> Int? {
-  columns = try columns_headed(header, found)
-  if occurrence is some(nth) { return columns.get(nth - 1) }
-  if columns is [only] { only } else { none }
+// An export's headings, and each target's column among them.
+pub type Mapping {
+  pub readonly headings: List<Heading>,
+  pub readonly placements: List<Placement>,
+  pub readonly layout: Layout,  // the same columns, ready for reading rows
 }
+  claim every placement in @placements { placement.is_right(@headings) }
 
-// This is optional for the claims' sake: to them, it's none if the call doesn't return.
-pub fn columns_headed(header: Header, found: [Heading]) -> List<Int>? {
-  headings.find(header, found)
+pub fn Mapping.is_for(self, wanted: [Target]) -> Bool {
+  @placements.size == wanted.size
+    and every index, placement in @placements { placement.target == wanted[index] }
 }
 
 // Each question has the column that its header picks, and so do the id and `finished`. No column is
@@ -65,9 +69,11 @@ pub spec fn Layout.ends_in_answer(self, found: [Heading], questionnaire: Questio
 }
 
 // Maps the columns, and fails if the last header row looks like a respondent.
-pub fn find(found: [Heading], questionnaire: Questionnaire) -> Layout {
+pub fn find(found: [Heading], questionnaire: Questionnaire) -> Mapping {
   claim if succeeds {
-    result.is_right(found, questionnaire) and not result.ends_in_answer(found, questionnaire)
+    identical(result.headings[..], found)
+      and result.layout.is_right(found, questionnaire)
+      and not result.layout.ends_in_answer(found, questionnaire)
   }
 
   claim if fails {
@@ -76,26 +82,28 @@ pub fn find(found: [Heading], questionnaire: Questionnaire) -> Layout {
     }
   }
 
-  layout = map_columns(found, questionnaire)
+  mapping = map_columns(found, questionnaire)
+  layout = mapping.layout
   for index, column in layout.questions {
     cell = found[column].last_cell
     if not is_unlisted_answer(cell, questionnaire, index) { continue }
-    subject = "question \"{questionnaire.questions[index].id}\""
-    fail header_problem(subject, cell, questionnaire.header_rows, "the question's")
+    role = Role.question(questionnaire.questions[index].id)
+    fail header_problem(role, cell, questionnaire.header_rows)
   }
 
   if layout.finished is some(column) and questionnaire.finished is some(finished) {
     cell = found[column].last_cell
     if finished.is_misplaced(cell) {
-      fail header_problem(`"finished"`, cell, questionnaire.header_rows, "its")
+      fail header_problem(:finished, cell, questionnaire.header_rows)
     }
   }
 
-  layout
+  mapping
 }
 
-fn header_problem(subject: Str, cell: Str, header_rows: Int, whose: Str) -> Invalid {
-  message = "{subject}: \"{cell}\" in the last header row reads as an answer,"
+fn header_problem(role: Role, cell: Str, header_rows: Int) -> Invalid {
+  whose = if role is :question(_) { "the question's" } else { "its" }
+  message = "{role.subject()}: \"{cell}\" in the last header row reads as an answer,"
     + " so header_rows ({header_rows}) may be too large."
     + " If it's a real header cell, list it in {whose} \"header\""
   Invalid { message }
@@ -106,60 +114,32 @@ fn is_unlisted_answer(cell: Str, questionnaire: Questionnaire, index: Int) -> Bo
     and not headings.lists(questionnaire.questions[index].header, cell)
 }
 
-// Gives each question a column of its own, or fails.
-fn map_columns(found: [Heading], questionnaire: Questionnaire) -> Layout {
-  claim if succeeds { result.is_right(found, questionnaire) }
+// Gives each target a column of its own, or fails.
+fn map_columns(found: [Heading], questionnaire: Questionnaire) -> Mapping {
+  claim if succeeds {
+    identical(result.headings[..], found) and result.layout.is_right(found, questionnaire)
+  }
+
   claim if fails {
     not any layout: Layout { layout.is_right(found, questionnaire) }
   }
 
-  var respondent: Int? = none, finished: Int? = none, questions = List<Int>()
-  if questionnaire.respondent is some(header) {
-    respondent = find_column("the respondent's id", header, none, found)
+  wanted = targets.of(questionnaire)
+  placements = targets.place_all(wanted, found)
+  layout = Layout {
+    respondent: column_for(:respondent, placements),
+    finished: column_for(:finished, placements),
+    questions: placements.last_items(questionnaire.questions.size)
+      .map(placement => placement.column),
+    width: found.size,
   }
 
-  if questionnaire.finished is some(setting) {
-    column = find_column(`"finished"`, setting.header, none, found)
-    if respondent == column { fail column_in_use(`"finished"`, column) }
-    finished = column
-  }
-
-  for question in questionnaire.questions {
-    subject = "question \"{question.id}\""
-    column = find_column(subject, question.header, question.occurrence, found)
-    if respondent == column or finished == column or questions.has(column) {
-      fail column_in_use(subject, column)
-    }
-
-    questions.push(column)
-  }
-
-  Layout { respondent, finished, questions, width: found.size }
+  proof targets_make_layout(wanted, placements, layout, found, questionnaire)
+  Mapping { headings: found, placements, layout }
 }
 
-fn column_in_use(subject: Str, column: Int) -> Invalid {
-  Invalid { message: "{subject}: column {headings.letter(column)} is already in use" }
-}
+fn column_for(role: Role, placements: [Placement]) -> Int? {
+  claim is_column_for(result, role, placements)
 
-pub fn find_column(subject: Str, header: Header, occurrence: Positive?, found: [Heading]) -> Int {
-  claim fails == (pick(header, occurrence, found) is none)
-  claim if succeeds { pick(header, occurrence, found) == result }
-
-  columns = headings.find(header, found)
-  quoted = "\"{header.join(" > ")}\""
-  if columns.is_empty() {
-    fail Invalid { message: "{subject}: no column is headed {quoted}" }
-  }
-
-  if occurrence is some(nth) {
-    return columns.get(nth - 1)
-      else fail Invalid { message: "{subject}: fewer than {nth} columns are headed {quoted}" }
-  }
-
-  if columns.size > 1 {
-    letters = columns.map(column => headings.letter(column)).join(", ")
-    fail Invalid { message: "{subject}: several columns are headed {quoted}: {letters}" }
-  }
-
-  columns[0]
+  placements.first_where(placement => placement.target.role == role)?.column
 }

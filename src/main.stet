@@ -79,12 +79,12 @@ fn print_columns(files: [cli.File], print_row: PrintRow) {
   inputs.for_each_questionnaire(files, (questionnaire, following) => {
     inputs.for_each_export(following, source => {
       found = exports.read_headings(source.text, questionnaire)
-      layout = layouts.find(found, questionnaire) catch e {
-        rows.append(columns.rows(source.name, found, none, questionnaire.questions))
+      mapping = layouts.find(found, questionnaire) catch e {
+        rows.append(columns.rows(source.name, found, []))
         fail e
       }
 
-      rows.append(columns.rows(source.name, found, layout, questionnaire.questions))
+      rows.append(columns.rows(source.name, found, mapping.placements))
     })
   }) catch e {
     problem = e

@@ -1,6 +1,6 @@
 // Loads each export on the command line as a quarter.
 import cli
-import ./exports { Respondent }
+import ./exports { Export, Respondent }
 import ./inputs
 import ./questionnaires { Invalid, Questionnaire }
 import ./series { Series }
@@ -53,8 +53,8 @@ pub fn load(files: [cli.File], finished_only: Bool) -> List<Quarter> {
         fail Invalid { message: `--finished-only needs its questionnaire to have "finished"` }
       }
 
-      respondents = exports.read_respondents(source.text, questionnaire)
-      compared.add(source.file, exports.read_headings(source.text, questionnaire))
+      Export { mapping, respondents } = exports.read(source.text, questionnaire)
+      compared.add(source.file, mapping)
       quarters.push(Quarter.new(source.name, questionnaire, respondents, finished_only))
     })
   })

@@ -1,63 +1,39 @@
 // Compares the exports that follow one questionnaire. Each finds its own columns, so a header could
 // otherwise mean one question in the first and another in the next.
 import ./headings { Heading }
-import ./layouts { columns_headed, pick }
-import ./questionnaires { Header, Invalid, Positive, Question, Questionnaire }
+import ./layouts { Mapping }
+import ./questionnaires { Header, Positive, Questionnaire }
+import ./targets { Target, columns_headed }
 
-// Something that has a column: a question, the ids or `finished`.
-data Target { subject: Text, header: Header, occurrence: Positive? = none }
+// An export's file and columns, with the keys of each of its headings.
+type Member { file: Text, mapping: Mapping, keys: Set<List<Text>> }
+  claim every key: List<Text> { @keys.has(key) == has_heading(@mapping.headings, key) }
 
-// A target's column, and how many its occurrence picked among, if it has one.
-data Reading { column: Int, among: Int? }
-
-type Export {
-  file: Text,
-  found: List<Heading>,
-  keys: Set<List<Text>>,    // those of each heading
-  readings: List<Reading>,  // one for each target
-}
-  claim every key: List<Text> { @keys.has(key) == has_heading(@found, key) }
-
-pub type Series { targets: List<Target>, earlier: List<Export> = [] }
-  claim every export in @earlier { export.is_for(@targets) }
+pub type Series { targets: List<Target>, earlier: List<Member> = [] }
+  claim every member in @earlier { member.mapping.is_for(@targets) }
 
 spec fn has_heading(found: [Heading], keys: List<Text>) -> Bool {
   any heading in found { heading.keys == keys }
 }
 
-spec fn Target.is_read_as(self, reading: Reading, found: [Heading]) -> Bool {
-  0 <= reading.column < found.size
-    and pick(@header, @occurrence, found) == reading.column
-    and if @occurrence is none {
-      reading.among is none
-    } else {
-      columns_headed(@header, found) is some(columns) and reading.among == columns.size
-    }
-}
-
-spec fn Export.is_for(self, targets: [Target]) -> Bool {
-  @readings.size == targets.size
-    and every index, target in targets { target.is_read_as(@readings[index], @found) }
-}
-
-spec fn Target.heading_in(self, found: [Heading]) -> Heading? {
-  found.get(try pick(@header, @occurrence, found))
+spec fn heading_for(target: Target, found: [Heading]) -> Heading? {
+  found.get(try target.column_in(found))
 }
 
 // Whether the heading that's read in one export is passed over, for a different one, in the other.
-spec fn Target.passes_over(self, one: [Heading], other: [Heading]) -> Bool {
-  read = @heading_in(one) else return false
-  instead = @heading_in(other) else return false
+spec fn passes_over(target: Target, one: [Heading], other: [Heading]) -> Bool {
+  read = heading_for(target, one) else return false
+  instead = heading_for(target, other) else return false
   instead.keys != read.keys and has_heading(other, read.keys)
 }
 
-spec fn Target.clashes(self, a: [Heading], b: [Heading]) -> Bool {
+spec fn clashes(target: Target, a: Mapping, b: Mapping) -> Bool {
   opaque
-  @passes_over(a, b)
-    or @passes_over(b, a)
-    or (@occurrence is not none
-      and columns_headed(@header, a) is some(in_a)
-      and columns_headed(@header, b) is some(in_b)
+  passes_over(target, a.headings, b.headings)
+    or passes_over(target, b.headings, a.headings)
+    or (target.occurrence is not none
+      and columns_headed(target.header, a.headings) is some(in_a)
+      and columns_headed(target.header, b.headings) is some(in_b)
       and in_a.size != in_b.size)
 }
 
@@ -71,90 +47,72 @@ pub fn Series.new(survey: Questionnaire) -> Series {
   claim if survey.respondent is some(header) { result.seeks(header, none) }
   claim if survey.finished is some(finished) { result.seeks(finished.header, none) }
 
-  var targets = List<Target>()
-  if survey.respondent is some(header) {
-    targets.push(Target { subject: "the respondent's id", header })
-  }
-
-  if survey.finished is some(finished) {
-    targets.push(Target { subject: `"finished"`, header: finished.header })
-  }
-
-  for Question { id, header, occurrence, .. } in survey.questions {
-    targets.push(Target { subject: "question \"{id}\"", header, occurrence })
-  }
-
-  Series { targets }
+  Series { targets: targets.of(survey) }
 }
 
-// Adds an export, given its headings, or fails if it clashes with an earlier one.
-pub fn Series.add(edit self, file: Str, found: [Heading]) {
-  // An export is refused exactly if it lacks a column, or clashes with any export before it.
+// Adds an export, given its columns, or fails if it clashes with an earlier one.
+pub fn Series.add(edit self, file: Str, mapping: Mapping) {
+  require mapping.is_for(@targets)
+
+  // An export is refused exactly if it clashes with any export before it.
   claim succeeds == every target in @targets {
-    pick(target.header, target.occurrence, found) is not none
-      and every other in old @earlier { not target.clashes(found, other.found) }
+    every other in old @earlier { not clashes(target, mapping, other.mapping) }
   }
 
   // No export is forgotten.
   claim @targets == old @targets
   claim if succeeds {
     @earlier.last() is some(last)
-      and identical(last.found[..], found)
+      and identical(last.mapping, mapping)
       and identical(@earlier, old @earlier + [last])
   }
 
-  export = Export.new(file, found, @targets)
+  member = Member.new(file, mapping)
   for at, other in @earlier {
     invariant every done in 0..at {
-      every target in @targets { not target.clashes(found, @earlier[done].found) }
+      every target in @targets { not clashes(target, mapping, @earlier[done].mapping) }
     }
 
     for index, target in @targets {
-      invariant every done in 0..index { not @targets[done].clashes(found, other.found) }
+      invariant every done in 0..index { not clashes(@targets[done], mapping, other.mapping) }
 
-      reason = export.clash_with(other, index) else continue
-      message = "{target.subject}: {reason}."
-        + " If that's right, name a questionnaire between the two, even the same one"
-      fail Invalid { message }
+      reason = member.clash_with(other, index) else continue
+      fail target.problem(
+        "{reason}. If that's right, name a questionnaire between the two, even the same one"
+      )
     }
   }
 
-  @earlier.push(export)
+  @earlier.push(member)
 }
 
-fn Export.new(file: Str, found: [Heading], targets: [Target]) -> Export {
-  claim fails == any target in targets { pick(target.header, target.occurrence, found) is none }
-  claim if succeeds {
-    identical(result.found[..], found) and result.is_for(targets)
-  }
+fn Member.new(file: Str, mapping: Mapping) -> Member {
+  claim identical(result.mapping, mapping)
 
-  readings = targets.map(target => Reading {
-    column: layouts.find_column(target.subject, target.header, target.occurrence, found),
-    among: target.occurrence.map(_ => headings.find(target.header, found).size),
-  })
-
-  Export { file, found, keys: Set.of(found.map(heading => copy heading.keys)), readings }
+  Member { file, mapping, keys: Set.of(mapping.headings.map(heading => copy heading.keys)) }
 }
 
 // Returns why a target may not be the same thing in the two exports, or none.
-fn Export.clash_with(self, other: Export, index: Int) -> Text? {
+fn Member.clash_with(self, other: Member, index: Int) -> Text? {
   claim every target: Target {
-    if target.is_read_as(@readings[index], @found)
-        and target.is_read_as(other.readings[index], other.found) {
-      (result is not none) == target.clashes(@found, other.found)
+    if @mapping.placements[index].target == target
+        and other.mapping.placements[index].target == target {
+      (result is not none) == clashes(target, @mapping, other.mapping)
     }
   }
 
-  here = @found[@readings[index].column]
-  there = other.found[other.readings[index].column]
+  ours = @mapping.placements[index]
+  theirs = other.mapping.placements[index]
+  here = @mapping.headings[ours.column]
+  there = other.mapping.headings[theirs.column]
   if here.keys != there.keys and (@keys.has(there.keys) or other.keys.has(here.keys)) {
     has_both = if @keys.has(there.keys) { @file } else { other.file }
     return "it reads \"{here.text()}\" here and \"{there.text()}\" in {other.file},"
       + " but {has_both} has both headings"
   }
 
-  among = try @readings[index].among
-  among_there = try other.readings[index].among
+  among = try ours.among
+  among_there = try theirs.among
   if among == among_there { return none }
   "its occurrence picks among {among.with_noun("column", "columns")} here"
     + " and {among_there} in {other.file}"
