@@ -153,56 +153,8 @@ fn Line.row(self, quarters: [QuarterCounts]) -> List<Text> {
   row
 }
 
-// Returns a warning for each question whose own kind or rule isn't the same in every quarter, or
-// that depends on such a rule, and then one if only some quarters say who finished.
-pub fn caveats(quarters: [QuarterCounts]) -> List<Text> {
-  var found = List<Text>()
-  for id, versions in versions_by_id(quarters) {
-    if versions.any(version => version.kind != versions[0].kind) {
-      found.push("question \"{id}\" isn't of the same kind in every quarter")
-    }
-
-    if versions.any(version => version.shown_if != versions[0].shown_if) {
-      found.push("question \"{id}\" isn't shown by the same rule in every quarter")
-    } else if reaches_changed_rule(id, quarters) {
-      found.push("question \"{id}\" depends on a rule that isn't the same in every quarter")
-    }
-  }
-
-  if quarters.any(quarter => quarter.says_who_finished != quarters[0].says_who_finished) {
-    found.push("only some quarters say who finished, so their bases aren't comparable")
-  }
-
-  found
-}
-
-// Follows a question's rule back through those that it names, comparing only the quarters that ask
-// it. Until a rule differs, they all name the same questions, so the first can speak for the rest.
-fn reaches_changed_rule(id: Text, quarters: [QuarterCounts]) -> Bool {
-  first =
-    quarters.first_where(quarter => quarter.by_question.has(id)) else panic("some quarter asks it")
-  var reached = Set<Text>(), pending: List<Text> = [id]
-  while pending.pop() is some(next) {
-    rule = first.question(next).shown_if
-    if quarters.any(other => other.by_question.has(id) and other.question(next).shown_if != rule) {
-      return true
-    }
-
-    for named in (rule else continue).questions() {
-      if reached.add(named) { pending.push(named) }
-    }
-  }
-
-  false
-}
-
-fn QuarterCounts.question(self, id: Str) -> read Question {
-  counted = @by_question.get(id) else panic("a quarter asks each question that its rules name")
-  counted.question
-}
-
 // Returns each question as each quarter asked it.
-fn versions_by_id(quarters: [QuarterCounts]) -> Map<Text, List<Question>> {
+pub fn versions_by_id(quarters: [QuarterCounts]) -> Map<Text, List<Question>> {
   claim every id: Text, question: Question {
     has_version(result, id, question) == is_version(question, id, quarters)
   }

@@ -16,6 +16,7 @@ import ./progress
 import ./quarters { Quarter, Turnout }
 import ./questionnaires { Invalid }
 import ./responses { Status }
+import ./caveats
 
 // Turns survey exports into tidy CSV. Each FILE is a questionnaire (.json), or else a quarter's
 // export (CSV), which is read with the last questionnaire before it.
@@ -70,7 +71,7 @@ fn print_counts(all: [Quarter], print_row: PrintRow) {
     report_blank_rows(all[index])
   }
 
-  for caveat in counts.caveats(counted) { report(caveat) }
+  for caveat in caveats.between(counted) { report(caveat) }
 }
 
 // The headings are printed even if they can't be mapped, since that's when they're needed most.

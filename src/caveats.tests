@@ -1,4 +1,6 @@
 import json
+import ./exports { Respondent }
+import ./quarters { Quarter }
 
 type Position = Int where 0 <= it <= 4
 type Shape = everyone | chose | answered | wrote_in | negated | both | either
@@ -62,7 +64,7 @@ fn count_quarter(plans: Map<Text, Plan>) -> QuarterCounts {
     cells: bits.map(bit => "{["Yes", "mine"][person / bit % 2]}"),
   })
 
-  count(Quarter.new("Q", questionnaire, respondents))
+  counts.count(Quarter.new("Q", questionnaire, respondents))
 }
 
 fn model_has_changed(id: Text, quarters: [Map<Text, Plan>]) -> Bool {
@@ -89,7 +91,7 @@ test "if the same people give a question another base, there's a warning" (
   history: History,
 ) {
   counted = history.map(edits => count_quarter(plan_quarter(gates, edits)))
-  warnings = caveats(counted)
+  warnings = between(counted)
   for position in 0..5 {
     bases = counted.filter_map(
       quarter => quarter.by_question.get("q{position}").map(one => one.tally.base)
@@ -101,7 +103,7 @@ test "if the same people give a question another base, there's a warning" (
 test "however the rules change, the warnings are the model's" (gates: [Gate; 5], history: History) {
   planned = history.map(edits => plan_quarter(gates, edits))
   ids = Set.of(planned.flat_map(plans => plans.keys())).keys()
-  expect caveats(planned.map(plans => count_quarter(plans)))
+  expect between(planned.map(plans => count_quarter(plans)))
     == ids.filter_map(id => model_caveat(id, planned))
 }
 
@@ -110,11 +112,11 @@ const on_last = Gate { shape: :answered, first: 0, second: 0 }
 
 test "a rule that differs only where a question isn't asked gives it no warning" {
   history: History = [[], [:regated(1, on_last_two), :dropped(2)], []]
-  expect caveats(history.map(edits => count_quarter(plan_quarter([on_last; 3], edits))))
+  expect between(history.map(edits => count_quarter(plan_quarter([on_last; 3], edits))))
     == [`question "q1" isn't shown by the same rule in every quarter`]
 }
 
 test "60 questions that each name the two before are no trouble" {
   counted = count_quarter(plan_quarter([on_last_two; 60], []))
-  expect caveats([counted, counted]).is_empty()
+  expect between([counted, counted]).is_empty()
 }
