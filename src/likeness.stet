@@ -1,46 +1,29 @@
-// Finds the choices that a write-in looks like, and whether it looks like several joined by ";".
+// Finds the choices that a write-in looks like.
 import unicode
 import ./choices { Choice }
 import ./splitting { Separator }
 
 // One question's labels, ready to be compared with its write-ins.
-pub type Labels {
+pub type LikenessIndex {
   ids_by_key: Map<Text, List<Text>>,  // Several labels may look alike, such as "US" and "us".
   most_chars: Int,                    // No key has more characters than this.
-  exact: Set<Text>,
-  most_bytes: Int,  // No exact label is longer than this.
   is_multiple: Bool,
   separator: Separator?,
 }
-  claim every label in @exact { label.size <= @most_bytes }
 
-pub spec fn Labels.are_for(
-  self,
+pub spec fn LikenessIndex.is_for(self, is_multiple: Bool, separator: Separator?) -> Bool {
+  @is_multiple == is_multiple and @separator == separator
+}
+
+pub fn LikenessIndex.new(
   choice_by_id: Map<Text, Choice>,
   is_multiple: Bool,
   separator: Separator?,
-) -> Bool {
-  @is_multiple == is_multiple and @separator == separator and every label: Text {
-    @exact.has(label) == any _, choice in choice_by_id { choice.labels.has(label) }
-  }
-}
+) -> LikenessIndex {
+  claim result.is_for(is_multiple, separator)
 
-pub spec fn Labels.are_joined_in(self, write_in: Str) -> Bool {
-  @is_multiple and @separator is none and any label in @exact {
-    write_in.starts_with(label) and write_in.get(label.size) == ';'
-  }
-}
-
-pub fn Labels.new(
-  choice_by_id: Map<Text, Choice>,
-  is_multiple: Bool,
-  separator: Separator?,
-) -> Labels {
-  claim result.are_for(choice_by_id, is_multiple, separator)
-
-  var ids_by_key = Map<Text, List<Text>>(), exact = Set<Text>()
+  var ids_by_key = Map<Text, List<Text>>()
   for id, choice in choice_by_id {
-    exact.extend(choice.labels)
     for label in choice.labels {
       var simplified = ""
       for char in label.chars { simplified.push_char(simplify(char) else continue) }
@@ -49,13 +32,12 @@ pub fn Labels.new(
   }
 
   most_chars = ids_by_key.map((key, _) => key.char_count()).max() else 0
-  most_bytes = exact.map(label => label.size).max() else 0
-  Labels { ids_by_key, most_chars, exact, most_bytes, is_multiple, separator }
+  LikenessIndex { ids_by_key, most_chars, is_multiple, separator }
 }
 
 // Returns the ids of the choices that the write-in looks like. In a multiple-choice question, it's
 // enough that its start does, up to any separator.
-pub fn Labels.resembled_by(self, write_in: Str) -> Set<Text> {
+pub fn LikenessIndex.resembled_by(self, write_in: Str) -> Set<Text> {
   ends = if @is_multiple { splitting.piece_ends(write_in, @separator) } else { [write_in.size] }
   var found = Set<Text>(), simplified = "", chars = 0, done = 0
   for end in ends {
@@ -72,18 +54,6 @@ pub fn Labels.resembled_by(self, write_in: Str) -> Set<Text> {
   }
 
   found
-}
-
-// Whether the write-in starts with a label and a semicolon, where that may be the real separator.
-pub fn Labels.seem_joined_in(self, write_in: Str) -> Bool {
-  claim result == @are_joined_in(write_in)
-
-  if not @is_multiple or @separator is not none { return false }
-  for end in 0..min(write_in.size, @most_bytes + 1) {
-    if write_in[end] == ';' and @exact.has(write_in[..end]) { return true }
-  }
-
-  false
 }
 
 // Straightens quotes and apostrophes, and drops whitespace, including the zero-width kinds.

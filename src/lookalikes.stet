@@ -1,6 +1,6 @@
 // Counts the people in one quarter whose write-ins look like a choice that they aren't counted for,
 // or like choices joined by semicolons.
-import ./likeness { Labels }
+import ./likeness { LikenessIndex }
 import ./questionnaires { Questionnaire }
 import ./responses { Response }
 
@@ -17,7 +17,7 @@ pub fn Lookalikes.new() -> Lookalikes { Lookalikes {} }
 pub fn Lookalikes.people(self, index: Int, look: Look) -> Int { @totals.get((index, look)) else 0 }
 
 // This is optional for the claims' sake: to them, it's none if the call doesn't return.
-fn choices_like(write_in: Str, labels: Labels) -> Set<Text>? { labels.resembled_by(write_in) }
+fn choices_like(write_in: Str, index: LikenessIndex) -> Set<Text>? { index.resembled_by(write_in) }
 
 // Whether a question's warning describes the person who has these responses.
 pub spec fn describes(
@@ -27,15 +27,17 @@ pub spec fn describes(
   found: Map<Text, Response>,
 ) -> Bool {
   question = survey.questions.get(index) else return false
-  labels = survey.labels.get(index) else return false
+  by_likeness = survey.likeness_indexes.get(index) else return false
+  by_semicolon = survey.semicolon_indexes.get(index) else return false
   response = found.get(question.id) else return false
   response.status() is :answered
     and response.content is :clear(split)
     and split.write_in is some(write_in)
     and match look {
-      :choice(id) =>
-        not split.choices.has(id) and choices_like(write_in, labels) is some(ids) and ids.has(id)
-      :joined => labels.are_joined_in(write_in)
+      :choice(id) => not split.choices.has(id)
+        and choices_like(write_in, by_likeness) is some(ids)
+        and ids.has(id)
+      :joined => by_semicolon.are_joined_in(write_in)
     }
 }
 
@@ -55,9 +57,11 @@ pub fn Lookalikes.add(edit self, survey: Questionnaire, found: Map<Text, Respons
     response = found.get(question.id) else panic("each question has a response")
     answer = response.answer() else continue
     write_in = answer.write_in else continue
-    labels = survey.labels[index]
-    @add_choices(index, labels.resembled_by(write_in).difference(answer.choices))
-    if labels.seem_joined_in(write_in) { @totals.get_or_insert((index, :joined), 0) += 1 }
+    resembled = survey.likeness_indexes[index].resembled_by(write_in)
+    @add_choices(index, resembled.difference(answer.choices))
+    if survey.semicolon_indexes[index].seem_joined_in(write_in) {
+      @totals.get_or_insert((index, :joined), 0) += 1
+    }
   }
 }
 

@@ -8,8 +8,9 @@ import ./branching {
 }
 import ./choices { Choice, share_no_label }
 import ./finishing { Finished }
-import ./likeness { Labels }
+import ./likeness { LikenessIndex }
 import ./responses { Content, Response, Truth }
+import ./semicolons { SemicolonIndex }
 import ./splitting { Separator, Split, Splitter }
 
 // How many of an ambiguous cell's splits are kept, to report and to decide rules with.
@@ -47,9 +48,12 @@ pub type Questionnaire {
   pub readonly respondent: Header?,
   pub readonly finished: Finished?,
   pub readonly questions: List<Question>,
-  pub readonly labels: List<Labels>,  // one for each question
   separator: Separator?,
+
+  // Each of these has one item for each question.
   splitters: List<Splitter>,
+  pub readonly likeness_indexes: List<LikenessIndex>,
+  pub readonly semicolon_indexes: List<SemicolonIndex>,
 }
   // Ids are unique, and rules name only earlier questions.
   claim every index, question in @questions { can_follow(question, @questions[..index]) }
@@ -69,8 +73,12 @@ pub type Questionnaire {
   }
 
   // A question's write-ins are compared with its own labels.
-  claim @labels.size == @questions.size and every index, question in @questions {
-    @labels[index].are_for(question.choices, question.kind is :multiple, @separator)
+  claim @likeness_indexes.size == @questions.size and every index, question in @questions {
+    @likeness_indexes[index].is_for(question.kind is :multiple, @separator)
+  }
+
+  claim @semicolon_indexes.size == @questions.size and every index, question in @questions {
+    @semicolon_indexes[index].is_for(question.choices, question.kind is :multiple, @separator)
   }
 
 pub data Invalid { message: Text }
@@ -93,11 +101,24 @@ pub fn parse(text: Str) -> Questionnaire {
     Splitter.new(question.choices, question.allows_write_in(), separator)
   })
 
-  labels = questions.map(question => {
-    Labels.new(question.choices, question.kind is :multiple, separator)
+  likeness_indexes = questions.map(question => {
+    LikenessIndex.new(question.choices, question.kind is :multiple, separator)
   })
 
-  Questionnaire { header_rows, respondent, finished, questions, labels, separator, splitters }
+  semicolon_indexes = questions.map(question => {
+    SemicolonIndex.new(question.choices, question.kind is :multiple, separator)
+  })
+
+  Questionnaire {
+    header_rows,
+    respondent,
+    finished,
+    questions,
+    separator,
+    splitters,
+    likeness_indexes,
+    semicolon_indexes,
+  }
 }
 
 pub fn Question.allows_write_in(self) -> Bool { @write_in or @kind is :text }
