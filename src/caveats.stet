@@ -4,7 +4,7 @@ import ./questionnaires { Question }
 
 // Returns a warning for each question whose own kind or rule isn't the same in every quarter, or
 // that depends on such a rule, and then one if only some quarters say who finished.
-pub fn between(quarters: [counts.QuarterCounts]) -> List<Text> {
+pub fn between(quarters: [QuarterCounts]) -> List<Text> {
   var found = List<Text>()
   for id, versions in counts.versions_by_id(quarters) {
     if versions.any(version => version.kind != versions[0].kind) {
@@ -27,7 +27,7 @@ pub fn between(quarters: [counts.QuarterCounts]) -> List<Text> {
 
 // Follows a question's rule back through those that it names, comparing only the quarters that ask
 // it. Until a rule differs, they all name the same questions, so the first can speak for the rest.
-fn reaches_changed_rule(id: Text, quarters: [counts.QuarterCounts]) -> Bool {
+fn reaches_changed_rule(id: Text, quarters: [QuarterCounts]) -> Bool {
   first =
     quarters.first_where(quarter => quarter.by_question.has(id)) else panic("some quarter asks it")
   var reached = Set<Text>(), pending: List<Text> = [id]

@@ -2,10 +2,11 @@
 part count_rules
 
 import ./exports { Respondent }
-import ./lookalikes { Look, Lookalikes, Warning }
+import ./lookalikes { Look, Lookalikes }
 import ./progress
 import ./quarters { Quarter }
 import ./questionnaires { Question, Questionnaire }
+import ./reports { Findings, Report }
 import ./responses { Response, Status }
 import ./tallies { Tally }
 
@@ -17,7 +18,7 @@ pub data QuarterCounts {
   name: Text,
   says_who_finished: Bool,
   by_question: Map<Text, Counted>,
-  warnings: List<Warning>,
+  report: Report,
 }
 
 // What one row counts.
@@ -37,22 +38,22 @@ pub fn count(quarter: Quarter) -> QuarterCounts {
   // A warning's number is exactly the number of people that it describes.
   claim any totals: Lookalikes {
     are_lookalikes(totals, quarter.respondents, quarter.questionnaire)
-      and totals.are_warned_of(result.warnings, quarter.questionnaire)
+      and totals.are_warned_of(result.report.warnings, quarter.questionnaire)
   }
 
   survey = quarter.questionnaire
-  var by_question = Map<Text, Counted>(), alike = Lookalikes.new()
+  var by_question = Map<Text, Counted>(), findings = Findings.new()
   for question in survey.questions {
     by_question[question.id] = Counted { question, tally: Tally.new() }
   }
 
   for index, respondent in quarter.respondents {
     invariant are_counts(by_question, quarter.respondents[..index], survey)
-    invariant are_lookalikes(alike, quarter.respondents[..index], survey)
+    invariant are_lookalikes(findings.alike, quarter.respondents[..index], survey)
 
     found = progress.responses_of(respondent, survey)
     add_person(edit by_question, found)
-    alike.add(survey, found)
+    findings.add(survey, found)
   }
 
   says_who_finished = survey.finished is not none
@@ -60,7 +61,7 @@ pub fn count(quarter: Quarter) -> QuarterCounts {
     name: quarter.name,
     says_who_finished,
     by_question,
-    warnings: alike.warnings(survey),
+    report: Report.new(quarter, findings),
   }
 }
 
@@ -90,10 +91,6 @@ fn add_person(edit by_question: Map<Text, Counted>, found: Map<Text, Response>) 
     edit counted = by_question.get(id) else panic("each response is to a question")
     counted.tally.add(response)
   }
-}
-
-pub fn QuarterCounts.with_status(self, status: Status) -> Int {
-  @by_question.map((_, counted) => counted.tally.with_status(status)).sum()
 }
 
 // Returns the table, with its header row.

@@ -146,12 +146,3 @@ fn looks_in(survey: Questionnaire) -> List<(Int, Look)> {
 
   looks + List.filled_by(survey.questions.size, index => (index, Look.joined))
 }
-
-pub fn Warning.message(self, quarter: Str) -> Text {
-  like = match @look {
-    :choice(id) => "choice \"{id}\""
-    :joined => "choices joined by \";\""
-  }
-
-  "{quarter}: question \"{@question}\": write-ins that look like {like}: {@people}"
-}

@@ -11,11 +11,10 @@ import ./counts
 import ./exports
 import ./inputs
 import ./layouts
-import ./lookalikes { Lookalikes }
 import ./progress
-import ./quarters { Quarter, Turnout }
+import ./quarters { Quarter }
 import ./questionnaires { Invalid }
-import ./responses { Status }
+import ./reports { Findings, Report }
 import ./caveats
 
 // Turns survey exports into tidy CSV. Each FILE is a questionnaire (.json), or else a quarter's
@@ -41,37 +40,30 @@ type PrintRow = fn([Text]) fails io.Error
 fn print_answers(all: [Quarter], print_row: PrintRow) {
   print_row(answers.header)
   for quarter in all {
-    var totals = Map<Status, Int>(), alike = Lookalikes.new()
+    var findings = Findings.new()
     for respondent in quarter.respondents {
       found = progress.responses_of(respondent, quarter.questionnaire)
-      alike.add(quarter.questionnaire, found)
+      findings.add(quarter.questionnaire, found)
       for index, question in quarter.questionnaire.questions {
         response = found.get(question.id) else panic("each question has a response")
-        totals.increment(response.status())
         for record in answers.records(question, response, respondent.cells[index]) {
           print_row(record.row(quarter.name, respondent.id, question.id))
         }
       }
     }
 
-    report_turnout(quarter)
-    report_flags(quarter.name, status => totals.get(status) else 0)
-    for warning in alike.warnings(quarter.questionnaire) { report(warning.message(quarter.name)) }
-    report_blank_rows(quarter)
+    for line in Report.new(quarter, findings).lines() { print_message(line) }
   }
 }
 
 fn print_counts(all: [Quarter], print_row: PrintRow) {
   counted = all.map(quarter => counts.count(quarter))
   for row in counts.compare(counted) { print_row(row) }
-  for index, quarter in counted {
-    report_turnout(all[index])
-    report_flags(quarter.name, status => quarter.with_status(status))
-    for warning in quarter.warnings { report(warning.message(quarter.name)) }
-    report_blank_rows(all[index])
+  for quarter in counted {
+    for line in quarter.report.lines() { print_message(line) }
   }
 
-  for caveat in caveats.between(counted) { report(caveat) }
+  for caveat in caveats.between(counted) { print_message(caveat) }
 }
 
 // The headings are printed even if they can't be mapped, since that's when they're needed most.
@@ -95,28 +87,8 @@ fn print_columns(files: [cli.File], print_row: PrintRow) {
   if problem is some(e) { fail e }
 }
 
-fn report_turnout(quarter: Quarter) {
-  Turnout { people, unfinished } = quarter.turnout
-  if unfinished > 0 {
-    report("{quarter.name}: {unfinished} of {people} didn't finish")
-  }
-}
-
-fn report_flags(quarter: Str, total: fn(Status) -> Int) {
-  flags = Status.all.filter(status => status.is_flagged and total(status) > 0)
-  totals = flags.map(status => "{total(status)} {status.name}")
-  if not totals.is_empty() { report("{quarter}: flagged {totals.join(", ")}") }
-}
-
-fn report_blank_rows(quarter: Quarter) {
-  people = quarter.respondents.count(person => person.is_blank_row)
-  if people > 0 {
-    report("{quarter.name}: blank rows counted as people: {people}")
-  }
-}
-
 // Control characters are escaped, since a message may quote an export.
-fn report(message: Str) { Log.line("untangle: {system.unquoted_line(message)}") }
+fn print_message(message: Str) { Log.line("untangle: {system.unquoted_line(message)}") }
 
 // How many of the first columns hold text, which a spreadsheet mustn't turn into numbers or dates.
 table text_columns(command: Command) -> Size {
@@ -170,11 +142,11 @@ fn main() -> u8 {
   run(options) catch failure {
     match failure {
       Invalid(e) => {
-        report(e.message)
+        print_message(e.message)
         return 2
       }
       io.Error(e) => {
-        report("the output is incomplete: {e}")
+        print_message("the output is incomplete: {e}")
         return 3
       }
     }

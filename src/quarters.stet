@@ -5,14 +5,11 @@ import ./inputs
 import ./questionnaires { Invalid, Questionnaire }
 import ./series { Series }
 
-// How many people an export has, and how many of them didn't finish.
-pub data Turnout { people: Int, unfinished: Int }
-
 pub data Quarter {
   name: Text,
   questionnaire: Questionnaire,
   respondents: List<Respondent>,
-  turnout: Turnout,
+  left_out: Int,  // how many people --finished-only took out of `respondents`
 }
 
 pub fn Quarter.new(
@@ -21,9 +18,10 @@ pub fn Quarter.new(
   take respondents: List<Respondent>,
   finished_only: Bool = false,
 ) -> Quarter {
-  // Everyone is in the turnout, even if they're left out.
-  claim result.turnout.people == (old respondents).size
-  claim result.turnout.unfinished == (old respondents).count(person => not person.has_finished)
+  // Everyone is accounted for, and so is everyone who didn't finish.
+  claim result.left_out + result.respondents.size == (old respondents).size
+  claim result.left_out + result.respondents.count(person => not person.has_finished)
+    == (old respondents).count(person => not person.has_finished)
 
   // Leaving them out is the same as deleting their rows.
   claim result.name == name and identical(result.questionnaire, questionnaire)
@@ -34,10 +32,9 @@ pub fn Quarter.new(
       old respondents
     }
 
-  unfinished = respondents.count(person => not person.has_finished)
-  turnout = Turnout { people: respondents.size, unfinished }
+  people = respondents.size
   if finished_only { respondents.retain(person => person.has_finished) }
-  Quarter { name, questionnaire, respondents, turnout }
+  Quarter { name, questionnaire, left_out: people - respondents.size, respondents }
 }
 
 pub fn load(files: [cli.File], finished_only: Bool) -> List<Quarter> {
