@@ -175,7 +175,7 @@ fn shared_doubt(rules: [Rule], earlier: Map<Text, Response>) -> Text? {
     for index, rule in rules {
       invariant is_named == any i in 0..index { names(rules[i], id) }
 
-      if not rule.mentions(id) { continue }
+      if rule.find_question(named => named == id) is none { continue }
       if is_named { return id }
       is_named = true
     }
@@ -184,30 +184,25 @@ fn shared_doubt(rules: [Rule], earlier: Map<Text, Response>) -> Text? {
   none
 }
 
-fn Rule.mentions(self, id: Str) -> Bool {
-  claim result == names(self, id)
-
-  match self {
-    :chose(chose) => chose.question == id
-    :answered(question) | :wrote_in(question) => question == id
-    :all(rules) | :any(rules) => rules.any(rule => rule.mentions(id))
-    :negated(rule) => rule.mentions(id)
+// Returns the id of the first question that the rule names and that passes the test.
+pub fn Rule.find_question(self, passes: fn(Str) -> Bool) -> Str? {
+  claim if result is some(id) {
+    names(self, id) and passes(id)
+  } else {
+    every id: Text { not (names(self, id) and passes(id)) }
   }
-}
-
-// Returns the ids of the questions that the rule names.
-pub fn Rule.questions(self) -> Set<Text> {
-  claim every id: Text { result.has(id) == names(self, id) }
 
   match self {
-    :chose(chose) => Set.of([chose.question])
-    :answered(question) | :wrote_in(question) => Set.of([question])
+    :chose(chose) => if passes(chose.question) { chose.question } else { none }
+    :answered(question) | :wrote_in(question) => if passes(question) { question } else { none }
     :all(rules) | :any(rules) => {
-      var found = Set<Text>()
-      for rule in rules { found.add_all(rule.questions()) }
-      found
+      for rule in rules {
+        if rule.find_question(passes) is some(id) { return id }
+      }
+
+      none
     }
-    :negated(rule) => rule.questions()
+    :negated(rule) => rule.find_question(passes)
   }
 }
 

@@ -25,21 +25,23 @@ pub fn between(quarters: [QuarterCounts]) -> List<Text> {
   found
 }
 
-// Follows a question's rule back through those that it names, comparing only the quarters that ask
-// it. Until a rule differs, they all name the same questions, so the first can speak for the rest.
+// Follows a question's unchanged rule back through those that it names, comparing only the quarters
+// that ask it. Until a rule differs, they all name the same questions, so the first can speak for
+// the rest.
 fn reaches_changed_rule(id: Text, quarters: [QuarterCounts]) -> Bool {
   first =
     quarters.first_where(quarter => quarter.by_question.has(id)) else panic("some quarter asks it")
   var reached = Set<Text>(), pending: List<Text> = [id]
   while pending.pop() is some(next) {
-    rule = as_asked(next, first).shown_if
-    if quarters.any(other => other.by_question.has(id) and as_asked(next, other).shown_if != rule) {
-      return true
-    }
+    rule = as_asked(next, first).shown_if else continue
+    changed = rule.find_question(named => {
+      if not reached.add(named) { return false }
+      pending.push(named)
+      own = as_asked(named, first).shown_if
+      quarters.any(other => other.by_question.has(id) and as_asked(named, other).shown_if != own)
+    })
 
-    for named in (rule else continue).questions() {
-      if reached.add(named) { pending.push(named) }
-    }
+    if changed is not none { return true }
   }
 
   false
