@@ -158,24 +158,18 @@ fn Search.add_choice(edit self, start: Size, found: Match) {
   }
 }
 
-// Tries a write-in from the piece `first` to each later piece at which it may end.
-//
-// A write-in could also take in each label after it, so an ending of `limit` labels means that
-// there are `limit` splits with shorter ones. Those are listed first, and the long one needn't be
-// tried.
+// Tries a write-in from the piece `first` to each later piece at which it's worth stopping.
 fn Search.add_write_ins(edit self, first: Size, cell: Str, pieces: [Span]) {
   claim @grew_from(old self, first + 1) and @adds_write_ins_to(old self, first, cell, pieces)
   claim every draft: Draft {
     if @holds(draft, first) { @has_typed_after(draft, first, pieces.size, cell, pieces) }
   }
 
-  endings = possible_endings(@matches)
   drafts = @drafts_at(first)
-  skips_long =
-    pieces.size - first > @limit and not is_tangled(@matches, endings, drafts, first, @limit)
+  outlooks = find_outlooks(@matches, drafts, first, @limit)
   for index, draft in drafts {
     spec before = self
-    @add_write_ins_after(draft, first, cell, pieces, endings, skips_long)
+    @add_write_ins_after(draft, first, cell, pieces, outlooks)
     prove every done in 0..index {
       @has_typed_after(drafts[done], first, pieces.size, cell, pieces)
     } by {
@@ -190,10 +184,9 @@ fn Search.add_write_ins_after(
   first: Size,
   cell: Str,
   pieces: [Span],
-  endings: Endings,
-  skips_long: Bool,
+  outlooks: [Outlook],
 ) {
-  proved require @holds(draft, first) and has_every_ending(endings, @matches)
+  proved require @holds(draft, first) and are_outlooks(outlooks, @matches, @limit)
   claim @grew_from(old self, first + 1) and @adds_write_ins_to(old self, first, cell, pieces)
   claim @has_typed_after(draft, first, pieces.size, cell, pieces)
 
@@ -210,8 +203,12 @@ fn Search.add_write_ins_after(
     proof checking_more(cell, start, checked, end, is_blank)
     is_blank = is_blank and added.is_blank()
     checked = end
-    fewest = endings[last + 1] else continue
-    if skips_long and fewest >= @limit and not is_blank { continue }
+    match outlooks[last + 1] {
+      :no_ending => continue
+      // An empty box isn't a write-in that could take in the labels after it, so it's still tried.
+      :too_long => if not is_blank { continue }
+      :worth_trying => {}
+    }
 
     spec before = self
     write_in = if is_blank { none } else { Span { start, end } }

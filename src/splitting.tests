@@ -207,6 +207,11 @@ test "a split with many labels may be listed early, if a label can be read in tw
   expect found.find_where(one => one.write_in == "mine, d") == 4
 }
 
+test "the shortcut isn't taken where it would change the fifth split" {
+  tested = grouped([["A", "B", "C"], ["D", "A, B"], ["B, B"]])
+  expect tested.splits("A, B, mine, B, B, B, D, A, C", 5)[4] == split(["A", "D", "B, B"], "mine")
+}
+
 // Some of a cell's text, and the byte at which it starts.
 data Run { start: Int, text: Text }
 
