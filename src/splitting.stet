@@ -109,8 +109,12 @@ pub fn Splitter.splits(self, cell: Str, limit: Limit) -> List<Split> {
   found
 }
 
-fn Splitter.search(self, cell: Str, limit: Limit) -> Search {
-  claim result.limit == limit and @is_solved_by(cell, result)
+// Which write-ins a search tries. Blank pieces may be a write-in's box that was left empty.
+type WriteIns = any_text | only_blanks
+
+fn Splitter.search(self, cell: Str, limit: Limit, write_ins: WriteIns = :any_text) -> Search {
+  claim result.limit == limit
+  claim if write_ins is :any_text { @is_solved_by(cell, result) }
 
   pieces = cut_pieces(cell, @separator)
   matches = @find_matches(cell, pieces)
@@ -125,30 +129,29 @@ fn Splitter.search(self, cell: Str, limit: Limit) -> Search {
     return search
   }
 
+  reach = if write_ins is :any_text { pieces.size } else { end_of_blanks(cell, pieces, stuck) }
+  if reach == stuck { return search }
+
   spec plain = search
-  search.add_write_ins(stuck, cell, pieces)
+  search.add_write_ins(stuck, cell, pieces[..reach])
   spec typed = search
   search.add_choices(stuck + 1)
-  proof solved_with_write_in(self, cell, plain, typed, search, stuck)
+  prove if write_ins is :any_text { @is_solved_by(cell, search) } by {
+    solved_with_write_in(self, cell, plain, typed, search, stuck)
+  }
+
   search
+}
+
+// Returns the first piece at which the text from the piece `first` stops being blank.
+fn end_of_blanks(cell: Str, pieces: [Span], first: Int) -> Int {
+  first + pieces[first..].partition_point(piece => cell[pieces[first].start..piece.end].is_blank())
 }
 
 // Whether a cell that isn't blank has a valid split with no write-in. It has a search of its own,
 // since such a split may come after more of the others than `splits` could list.
 pub fn Splitter.may_be_only_choices(self, cell: Str) -> Bool {
-  pieces = cut_pieces(cell, @separator)
-  var search = Search.new(@find_matches(cell, pieces), 1)
-  search.add_choices(0)
-
-  // Blank pieces may be a write-in's box that was left empty, so only they are tried as one.
-  stuck = search.furthest()
-  blanks = pieces[stuck..].partition_point(piece => cell[pieces[stuck].start..piece.end].is_blank())
-  if @allows_write_in and blanks > 0 {
-    search.add_write_ins(stuck, cell, pieces[..stuck + blanks])
-    search.add_choices(stuck + 1)
-  }
-
-  search.furthest() == pieces.size
+  not @search(cell, 1, :only_blanks).finished().is_empty()
 }
 
 // Reads a cell that holds one choice or one write-in, so that its commas separate nothing.
