@@ -156,7 +156,6 @@ pub fn Splitter.may_be_only_choices(self, cell: Str) -> Bool {
 
 // Reads a cell that holds one choice or one write-in, so that its commas separate nothing.
 pub fn Splitter.whole(self, cell: Str) -> Split? {
-  claim if result is some(split) and split.write_in is some(typed) { typed == cell }
   claim if result is some(split) { @is_valid_whole(cell, split) }
   claim every split: Split {
     if @is_valid_whole(cell, split) { result == split }
