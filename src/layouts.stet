@@ -3,6 +3,7 @@ part proofs/layouts
 
 import ./finishing { Finished }
 import ./headings { Heading }
+import ./interpreting
 import ./questionnaires { Invalid, Questionnaire }
 import ./targets { Placement, Role, Target, pick }
 
@@ -110,7 +111,7 @@ fn header_problem(role: Role, cell: Str, header_rows: Int) -> Invalid {
 }
 
 fn is_unlisted_answer(cell: Str, questionnaire: Questionnaire, index: Int) -> Bool {
-  questionnaire.reads_as_choices(index, cell)
+  interpreting.reads_as_choices(questionnaire, index, cell)
     and not headings.lists(questionnaire.questions[index].header, cell)
 }
 

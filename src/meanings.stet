@@ -1,18 +1,5 @@
 // What a questionnaire and a person's cells mean. Only claims use these definitions.
-part of questionnaires
-
-spec fn names_only(rule: Rule, earlier: [Question]) -> Bool {
-  every id: Text {
-    if names(rule, id) {
-      any question in earlier { question.id == id }
-    }
-  }
-}
-
-spec fn can_follow(question: Question, earlier: [Question]) -> Bool {
-  (every other in earlier { other.id != question.id })
-    and if question.shown_if is some(rule) { names_only(rule, earlier) } else { true }
-}
+part of interpreting
 
 spec fn is_split_of(split: Split, cell: Str, kind: Kind, splitter: Splitter) -> Bool {
   if kind is :multiple {
@@ -42,15 +29,15 @@ spec fn is_content_of(content: Content, cell: Str, kind: Kind, splitter: Splitte
 }
 
 // A question with no rule is shown to everyone.
-pub spec fn Question.is_shown_to(self, given: Given) -> Bool {
-  rule = @shown_if else return true
+spec fn is_shown_to(question: Question, given: Given) -> Bool {
+  rule = question.shown_if else return true
   holds(rule, given)
 }
 
 // Whether `shown` is all that the earlier responses tell about this question.
-spec fn Question.is_judged(self, shown: Truth, earlier: Map<Text, Response>) -> Bool {
+spec fn is_judged(question: Question, shown: Truth, earlier: Map<Text, Response>) -> Bool {
   opaque
-  rule = @shown_if else return shown is :yes
+  rule = question.shown_if else return shown is :yes
   if shown is :maybe {
     return names_a_doubt(rule, earlier) and could_go_either_way(rule, earlier)
   }
@@ -61,14 +48,14 @@ spec fn Question.is_judged(self, shown: Truth, earlier: Map<Text, Response>) -> 
 }
 
 // Whether `earlier` is the part of `found` that's about the first `count` questions.
-spec fn Questionnaire.is_start_of(
-  self,
+spec fn is_start_of(
+  survey: Questionnaire,
   earlier: Map<Text, Response>,
   found: Map<Text, Response>,
   count: Int,
 ) -> Bool {
-  0 <= count <= @questions.size and every id: Text {
-    if any index in 0..count { @questions[index].id == id } {
+  0 <= count <= survey.questions.size and every id: Text {
+    if any index in 0..count { survey.questions[index].id == id } {
       identical(earlier.get(id), found.get(id))
     } else {
       not earlier.has(id)
@@ -76,46 +63,46 @@ spec fn Questionnaire.is_start_of(
   }
 }
 
-spec fn Questionnaire.has_response(
-  self,
+spec fn has_response(
+  survey: Questionnaire,
   found: Map<Text, Response>,
   cells: [Text],
   index: Int,
 ) -> Bool {
-  question = @questions.get(index) else return false
+  question = survey.questions.get(index) else return false
   response = found.get(question.id) else return false
   index < cells.size
     and not response.had_quit
-    and is_content_of(response.content, cells[index], question.kind, @splitters[index])
+    and is_content_of(response.content, cells[index], question.kind, survey.splitters[index])
     and any earlier: Map<Text, Response> {
-      @is_start_of(earlier, found, index) and question.is_judged(response.shown, earlier)
+      is_start_of(survey, earlier, found, index) and is_judged(question, response.shown, earlier)
     }
 }
 
 // Whether these are the responses to the first `count` questions, and to no others.
-spec fn Questionnaire.are_responses(
-  self,
+spec fn are_responses(
+  survey: Questionnaire,
   found: Map<Text, Response>,
   cells: [Text],
   count: Int,
 ) -> Bool {
-  @is_start_of(found, found, count)
-    and every index in 0..count { @has_response(found, cells, index) }
+  is_start_of(survey, found, found, count)
+    and every index in 0..count { has_response(survey, found, cells, index) }
 }
 
 // Whether someone who gave these answers could have left this cell. A hidden question's cell may
 // hold anything, and a cell with no valid split may have meant anything.
-spec fn Questionnaire.could_leave_at(self, given: Given, cells: [Text], index: Int) -> Bool {
-  question = @questions.get(index) else return false
+spec fn could_leave_at(survey: Questionnaire, given: Given, cells: [Text], index: Int) -> Bool {
+  question = survey.questions.get(index) else return false
   cell = cells.get(index) else return false
-  answer = given.get(question.id) else return cell.is_blank() or not question.is_shown_to(given)
-  question.is_shown_to(given)
+  answer = given.get(question.id) else return cell.is_blank() or not is_shown_to(question, given)
+  is_shown_to(question, given)
     and not cell.is_blank()
-    and (is_split_of(answer, cell, question.kind, @splitters[index])
-      or are_all_splits([], cell, question.kind, @splitters[index]))
+    and (is_split_of(answer, cell, question.kind, survey.splitters[index])
+      or are_all_splits([], cell, question.kind, survey.splitters[index]))
 }
 
-pub spec fn Questionnaire.could_leave(self, given: Given, cells: [Text]) -> Bool {
+spec fn could_leave(survey: Questionnaire, given: Given, cells: [Text]) -> Bool {
   opaque
-  every index in 0..@questions.size { @could_leave_at(given, cells, index) }
+  every index in 0..survey.questions.size { could_leave_at(survey, given, cells, index) }
 }

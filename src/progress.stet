@@ -2,12 +2,13 @@
 part progress_rules
 
 import ./exports { Respondent }
+import ./interpreting
 import ./questionnaires { Question, Questionnaire }
 import ./responses { Response, Status, Truth, both }
 
 // Returns a person's responses by question id.
 pub fn responses_of(person: Respondent, survey: Questionnaire) -> Map<Text, Response> {
-  spec ruled = survey.interpret(person.cells)
+  spec ruled = interpreting.interpret(survey, person.cells)
 
   // Someone who didn't finish is in a question's base only if their answers show that they reached
   // its page.
@@ -28,7 +29,7 @@ pub fn responses_of(person: Respondent, survey: Questionnaire) -> Map<Text, Resp
     every index in 0..survey.questions.size { is_cut_short(index, ruled, result, survey.questions) }
   }
 
-  var found = survey.interpret(person.cells)
+  var found = interpreting.interpret(survey, person.cells)
   if not person.has_finished { cut_short(edit found, survey.questions) }
   found
 }

@@ -1,20 +1,12 @@
-// Reads and checks a questionnaire, and applies it to one person's cells.
-part meanings, proofs/people
-
+// Reads and checks a questionnaire.
 import json { Json }
 import scan
-import ./branching {
-  Given, Rule, agrees, are_possible, holds, names, names_a_doubt, could_go_either_way,
-}
+import ./branching { Rule, names }
 import ./choices { Choice, share_no_label }
 import ./finishing { Finished }
 import ./likeness { LikenessIndex }
-import ./responses { Content, Response, Truth }
 import ./semicolons { SemicolonIndex }
-import ./splitting { Separator, Split, Splitter }
-
-// How many of an ambiguous cell's splits are kept, to report and to decide rules with.
-const listed_splits = 16
+import ./splitting { Separator, Splitter }
 
 pub type Name = Text where not it.is_blank(), "can't be blank"
 
@@ -51,7 +43,7 @@ pub type Questionnaire {
   separator: Separator?,
 
   // Each of these has one item for each question.
-  splitters: List<Splitter>,
+  pub readonly splitters: List<Splitter>,
   pub readonly likeness_indexes: List<LikenessIndex>,
   pub readonly semicolon_indexes: List<SemicolonIndex>,
 }
@@ -80,6 +72,19 @@ pub type Questionnaire {
   claim @semicolon_indexes.size == @questions.size and every index, question in @questions {
     @semicolon_indexes[index].is_for(question.choices, question.kind is :multiple, @separator)
   }
+
+spec fn names_only(rule: Rule, earlier: [Question]) -> Bool {
+  every id: Text {
+    if names(rule, id) {
+      any question in earlier { question.id == id }
+    }
+  }
+}
+
+spec fn can_follow(question: Question, earlier: [Question]) -> Bool {
+  (every other in earlier { other.id != question.id })
+    and if question.shown_if is some(rule) { names_only(rule, earlier) } else { true }
+}
 
 pub data Invalid { message: Text }
 
@@ -217,79 +222,4 @@ fn check_rule(rule: Rule, earlier: [Question]) {
 fn find_earlier(id: Str, earlier: [Question]) -> read Question {
   earlier.first_where(question => question.id == id)
     else fail Invalid { message: "its rule names \"{id}\", which isn't an earlier question" }
-}
-
-// Takes one person's cell for each question, and returns their responses by question id, supposing
-// that they finished.
-pub fn Questionnaire.interpret(self, cells: [Text]) -> Map<Text, Response> {
-  require cells.size == @questions.size
-
-  // Each question's response comes from its own cell, and from its own rule and the responses
-  // before.
-  claim @are_responses(result, cells, @questions.size)
-
-  // Whatever a person really did to leave these cells, no response is wrong about whether they were
-  // shown the question.
-  claim every given: Given {
-    if @could_leave(given, cells) {
-      every question in @questions {
-        result.get(question.id) is some(response)
-          and agrees(response.shown, question.is_shown_to(given))
-      }
-    }
-  }
-
-  var found = Map<Text, Response>()
-  for index, question in @questions {
-    // A rule sees the responses to just the questions before its own.
-    invariant @are_responses(found, cells, index)
-
-    shown = if question.shown_if is some(rule) { rule.evaluate(found) } else { Truth.yes }
-    content = read_cell(cells[index], question.kind, @splitters[index])
-    spec earlier = found
-    found[question.id] = Response { shown, content }
-    proof one_more_response(self, earlier, found, cells, index)
-  }
-
-  proof nobody_is_misjudged(self, found, cells)
-  found
-}
-
-// Whether a cell would have a valid split with a choice and no write-in, under one of the
-// questions.
-pub fn Questionnaire.reads_as_choices(self, index: Int, cell: Str) -> Bool {
-  not cell.is_blank() and match @questions[index].kind {
-    :single => @splitters[index].whole(cell) is some(split) and split.write_in is none
-    :multiple => @splitters[index].may_be_only_choices(cell)
-    :text => false
-  }
-}
-
-fn read_cell(cell: Str, kind: Kind, splitter: Splitter) -> Content {
-  claim (result is :blank) == cell.is_blank()
-
-  // A cell is ambiguous if it has two valid splits, clear if it has one, and otherwise
-  // unrecognized.
-  claim is_content_of(result, cell, kind, splitter)
-
-  if cell.is_blank() { return :blank }
-  if kind is not :multiple {
-    return :clear(splitter.whole(cell) else return :unrecognized)
-  }
-
-  classify(splitter.splits(cell, listed_splits + 1))
-}
-
-fn classify(splits: [Split]) -> Content {
-  // With two splits, neither is taken for the answer.
-  claim (result is :ambiguous(_, _)) == (splits.size >= 2)
-
-  // No rule is decided from a list that lacks one of them.
-  claim if result is :ambiguous(listed, false) { listed.size == splits.size }
-
-  match splits {
-    [] => :unrecognized
-    [only] => :clear(only)
-    else => :ambiguous(splits.first_items(listed_splits), splits.size > listed_splits)
-  }
 }

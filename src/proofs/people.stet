@@ -1,5 +1,5 @@
 // Why going through the questions in order follows what a person really did.
-part of questionnaires
+part of interpreting
 
 proof fn one_more_response(
   survey: Questionnaire,
@@ -12,7 +12,7 @@ proof fn one_more_response(
 
   spec question = survey.questions[index]
 
-  require survey.are_responses(earlier, cells, index)
+  require are_responses(survey, earlier, cells, index)
   require every id: Text {
     id == question.id or identical(found.get(id), earlier.get(id))
   }
@@ -20,15 +20,15 @@ proof fn one_more_response(
   require found.get(question.id) is some(response)
     and not response.had_quit
     and is_content_of(response.content, cells[index], question.kind, survey.splitters[index])
-    and question.is_judged(response.shown, earlier)
+    and is_judged(question, response.shown, earlier)
 
-  claim survey.are_responses(found, cells, index + 1)
+  claim are_responses(survey, found, cells, index + 1)
 }
 
-spec fn Question.is_read_rightly(self, found: Map<Text, Response>, given: Given) -> Bool {
-  found.get(@id) is some(response)
-    and agrees(response.shown, @is_shown_to(given))
-    and response.may_mean(given.get(@id))
+spec fn is_read_rightly(question: Question, found: Map<Text, Response>, given: Given) -> Bool {
+  found.get(question.id) is some(response)
+    and agrees(response.shown, is_shown_to(question, given))
+    and response.may_mean(given.get(question.id))
 }
 
 proof fn next_is_read_rightly(
@@ -39,17 +39,17 @@ proof fn next_is_read_rightly(
   index: Int,
 ) {
   require 0 <= index < survey.questions.size
-  require survey.has_response(found, cells, index) and survey.could_leave_at(given, cells, index)
-  require every done in 0..index { survey.questions[done].is_read_rightly(found, given) }
-  claim survey.questions[index].is_read_rightly(found, given)
+  require has_response(survey, found, cells, index) and could_leave_at(survey, given, cells, index)
+  require every done in 0..index { is_read_rightly(survey.questions[done], found, given) }
+  claim is_read_rightly(survey.questions[index], found, given)
 
   question = survey.questions[index]
   prove every earlier: Map<Text, Response> {
-    if survey.is_start_of(earlier, found, index) { are_possible(earlier, given) }
+    if is_start_of(survey, earlier, found, index) { are_possible(earlier, given) }
   }
 
   prove found.get(question.id) is some(response)
-    and agrees(response.shown, question.is_shown_to(given))
+    and agrees(response.shown, is_shown_to(question, given))
 }
 
 proof fn all_are_read_rightly(
@@ -59,11 +59,11 @@ proof fn all_are_read_rightly(
   given: Given,
   count: Int,
 ) {
-  require survey.are_responses(found, cells, survey.questions.size)
-    and survey.could_leave(given, cells)
+  require are_responses(survey, found, cells, survey.questions.size)
+    and could_leave(survey, given, cells)
   require 0 <= count <= survey.questions.size
   decreases count
-  claim every index in 0..count { survey.questions[index].is_read_rightly(found, given) }
+  claim every index in 0..count { is_read_rightly(survey.questions[index], found, given) }
 
   if count > 0 {
     all_are_read_rightly(survey, found, cells, given, count - 1)
@@ -72,10 +72,10 @@ proof fn all_are_read_rightly(
 }
 
 proof fn nobody_is_misjudged(survey: Questionnaire, found: Map<Text, Response>, cells: [Text]) {
-  require survey.are_responses(found, cells, survey.questions.size)
+  require are_responses(survey, found, cells, survey.questions.size)
   claim every given: Given {
-    if survey.could_leave(given, cells) {
-      every question in survey.questions { question.is_read_rightly(found, given) }
+    if could_leave(survey, given, cells) {
+      every question in survey.questions { is_read_rightly(question, found, given) }
     }
   } by {
     all_are_read_rightly(survey, found, cells, given, survey.questions.size)
