@@ -21,13 +21,8 @@ spec fn Measure.in_tally(self, tally: Tally) -> Int {
   }
 }
 
-// This is optional for the claims' sake: to them, it's none if the call doesn't return.
-fn responses_of(person: Respondent, survey: Questionnaire) -> Map<Text, Response>? {
-  progress.responses_of(person, survey)
-}
-
 spec fn Measure.includes(self, person: Respondent, survey: Questionnaire, id: Text) -> Bool {
-  responses_of(person, survey) is some(found)
+  for_claims.responses_of(person, survey) is some(found)
     and found.get(id) is some(response)
     and @counts(response)
 }
@@ -48,7 +43,7 @@ spec fn are_counts(
 spec fn are_lookalikes(totals: Lookalikes, people: [Respondent], survey: Questionnaire) -> Bool {
   every index: Int, look: Look {
     totals.people(index, look) == people.count(person => {
-      responses_of(person, survey) is some(found)
+      for_claims.responses_of(person, survey) is some(found)
         and lookalikes.describes(survey, index, look, found)
     })
   }

@@ -2,6 +2,7 @@
 part count_rules
 
 import ./exports { Respondent }
+import ./for_claims
 import ./lookalikes { Look, Lookalikes }
 import ./progress
 import ./quarters { Quarter }

@@ -1,7 +1,7 @@
 // Finds the columns that a questionnaire names among an export's headings.
 part proofs/layouts
 
-import ./finishing { Finished }
+import ./for_claims
 import ./headings { Heading }
 import ./interpreting
 import ./questionnaires { Invalid, Questionnaire }
@@ -49,24 +49,15 @@ pub spec fn Layout.is_right(self, found: [Heading], questionnaire: Questionnaire
     }
 }
 
-// This is optional for the claims' sake too.
-fn has_answer(heading: Heading, questionnaire: Questionnaire, index: Int) -> Bool? {
-  is_unlisted_answer(heading.last_cell, questionnaire, index)
-}
-
-// And so is this.
-fn has_value(heading: Heading, finished: Finished) -> Bool? {
-  finished.is_misplaced(heading.last_cell)
-}
-
 pub spec fn Layout.ends_in_answer(self, found: [Heading], questionnaire: Questionnaire) -> Bool {
   (any index, column in @questions {
-    found.get(column) is some(heading) and has_answer(heading, questionnaire, index) is some(true)
+    found.get(column) is some(heading)
+      and for_claims.has_answer(heading, questionnaire, index) is some(true)
   })
     or (@finished is some(column)
       and questionnaire.finished is some(finished)
       and found.get(column) is some(heading)
-      and has_value(heading, finished) is some(true))
+      and for_claims.has_value(heading, finished) is some(true))
 }
 
 // Maps the columns, and fails if the last header row looks like a respondent.
@@ -110,7 +101,7 @@ fn header_problem(role: Role, cell: Str, header_rows: Int) -> Invalid {
   Invalid { message }
 }
 
-fn is_unlisted_answer(cell: Str, questionnaire: Questionnaire, index: Int) -> Bool {
+pub fn is_unlisted_answer(cell: Str, questionnaire: Questionnaire, index: Int) -> Bool {
   interpreting.reads_as_choices(questionnaire, index, cell)
     and not headings.lists(questionnaire.questions[index].header, cell)
 }

@@ -1,6 +1,6 @@
 // Counts the people in one quarter whose write-ins look like a choice that they aren't counted for,
 // or like choices joined by semicolons.
-import ./likeness { LikenessIndex }
+import ./for_claims
 import ./questionnaires { Questionnaire }
 import ./responses { Response }
 
@@ -15,9 +15,6 @@ pub data Warning { question: Text, look: Look, people: Int }
 pub fn Lookalikes.new() -> Lookalikes { Lookalikes {} }
 
 pub fn Lookalikes.people(self, index: Int, look: Look) -> Int { @totals.get((index, look)) else 0 }
-
-// This is optional for the claims' sake: to them, it's none if the call doesn't return.
-fn choices_like(write_in: Str, index: LikenessIndex) -> Set<Text>? { index.resembled_by(write_in) }
 
 // Whether a question's warning describes the person who has these responses.
 pub spec fn describes(
@@ -35,7 +32,7 @@ pub spec fn describes(
     and split.write_in is some(write_in)
     and match look {
       :choice(id) => not split.choices.has(id)
-        and choices_like(write_in, by_likeness) is some(ids)
+        and for_claims.choices_like(write_in, by_likeness) is some(ids)
         and ids.has(id)
       :joined => by_semicolon.are_joined_in(write_in)
     }

@@ -6,6 +6,7 @@ import csv
 import io
 import system
 import ./answers
+import ./caveats
 import ./columns
 import ./counts
 import ./exports
@@ -15,7 +16,6 @@ import ./progress
 import ./quarters { Quarter }
 import ./questionnaires { Invalid }
 import ./reports { Findings, Report }
-import ./caveats
 
 // Turns survey exports into tidy CSV. Each FILE is a questionnaire (.json), or else a quarter's
 // export (CSV), which is read with the last questionnaire before it.

@@ -1,9 +1,10 @@
 // Compares the exports that follow one questionnaire. Each finds its own columns, so a header could
 // otherwise mean one question in the first and another in the next.
+import ./for_claims
 import ./headings { Heading }
 import ./layouts { Mapping }
 import ./questionnaires { Header, Positive, Questionnaire }
-import ./targets { Target, columns_headed }
+import ./targets { Target }
 
 // An export's file and columns, with the keys of each of its headings.
 type Member { file: Text, mapping: Mapping, keys: Set<List<Text>> }
@@ -32,8 +33,8 @@ spec fn clashes(target: Target, a: Mapping, b: Mapping) -> Bool {
   passes_over(target, a.headings, b.headings)
     or passes_over(target, b.headings, a.headings)
     or (target.occurrence is not none
-      and columns_headed(target.header, a.headings) is some(in_a)
-      and columns_headed(target.header, b.headings) is some(in_b)
+      and for_claims.columns_headed(target.header, a.headings) is some(in_a)
+      and for_claims.columns_headed(target.header, b.headings) is some(in_b)
       and in_a.size != in_b.size)
 }
 

@@ -1,4 +1,5 @@
 // The things in a questionnaire that have a column, and how each finds its own in an export.
+import ./for_claims
 import ./headings { Heading }
 import ./questionnaires { Header, Invalid, Positive, Questionnaire }
 
@@ -61,14 +62,9 @@ pub fn of(survey: Questionnaire) -> List<Target> {
 
 // Of the columns that have a header, the one that's meant, unless that's in doubt.
 pub spec fn pick(header: Header, occurrence: Positive?, found: [Heading]) -> Int? {
-  columns = try columns_headed(header, found)
+  columns = try for_claims.columns_headed(header, found)
   if occurrence is some(nth) { return columns.get(nth - 1) }
   if columns is [only] { only } else { none }
-}
-
-// This is optional for the claims' sake: to them, it's none if the call doesn't return.
-pub fn columns_headed(header: Header, found: [Heading]) -> List<Int>? {
-  headings.find(header, found)
 }
 
 pub spec fn Target.column_in(self, found: [Heading]) -> Int? { pick(@header, @occurrence, found) }
@@ -79,7 +75,7 @@ pub spec fn Placement.is_right(self, found: [Heading]) -> Bool {
     and if @target.occurrence is none {
       @among is none
     } else {
-      columns_headed(@target.header, found) is some(columns) and @among == columns.size
+      for_claims.columns_headed(@target.header, found) is some(columns) and @among == columns.size
     }
 }
 
