@@ -31,7 +31,7 @@ fn Cell.response(self) -> Response {
 
 type Page = List<Cell> where 1 <= it.size <= 3
 
-// Gives each page the first row that fits of README.md's table: reached, in doubt or not reached.
+// Gives each page the first row that fits of NOTES.md's table: reached, in doubt or not reached.
 fn model_statuses(pages: [Page]) -> List<Status> {
   var statuses = List<Status>()
   for number, page in pages {
