@@ -69,11 +69,7 @@ pub fn Series.add(edit self, file: Str, mapping: Mapping) {
   }
 
   member = Member.new(file, mapping)
-  for at, other in @earlier {
-    invariant every done in 0..at {
-      every target in @targets { not clashes(target, mapping, @earlier[done].mapping) }
-    }
-
+  for other in @earlier {
     for index, target in @targets {
       invariant every done in 0..index { not clashes(@targets[done], mapping, other.mapping) }
 

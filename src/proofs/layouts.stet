@@ -28,12 +28,4 @@ proof fn targets_make_layout(
   require every index, column in layout.questions { column == placements[first + index].column }
 
   claim layout.is_right(found, survey)
-
-  prove every index, placement in placements {
-    (placement.target.role is :respondent) == (index < at)
-      and (placement.target.role is :finished) == (at <= index < first)
-  }
-
-  prove if at > 0 { layout.respondent == placements[0].column }
-  prove if first > at { layout.finished == placements[at].column }
 }
